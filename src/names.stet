@@ -1,0 +1,15 @@
+// What people, families and phones are called. None of them can hold a space or a line break, so
+// each is one word of the protocol.
+
+pub type Name = Text where is_name(it), "must be 1 to 32 of a-z, 0-9 and -, starting with a letter"
+
+// A village phone's number, or the start of one.
+pub type Number = Text where is_number(it), "must be 1 to 15 digits"
+
+fn is_name(text: Str) -> Bool {
+  1 <= text.size <= 32
+    and text[0] is 'a'..='z'
+    and text.bytes.all(c => c is 'a'..='z' | '0'..='9' | '-')
+}
+
+fn is_number(text: Str) -> Bool { 1 <= text.size <= 15 and text.bytes.all(c => c.is_digit()) }
