@@ -1,33 +1,57 @@
 // What the association has decided, as read from its config file.
 import json { Json }
+import tzdata
+import zone { Zone }
 import ./names { Name, Number }
+import ./pricing { Price }
+import ./tariffs { Tariff }
 
 pub data Config is Json {
+  time_zone: Text,  // The IANA name of the zone that the tariffs' times are in.
   treasurers: List<Name>,
   families: Map<Name, List<Name>>,  // Each family's members.
   phones: List<Number>,
+  tariffs: List<Tariff>,
 }
 
 pub type Role = treasurer | member(family: Name) | phone
 
-pub type Association { roles: Map<Text, Role> = Map() }
+pub type Association {
+  pub readonly zone: Zone,
+  roles: Map<Text, Role> = Map(),
+  tariff_of_phone: Map<Number, Tariff> = Map(),
+}
 
-pub type BadConfig = listed_twice(Text)
+pub type BadConfig = listed_twice(Text) | priced_twice(Number) | no_tariff(Number) | no_such_zone
 
 pub BadConfig is Shown {
   fn text(self) -> LogLine {
     match self {
       :listed_twice(name) => "{name} is listed twice"
+      :priced_twice(prefix) => "two tariffs have the prefix {prefix}"
+      :no_tariff(number) => "no tariff covers {number}"
+      :no_such_zone => "time_zone isn't the name of a time zone"
     }
   }
 }
 
 pub fn Association.new(config: Config) -> Association {
-  var association = Association {}
+  local_zone = tzdata.load(config.time_zone) else fail BadConfig.no_such_zone
+  var association = Association { zone: local_zone }
   for name in config.treasurers { association.enroll(name, :treasurer) }
-  for number in config.phones { association.enroll(number, :phone) }
   for family, members in config.families {
     for name in members { association.enroll(name, :member(family)) }
+  }
+
+  var prefixes = Set<Number>()
+  for tariff in config.tariffs {
+    if not prefixes.add(tariff.prefix) { fail BadConfig.priced_twice(tariff.prefix) }
+  }
+
+  for number in config.phones {
+    association.enroll(number, :phone)
+    tariff = tariffs.tariff_for(config.tariffs, number) else fail BadConfig.no_tariff(number)
+    association.tariff_of_phone[number] = tariff
   }
 
   association
@@ -39,3 +63,8 @@ fn Association.enroll(edit self, name: Str, role: Role) {
 }
 
 pub fn Association.role_of(self, name: Str) -> Role? { @roles.get(name) }
+
+// Returns none if the village has no such phone.
+pub fn Association.price_of(self, number: Number, now: Moment) -> Price? {
+  (try @tariff_of_phone.get(number)).price_at(@zone.to_local(now).time)
+}

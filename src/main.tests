@@ -1,13 +1,23 @@
 // These tests run the real main on a simulated network, disk and clock.
-import server/scenarios { checkpoint, send_sigterm, start, wait, write_bytes, write_file }
+import time
+import server/scenarios {
+  checkpoint, move_clock, send_sigterm, start, wait, write_bytes, write_file,
+}
 
 with scenarios
 
 const association_json = `
   {
+    "time_zone": "America/Mexico_City",
     "treasurers": ["rosa"],
     "families": {"cruz": ["ana", "luis"], "vega": ["eva"]},
-    "phones": ["5201", "5202", "5301"]
+    "phones": ["5201", "5202", "5301"],
+    "tariffs": [
+      {"prefix": "52", "first_step": 1, "step": 1, "rates": [{"from": "00:00", "per_minute": 0.60}]},
+      {"prefix": "53", "first_step": 30, "step": 6, "rates": [
+        {"from": "08:00", "per_minute": 0.40}, {"from": "20:00", "per_minute": 0.20}
+      ]}
+    ]
   }
   `
 
@@ -33,6 +43,17 @@ fn send(connection: Str, request: Str) -> Text {
 // Returns what has arrived, or else the first that arrives in this time.
 fn receive(connection: Str, timeout: Duration = 100ms) -> Text {
   write_bytes(connection, "", timeout).bytes().utf8_lossy().trim_end()
+}
+
+// Each name gets a connection of the same name.
+fn sign_in(names: [Str]) {
+  for name in names {
+    expect send(name, "HELLO {token_of(name)}").starts_with("OK")
+  }
+}
+
+fn set_clock(to: Str) {
+  move_clock((time.parse(to) else panic("that's a time")) - Clock.now())
 }
 
 // ## Signing in
@@ -80,6 +101,11 @@ test "the relay doesn't start on a config that it can't follow" {
       (`["eva"]`, `["eva", "ana"]`, "listed twice"),
       (`["eva"]`, `[]`, "isn't in the config"),
       (`"luis"`, `"Luis Cruz"`, "starting with a letter"),
+      (`"prefix": "53"`, `"prefix": "54"`, "no tariff covers"),
+      (`"prefix": "53"`, `"prefix": "52"`, "two tariffs have the prefix"),
+      ("20:00", "08:00", "in order of time"),
+      ("0.60", "-0.60", "per_minute"),
+      ("Mexico_City", "Atlantis", "time zone"),
     )
     send_sigterm()
     write_file("association.json", association_json.replace(good, bad))
@@ -87,5 +113,19 @@ test "the relay doesn't start on a config that it can't follow" {
     start([])
     expect since.exit_codes() == [2]
     expect since.was_logged(complaint)
+  })
+}
+
+// ## Prices
+
+test "a quote goes by the destination and the local time of day" {
+  with_server(() => {
+    sign_in(["ana"])
+    set_clock("2027-01-10T19:59:58-06:00")
+    expect send("ana", "QUOTE 5301") == "OK rate=0.4000 steps=30/6"
+    wait(2s)
+    expect send("ana", "QUOTE 5301") == "OK rate=0.2000 steps=30/6"
+    expect send("ana", "QUOTE 5201") == "OK rate=0.6000 steps=1/1"
+    expect send("ana", "QUOTE 5299") == "ERR no_such_phone"
   })
 }

@@ -4,11 +4,13 @@ import shared_state
 import server/auth_throttle
 import server/config
 import server/listener
-import ./association { Association, Role }
+import ./association { Association }
+import ./commands
 import ./lines { Session }
-import ./protocol { Request }
+import ./protocol
 import ./refusal { Refusal }
 import ./relay { Live }
+import ./replies
 
 pub const options: listener.Options = listener.Options {
   idle_timeout: 90s,  // This is how a phone that has lost its signal is noticed.
@@ -40,8 +42,8 @@ pub fn handle_connection(
     session: shared_state.change(Live, (live, tx) => live.sign_in(edit tx, name)),
   }
 
-  connection.send("OK {name} {describe(role)}\n")
-  serve(edit connection, client.session)
+  connection.send("OK {name} {replies.role(role)}\n")
+  serve(edit connection, association, client.session)
 }
 
 fn identify(socket: net.Conn, hello: [u8], tokens: config.Tokens) -> Text {
@@ -52,15 +54,7 @@ fn identify(socket: net.Conn, hello: [u8], tokens: config.Tokens) -> Text {
   }
 }
 
-fn describe(role: Role) -> Text {
-  match role {
-    :treasurer => "treasurer"
-    :member(family) => "member {family}"
-    :phone => "phone"
-  }
-}
-
-fn serve(edit connection: listener.Connection, session: Session) {
+fn serve(edit connection: listener.Connection, association: Association, session: Session) {
   loop {
     connection.mark_idle()
     line = connection.read_line_or(
@@ -71,19 +65,13 @@ fn serve(edit connection: listener.Connection, session: Session) {
     if not is_current(session) { return connection.send("BYE replaced\n") }
 
     request = line else continue
-    reply = respond(protocol.parse(request)) catch reason { "ERR {reason.name}" }
+    reply = commands.run(association, protocol.parse(request)) catch reason { "ERR {reason.name}" }
     connection.send("{reply}\n")
   }
 }
 
 fn is_current(session: Session) -> Bool {
   shared_state.read(Live, live => live.lines.is_current(session))
-}
-
-fn respond(request: Request) -> Text {
-  match request {
-    :ping => "OK"
-  }
 }
 
 // The listener calls this whenever a connection ends, unless handle_connection returned normally.
