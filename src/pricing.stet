@@ -51,3 +51,7 @@ pub proof fn cost_never_falls(price: Price, shorter: Int, longer: Int) {
   require shorter <= longer
   claim 0 <= exact_cost(price, shorter) <= exact_cost(price, longer)
 }
+
+pub proof fn finishing_a_step_is_free(price: Price, talked: Int) {
+  claim exact_cost(price, seconds_begun(price, talked) * 1_000) == exact_cost(price, talked)
+}

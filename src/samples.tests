@@ -1,0 +1,12 @@
+// Values that several modules' tests share.
+import ./calls { Terms, Ticket }
+import ./names { Name }
+import ./pricing { Price }
+
+pub const cent_a_second: Price = Price { per_minute: 0.60, first_step: 1, step: 1 }
+pub const dime_a_minute: Price = Price { per_minute: 0.10, first_step: 60, step: 60 }
+pub const usual_terms: Terms = Terms { warning: 30_000, slice: 10_000 }
+
+pub fn ticket_for(member: Name, family: Name, price: Price) -> Ticket {
+  Ticket { member, family, phone: "5201", price, dialed_at: Moment.epoch() }
+}
