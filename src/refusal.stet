@@ -1,7 +1,12 @@
 // Why a request was refused. The client gets "ERR" and the case's name.
 pub type Refusal =
-  | unknown        // There's no such command.
-  | bad            // An argument is missing, extra, malformed or out of range.
-  | denied         // The token is wrong.
-  | try_later      // This address has sent too many wrong tokens.
-  | no_such_phone  // The village has no phone with that number.
+  | unknown             // There's no such command.
+  | bad                 // An argument is missing, extra, malformed or out of range.
+  | denied              // The token is wrong.
+  | try_later           // This address has sent too many wrong tokens.
+  | no_such_phone       // The village has no phone with that number.
+  | in_call             // The member is in a call already.
+  | pot_low             // The pot has too little.
+  | pot_promised        // The pot has enough, but calls hold it for their warning time.
+  | allowance_low       // The family's allowance is too small.
+  | allowance_promised  // The family's calls hold too much of it for their warning time.
