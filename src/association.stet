@@ -18,6 +18,7 @@ pub type Role = treasurer | member(family: Name) | phone
 
 pub type Association {
   pub readonly zone: Zone,
+  pub readonly families: List<Name>,
   roles: Map<Text, Role> = Map(),
   tariff_of_phone: Map<Number, Tariff> = Map(),
 }
@@ -37,7 +38,7 @@ pub BadConfig is Shown {
 
 pub fn Association.new(config: Config) -> Association {
   local_zone = tzdata.load(config.time_zone) else fail BadConfig.no_such_zone
-  var association = Association { zone: local_zone }
+  var association = Association { zone: local_zone, families: config.families.keys() }
   for name in config.treasurers { association.enroll(name, :treasurer) }
   for family, members in config.families {
     for name in members { association.enroll(name, :member(family)) }
@@ -63,6 +64,14 @@ fn Association.enroll(edit self, name: Str, role: Role) {
 }
 
 pub fn Association.role_of(self, name: Str) -> Role? { @roles.get(name) }
+
+pub fn Association.families_seen_by(self, role: Role) -> List<Name> {
+  match role {
+    :treasurer => @families
+    :member(family) => [family]
+    :phone => []
+  }
+}
 
 // Returns none if the village has no such phone.
 pub fn Association.price_of(self, number: Number, now: Moment) -> Price? {

@@ -129,3 +129,47 @@ test "a quote goes by the destination and the local time of day" {
     expect send("ana", "QUOTE 5299") == "ERR no_such_phone"
   })
 }
+
+// ## The treasurer
+
+fn pot() -> Text { send("rosa", "STATUS").lines()[1] }
+
+test "the treasurer fills the pot and sets allowances, and a member sees only their own" {
+  with_server(() => {
+    sign_in(["rosa", "eva"])
+    for request in ["DEPOSIT 50 raffle", "WITHDRAW 0.25 fee", "ALLOW cruz 9", "ALLOW cruz 20"] {
+      expect send("rosa", request) == "OK"
+    }
+
+    expect send("rosa", "WITHDRAW 49.76 all") == "ERR pot_low"
+    expect send("rosa", "ALLOW rios 5") == "ERR no_such_family"
+    expect send("rosa", "STATUS").lines() == [
+      "OK 3",
+      "POT balance=49.75 held=0.00",
+      "FAMILY cruz balance=20.00 held=0.00",
+      "FAMILY vega balance=0.00 held=0.00",
+    ]
+    expect send("eva", "STATUS").lines()
+      == ["OK 2", "POT balance=49.75 held=0.00", "FAMILY vega balance=0.00 held=0.00"]
+  })
+}
+
+test "a payment that's sent twice counts once" {
+  with_server(() => {
+    sign_in(["rosa"])
+    expect send("rosa", "DEPOSIT 50 raffle\nDEPOSIT 50.00 raffle") == "OK\nOK"
+    expect send("rosa", each("DEPOSIT 51 raffle", "WITHDRAW 50 raffle")) == "ERR reference_used"
+    expect pot() == "POT balance=50.00 held=0.00"
+  })
+}
+
+test "nobody else can move money, and a village phone can't see it" {
+  with_server(() => {
+    sign_in(["ana", "5201"])
+    for request in ["DEPOSIT 5 a", "WITHDRAW 5 a", "ALLOW cruz 5"] {
+      for name in ["ana", "5201"] { expect send(name, request) == "ERR forbidden" }
+    }
+
+    expect send("5201", "STATUS") == "ERR forbidden"
+  })
+}

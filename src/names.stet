@@ -6,6 +6,9 @@ pub type Name = Text where is_name(it), "must be 1 to 32 of a-z, 0-9 and -, star
 // A village phone's number, or the start of one.
 pub type Number = Text where is_number(it), "must be 1 to 15 digits"
 
+// What the treasurer calls a payment.
+pub type Reference = Text where 1 <= it.size <= 64 and it.bytes.all(c => c is '!'..='~')
+
 fn is_name(text: Str) -> Bool {
   1 <= text.size <= 32
     and text[0] is 'a'..='z'

@@ -3,6 +3,7 @@
 pub type Millis = Int where 0 <= it
 pub type Cents = Int where 0 <= it
 
+pub type Money = Decimal(2)  // Cents as people write them.
 pub type Rate = Decimal(4)
 pub type PerMinute = Rate where 0 <= it <= 100
 pub type StepSeconds = Int where 1 <= it <= 3_600

@@ -1,10 +1,17 @@
 // Reads the lines that clients send. README.md describes them.
-import ./names { Number }
+import ./entries { Amount, Direction, Payment }
+import ./names { Name, Number, Reference }
+import ./pricing { Money }
 import ./refusal { Refusal }
 
 pub const max_line_size = 2_048
 
-pub type Request = ping | quote(Number)
+pub type Request =
+  | ping
+  | quote(Number)
+  | status
+  | pay(Payment)
+  | allow(family: Name, amount: Amount)
 
 // Returns the token from a connection's first line.
 pub fn parse_hello(line: [u8]) -> Text {
@@ -17,7 +24,22 @@ pub fn parse(line: [u8]) -> Request {
   match text.words().list() {
     ["PING"] => :ping
     ["QUOTE", number] => :quote(Number.of(number) else fail Refusal.bad)
-    ["PING" | "QUOTE", ..] => fail Refusal.bad
+    ["STATUS"] => :status
+    ["DEPOSIT", amount, reference] => :pay(parse_payment(:deposit, amount, reference))
+    ["WITHDRAW", amount, reference] => :pay(parse_payment(:withdrawal, amount, reference))
+    ["ALLOW", family, amount] => :allow(Name.of(family) else fail Refusal.bad, parse_amount(amount))
+    ["PING" | "QUOTE" | "STATUS" | "DEPOSIT" | "WITHDRAW" | "ALLOW", ..] => fail Refusal.bad
     else => fail Refusal.unknown
   }
+}
+
+fn parse_payment(direction: Direction, amount: Str, reference: Str) -> Payment {
+  cents = parse_amount(amount)
+  if cents == 0 { fail Refusal.bad }
+  Payment { direction, reference: Reference.of(reference) else fail Refusal.bad, amount: cents }
+}
+
+fn parse_amount(text: Str) -> Amount {
+  money = Money.read(text) else fail Refusal.bad
+  Amount.of(money.units) else fail Refusal.bad
 }

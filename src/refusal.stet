@@ -10,3 +10,6 @@ pub type Refusal =
   | pot_promised        // The pot has enough, but calls hold it for their warning time.
   | allowance_low       // The family's allowance is too small.
   | allowance_promised  // The family's calls hold too much of it for their warning time.
+  | forbidden           // The command isn't for this kind of client.
+  | no_such_family      // The association has no family of that name.
+  | reference_used      // A different payment already has that reference.

@@ -1,6 +1,8 @@
 // Writes the lines that clients are sent. README.md describes them.
 import ./association { Role }
-import ./pricing { Price }
+import ./meter { Fund, Meter }
+import ./names { Name }
+import ./pricing { Money, Price }
 
 pub fn role(given: Role) -> Text {
   match given {
@@ -13,3 +15,16 @@ pub fn role(given: Role) -> Text {
 pub fn price(given: Price) -> Text {
   "rate={given.per_minute} steps={given.first_step}/{given.step}"
 }
+
+pub fn money(cents: Int) -> Money { Money.units(cents) }
+
+pub fn status(meter: Meter, families: [Name]) -> Text {
+  var text = "OK {1 + families.size}\nPOT {fund(meter.pot)}"
+  for family in families {
+    text.add("\nFAMILY {family} {fund(meter.allowance(family))}")
+  }
+
+  text
+}
+
+fn fund(given: Fund) -> Text { "balance={money(given.balance)} held={money(given.held)}" }

@@ -4,7 +4,7 @@ import shared_state
 import server/auth_throttle
 import server/config
 import server/listener
-import ./association { Association }
+import ./association { Association, Role }
 import ./commands
 import ./lines { Session }
 import ./protocol
@@ -43,7 +43,7 @@ pub fn handle_connection(
   }
 
   connection.send("OK {name} {replies.role(role)}\n")
-  serve(edit connection, association, client.session)
+  serve(edit connection, association, role, client.session)
 }
 
 fn identify(socket: net.Conn, hello: [u8], tokens: config.Tokens) -> Text {
@@ -54,7 +54,12 @@ fn identify(socket: net.Conn, hello: [u8], tokens: config.Tokens) -> Text {
   }
 }
 
-fn serve(edit connection: listener.Connection, association: Association, session: Session) {
+fn serve(
+  edit connection: listener.Connection,
+  association: Association,
+  role: Role,
+  session: Session,
+) {
   loop {
     connection.mark_idle()
     line = connection.read_line_or(
@@ -65,7 +70,10 @@ fn serve(edit connection: listener.Connection, association: Association, session
     if not is_current(session) { return connection.send("BYE replaced\n") }
 
     request = line else continue
-    reply = commands.run(association, protocol.parse(request)) catch reason { "ERR {reason.name}" }
+    reply = commands.run(association, role, protocol.parse(request)) catch reason {
+      "ERR {reason.name}"
+    }
+
     connection.send("{reply}\n")
   }
 }
