@@ -1,5 +1,7 @@
 // The things that the association's books record.
+import ./calls { Call, Ticket }
 import ./names { Name, Reference }
+import ./pricing { Cents, Millis }
 
 // What the treasurer may name in one request: up to a billion, in cents.
 pub type Amount = Int where 0 <= it <= 100_000_000_000
@@ -8,3 +10,23 @@ pub type Direction = deposit | withdrawal
 
 // The reference is the treasurer's own, such as a receipt's number. It makes a retry safe.
 pub data Payment { direction: Direction, reference: Reference, amount: Amount }
+
+pub type Ending =
+  | hung_up
+  | no_answer
+  | out_of_credit
+  | dropped  // One end lost its connection.
+
+// The record of an answered call.
+pub data Bill { ticket: Ticket, talked: Millis, reserved: Cents, charge: Cents, ending: Ending }
+
+// The bill for a call if it ends now.
+pub fn Bill.of(call: Call, ending: Ending) -> Bill {
+  Bill {
+    ticket: call.ticket,
+    talked: call.talked,
+    reserved: call.held,
+    charge: call.charge(),
+    ending,
+  }
+}

@@ -13,3 +13,5 @@ pub type Refusal =
   | forbidden           // The command isn't for this kind of client.
   | no_such_family      // The association has no family of that name.
   | reference_used      // A different payment already has that reference.
+  | busy                // The phone is in another call.
+  | no_call             // There's no call to answer, end or speak in.

@@ -1,0 +1,120 @@
+// Connects calls, runs their clocks and ends them. Nothing here waits or uses a port: what has to
+// be said or recorded is left in `output`.
+import ./calls { Call, Terms, Tick, Ticket }
+import ./entries { Bill, Ending }
+import ./meter { Meter }
+import ./names { Name, Number }
+import ./notices { Message, Notice, Shortage }
+import ./pricing { Millis }
+import ./refusal { Refusal }
+
+pub data Policy { terms: Terms, ring_time: Millis, treasurers: List<Name> }
+
+pub data Output { messages: List<Message> = [], bills: List<Bill> = [] }
+
+pub type Exchange {
+  pub meter: Meter,
+  policy: Policy,
+  caller_of: Map<Number, Name> = Map(),  // The member that each busy phone is in a call with.
+  output: Output = Output {},
+}
+
+pub fn Exchange.new(take meter: Meter, take policy: Policy) -> Exchange {
+  Exchange { meter, policy }
+}
+
+pub fn Exchange.take_output(edit self) -> Output { replace(edit @output, Output {}) }
+
+// The call that a member or a phone is in. Names and numbers can't be confused, since only a number
+// starts with a digit.
+pub fn Exchange.call_of(self, party: Str) -> read Call? {
+  if Number.of(party) is some(phone) { return @meter.calls.get(try @caller_of.get(phone)) }
+  @meter.calls.get(try Name.of(party))
+}
+
+// ## Requests
+
+pub fn Exchange.dial(edit self, ticket: Ticket) {
+  if @meter.calls.has(ticket.member) { fail Refusal.in_call }
+  if @caller_of.has(ticket.phone) { fail Refusal.busy }
+  @meter.admit(ticket, @policy.terms)
+  @caller_of[ticket.phone] = ticket.member
+  @tell(ticket.phone, :ring(ticket.member))
+}
+
+pub fn Exchange.answer(edit self, phone: Str) {
+  call = @call_of(phone) else fail Refusal.no_call
+  if call.is_answered { fail Refusal.in_call }
+  ticket = call.ticket
+  if ticket.phone != phone { fail Refusal.no_call }
+  @tell_both(ticket, :connected)
+  @talk(ticket.member, 0)
+}
+
+// Returns false if the party isn't in a call.
+pub fn Exchange.hang_up(edit self, party: Str, ending: Ending) -> Bool {
+  member = @call_of(party)?.ticket.member else return false
+  @end(member, ending)
+  true
+}
+
+// ## Time
+
+pub fn Exchange.tick(edit self, elapsed: Tick) {
+  for member in @meter.calls.keys() {
+    if @meter.calls[member].is_answered { @talk(member, elapsed) } else { @ring(member, elapsed) }
+  }
+}
+
+fn Exchange.ring(edit self, member: Name, elapsed: Tick) {
+  @meter.ring(member, elapsed)
+  if @meter.calls[member].rung >= @policy.ring_time { @end(member, :no_answer) }
+}
+
+fn Exchange.talk(edit self, member: Name, elapsed: Tick) {
+  was_warned = @meter.calls[member].warned_at is not none
+  was_funded = @meter.calls[member].funded
+  @meter.talk(member, elapsed)
+
+  call = @meter.calls[member]
+  if call.is_out_of_credit() { return @end(member, :out_of_credit) }
+  match (was_warned, call.warned_at is not none) {
+    (false, false) => {}
+    (false, true) => {
+      @warn(call)
+      @tell_treasurers(:low(@shortage(call), member, call.ticket.family))
+    }
+    (true, true) => if call.funded != was_funded { @warn(call) }
+    (true, false) => @tell_both(call.ticket, :reprieve)
+  }
+}
+
+fn Exchange.warn(edit self, call: Call) {
+  @tell_both(call.ticket, :warning(call.time_left(), @shortage(call)))
+}
+
+fn Exchange.shortage(self, call: Call) -> Shortage {
+  if @meter.pot.free() <= @meter.allowance(call.ticket.family).free() { :pot } else { :allowance }
+}
+
+fn Exchange.end(edit self, member: Name, ending: Ending) {
+  call = @meter.settle(member)
+  _ = @caller_of.swap_remove(call.ticket.phone)
+  @tell_both(call.ticket, :ended(ending))
+  if call.is_answered { @output.bills.push(Bill.of(call, ending)) }
+}
+
+// ## Notices
+
+fn Exchange.tell(edit self, to: Str, notice: Notice) {
+  @output.messages.push(Message { to, notice })
+}
+
+fn Exchange.tell_both(edit self, ticket: Ticket, notice: Notice) {
+  @tell(ticket.member, notice)
+  @tell(ticket.phone, notice)
+}
+
+fn Exchange.tell_treasurers(edit self, notice: Notice) {
+  for to in @policy.treasurers { @output.messages.push(Message { to, notice }) }
+}

@@ -1,0 +1,191 @@
+import ./pricing { Cents, Price }
+import ./samples { cent_a_second, dime_a_minute }
+
+fn new_exchange(pot: Cents, allowance: Cents, warning: Millis) -> Exchange {
+  var meter = Meter()
+  meter.deposit(pot)
+  for family in ["cruz", "vega"] {
+    meter.set_allowance(family, allowance) catch _ { panic("nothing is held yet") }
+  }
+
+  terms = Terms { warning, slice: 2_000 }
+  Exchange(meter, Policy { terms, ring_time: 5_000, treasurers: ["rosa"] })
+}
+
+table Member | family: Name {
+  ana        | "cruz"
+  luis       | "cruz"
+  eva        | "vega"
+  noe        | "vega"
+}
+
+table Phone | number: Number | price: Price {
+  shop      | "1"            | cent_a_second
+  church    | "2"            | dime_a_minute
+  mobile    | "3"            | Price { per_minute: 1.2345, first_step: 5, step: 2 }
+  school    | "4"            | Price { per_minute: 0.0777, first_step: 1, step: 7 }
+}
+
+fn ticket(member: Member, phone: Phone) -> Ticket {
+  Ticket {
+    member: member.name,
+    family: member.family,
+    phone: phone.number,
+    price: phone.price,
+    dialed_at: Moment.epoch(),
+  }
+}
+
+fn Exchange.told(edit self, party: Str) -> List<Notice> {
+  @take_output().messages.filter(message => message.to == party).map(message => message.notice)
+}
+
+test "a phone and a member are each in one call at a time, and only the phone can answer" {
+  var exchange = new_exchange(500, 500, 3_000)
+  exchange.dial(ticket(:ana, :shop))
+  expect exchange.dial(ticket(:ana, :church)) fails :in_call
+  expect exchange.dial(ticket(:eva, :shop)) fails :busy
+  expect exchange.answer("ana") fails :no_call
+  expect exchange.answer("2") fails :no_call
+
+  exchange.answer("1")
+  expect exchange.answer("1") fails :in_call
+  expect exchange.hang_up("1", :hung_up) and not exchange.hang_up("ana", :hung_up)
+  exchange.dial(ticket(:eva, :shop))
+}
+
+test "a reservation that comes back lifts another call's warning" {
+  var exchange = new_exchange(6, 500, 3_000)
+  exchange.dial(ticket(:ana, :shop))
+  exchange.dial(Ticket { ..ticket(:eva, :church), price: cent_a_second })
+  exchange.answer("1")
+  expect exchange.told("ana") == [:connected, :warning(3_000, :pot)]
+
+  expect exchange.hang_up("eva", :hung_up)
+  exchange.tick(0)
+  expect exchange.told("ana") == [:reprieve]
+}
+
+// ## Any Sunday, as its callers see it
+
+type Small = Int where 0 <= it <= 60
+type TickCount = Int where 1 <= it <= 12
+
+type Step =
+  | dial(Member, Phone)
+  | call(Member, Phone)  // This one is answered at once.
+  | answer(Phone)
+  | hang_up(Member)
+  | drop(Phone)
+  | pass(TickCount, Tick)
+  | deposit(Small)
+  | withdraw(Small)
+  | allow(Member, Small)
+
+// What a member with a stopwatch knows of their call.
+data Watch { price: Price, answered_at: Int? = none, warned_at: Int? = none, cutoff: Int = 0 }
+
+// Books that are kept from the notices alone.
+data Witness {
+  now: Int = 0,
+  pot: Int,
+  allowances: Map<Text, Int>,
+  watches: Map<Text, Watch> = Map(),
+}
+
+// Counts the steps one at a time, as a payphone would.
+fn plain_cost(price: Price, talked: Int) -> Int {
+  var seconds: Int = price.first_step, cents = 0
+  while seconds * 1_000 < talked { seconds += price.step }
+  while cents * 60 * 100 < seconds * price.per_minute.units { cents += 1 }
+  cents
+}
+
+const promised = 3_000
+
+fn Witness.hear(edit self, output: Output) {
+  var owed = List<(Text, Int)>()
+  for message in output.messages {
+    member = Member.from_name(message.to) else continue
+    edit watch = @watches[message.to]
+    match message.notice {
+      :connected => watch.answered_at = @now
+      :reprieve => watch.warned_at = none
+      :warning(time_left, _) => {
+        expect @now + time_left >= watch.cutoff
+        watch.warned_at = watch.warned_at else @now
+        watch.cutoff = @now + time_left
+      }
+      :ended(ending) => {
+        is_cut_off = ending is :out_of_credit
+        if is_cut_off {
+          expect watch.warned_at is some(start) and watch.cutoff - start >= promised
+          expect watch.cutoff <= @now < watch.cutoff + calls.max_tick
+        }
+
+        start = watch.answered_at else continue
+        charge = plain_cost(watch.price, (if is_cut_off { watch.cutoff } else { @now }) - start)
+        owed.push((message.to, charge))
+        @pot -= charge
+        @allowances[member.family] -= charge
+      }
+      :ring(_) | :low(_, _, _) => panic("that isn't for a member")
+    }
+  }
+
+  expect output.bills.map(bill => (Text(bill.ticket.member), Int(bill.charge))) == owed
+}
+
+fn take_step(edit exchange: Exchange, edit witness: Witness, step: Step) {
+  match step {
+    :dial(member, phone) | :call(member, phone) => {
+      exchange.dial(ticket(member, phone))
+      witness.watches[member.name] = Watch { price: phone.price }
+      if step is :call(_, _) { exchange.answer(phone.number) }
+    }
+    :answer(phone) => exchange.answer(phone.number)
+    :hang_up(member) => _ = exchange.hang_up(member.name, :hung_up)
+    :drop(phone) => _ = exchange.hang_up(phone.number, :dropped)
+    :pass(count, elapsed) => for _ in 0..count {
+      exchange.tick(elapsed)
+      witness.now += elapsed
+      witness.hear(exchange.take_output())
+    }
+    :deposit(amount) => {
+      exchange.meter.deposit(amount)
+      witness.pot += amount
+    }
+    :withdraw(amount) => {
+      exchange.meter.withdraw(amount)
+      witness.pot -= amount
+    }
+    :allow(member, amount) => {
+      exchange.meter.set_allowance(member.family, amount)
+      witness.allowances[member.family] = amount
+    }
+  }
+}
+
+test "callers get their warning and pay for what they used" (
+  pot: Small,
+  cap: Small,
+  steps: List<Step>,
+) {
+  var exchange = new_exchange(pot, cap, promised)
+  var witness = Witness { pot, allowances: Map.of_pairs([("cruz", Int(cap)), ("vega", Int(cap))]) }
+  for step in steps {
+    take_step(edit exchange, edit witness, step) catch Refusal(_) {}
+    witness.hear(exchange.take_output())
+  }
+
+  // Nobody hangs up, so the money has to end the calls that are left.
+  while not exchange.meter.calls.is_empty() {
+    take_step(edit exchange, edit witness, :pass(1, 1_000))
+  }
+
+  expect witness.pot >= 0 and exchange.meter.pot.free() == witness.pot
+  for family in ["cruz", "vega"] {
+    expect witness.allowances[family] >= 0
+    expect exchange.meter.allowance(family).free() == witness.allowances[family]
+  }
+}

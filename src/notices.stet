@@ -1,0 +1,17 @@
+// What the relay tells a client without being asked.
+import ./entries { Ending }
+import ./names { Name }
+import ./pricing { Millis }
+
+// Which fund is running out.
+pub type Shortage = pot | allowance
+
+pub type Notice =
+  | ring(member: Name)
+  | connected
+  | warning(time_left: Millis, shortage: Shortage)
+  | reprieve  // More credit has come, and the warning is lifted.
+  | ended(Ending)
+  | low(shortage: Shortage, member: Name, family: Name)  // For the treasurer: a call was warned.
+
+pub data Message { to: Text, notice: Notice }
