@@ -2,9 +2,13 @@
 import json { Json }
 import tzdata
 import zone { Zone }
+import ./calls { Terms }
+import ./exchange { Policy }
 import ./names { Name, Number }
 import ./pricing { Price }
 import ./tariffs { Tariff }
+
+type Seconds = Int where 1 <= it <= 3_600
 
 pub data Config is Json {
   time_zone: Text,  // The IANA name of the zone that the tariffs' times are in.
@@ -12,6 +16,9 @@ pub data Config is Json {
   families: Map<Name, List<Name>>,  // Each family's members.
   phones: List<Number>,
   tariffs: List<Tariff>,
+  warning_seconds: Seconds = 30,
+  slice_seconds: Seconds = 10,
+  ring_seconds: Seconds = 45,
 }
 
 pub type Role = treasurer | member(family: Name) | phone
@@ -19,6 +26,7 @@ pub type Role = treasurer | member(family: Name) | phone
 pub type Association {
   pub readonly zone: Zone,
   pub readonly families: List<Name>,
+  pub readonly policy: Policy,
   roles: Map<Text, Role> = Map(),
   tariff_of_phone: Map<Number, Tariff> = Map(),
 }
@@ -38,7 +46,13 @@ pub BadConfig is Shown {
 
 pub fn Association.new(config: Config) -> Association {
   local_zone = tzdata.load(config.time_zone) else fail BadConfig.no_such_zone
-  var association = Association { zone: local_zone, families: config.families.keys() }
+  policy = Policy {
+    terms: Terms { warning: config.warning_seconds * 1_000, slice: config.slice_seconds * 1_000 },
+    ring_time: config.ring_seconds * 1_000,
+    treasurers: config.treasurers,
+  }
+
+  var association = Association { zone: local_zone, families: config.families.keys(), policy }
   for name in config.treasurers { association.enroll(name, :treasurer) }
   for family, members in config.families {
     for name in members { association.enroll(name, :member(family)) }

@@ -1,21 +1,24 @@
 // Carries out the requests of a client that has signed in.
-import shared_state
+import shared_state { Tx }
 import ./association { Association, Role }
-import ./names { Name }
+import ./calls { Ticket }
+import ./names { Name, Number }
 import ./protocol { Request }
 import ./refusal { Refusal }
-import ./relay { Live }
+import ./relay { Live, Relay }
 import ./replies
 
 table may_send(role: Role, request: Request) -> Bool {
   _                        | :ping                   => true
   :treasurer or :member(_) | :quote(_) or :status    => true
   :treasurer               | :pay(_) or :allow(_, _) => true
+  :member(_)               | :dial(_) or :hang_up    => true
+  :phone                   | :answer or :hang_up     => true
   _                        | _                       => false
 }
 
 // Returns the reply.
-pub fn run(association: Association, role: Role, request: Request) -> Text {
+pub fn run(association: Association, name: Str, role: Role, request: Request) -> Text {
   if not may_send(role, request) { fail Refusal.forbidden }
   match request {
     :ping => "OK"
@@ -23,19 +26,46 @@ pub fn run(association: Association, role: Role, request: Request) -> Text {
       price = association.price_of(number, Clock.now()) else fail Refusal.no_such_phone
       "OK {replies.price(price)}"
     }
+    :dial(number) => {
+      ticket = ticket_for(association, name, role, number)
+      change((live, tx) => live.dial(edit tx, ticket))
+      "OK {replies.price(ticket.price)}"
+    }
+    :answer => {
+      change((live, tx) => live.answer(edit tx, name))
+      "OK"
+    }
+    :hang_up => {
+      change((live, tx) => if not live.hang_up(edit tx, name, :hung_up) { fail Refusal.no_call })
+      "OK"
+    }
     :status => status(association.families_seen_by(role))
     :pay(payment) => {
-      shared_state.change(Live, (live, _) => live.pay(payment))
+      change((live, tx) => live.pay(edit tx, payment))
       "OK"
     }
     :allow(family, amount) => {
       if not association.families.has(family) { fail Refusal.no_such_family }
-      shared_state.change(Live, (live, _) => live.allow(family, amount))
+      change((live, tx) => live.allow(edit tx, family, amount))
       "OK"
     }
   }
 }
 
+// The calls under way are metered first, so they get any credit that they need before a new call.
+fn change(action: pure fn(edit Relay, edit Tx) fails Refusal uses nothing) {
+  relay.catch_up()
+  shared_state.change(Live, (live, tx) => action(edit live, edit tx))
+}
+
+fn ticket_for(association: Association, name: Str, role: Role, phone: Number) -> Ticket {
+  :member(family) = role else panic("only a member may dial")
+  now = Clock.now()
+  price = association.price_of(phone, now) else fail Refusal.no_such_phone
+  Ticket { member: Name(name), family, phone, price, dialed_at: now }
+}
+
 fn status(families: [Name]) -> Text {
-  shared_state.read(Live, live => replies.status(live.meter.value, families))
+  relay.catch_up()
+  shared_state.read(Live, live => replies.status(live.exchange.meter, families))
 }

@@ -15,7 +15,8 @@ pub type Ending =
   | hung_up
   | no_answer
   | out_of_credit
-  | dropped  // One end lost its connection.
+  | dropped      // One end lost its connection.
+  | interrupted  // The relay stopped.
 
 // The record of an answered call.
 pub data Bill { ticket: Ticket, talked: Millis, reserved: Cents, charge: Cents, ending: Ending }

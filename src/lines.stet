@@ -3,12 +3,16 @@
 import shared_state { Table, Tx, Visitor }
 import tasks
 
+const max_outbox_size = 256 << 10  // A client that falls further behind is disconnected.
 const line_changed = tasks.Notify.new()
 
 // One connection's use of a name. The id tells it from a later connection under the same name.
 pub data Session { name: Text, id: Int }
 
-data Line { session_id: Int }
+// If `is_last` is set, the connection ends after this text.
+pub data Outbox { text: Text = "", is_last: Bool = false }
+
+data Line { session_id: Int, outbox: Outbox = Outbox {} }
 
 pub type Lines { by_name: Table<Text, Line> = Table(), session_count: Int = 0 }
 
@@ -27,10 +31,28 @@ pub fn Lines.open(edit self, edit tx: Tx, name: Str) -> Session {
   Session { name, id: @session_count }
 }
 
-pub fn Lines.close(edit self, session: Session) {
-  if @is_current(session) { @by_name.remove(session.name) }
-}
+pub fn Lines.close(edit self, name: Str) { @by_name.remove(name) }
+
+pub fn Lines.is_open(self, name: Str) -> Bool { @by_name.has(name) }
 
 pub fn Lines.is_current(self, session: Session) -> Bool {
   @by_name.get(session.name)?.session_id == session.id
+}
+
+// Someone who isn't signed in isn't told.
+pub fn Lines.tell(edit self, edit tx: Tx, name: Str, notice: Str) {
+  edit line = @by_name.get_to_edit(name) else return
+  if line.outbox.is_last { return }
+  line.outbox.is_last = line.outbox.text.size + notice.size > max_outbox_size
+  line.outbox.text.add(if line.outbox.is_last { "BYE slow\n" } else { "{notice}\n" })
+  tx.wake_all(news_for(name))
+}
+
+pub fn Lines.has_news(self, session: Session) -> Bool {
+  not @is_current(session) or not @by_name.at(session.name).outbox.text.is_empty()
+}
+
+pub fn Lines.take_outbox(edit self, session: Session) -> Outbox {
+  if not @is_current(session) { return Outbox { text: "BYE replaced\n", is_last: true } }
+  replace(edit @by_name.at_to_edit(session.name).outbox, Outbox {})
 }

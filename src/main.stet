@@ -23,7 +23,7 @@ fn main() {
   options = cli.read<Options>("minutes")
   association = read_association(options.config.path())
   tokens = read_tokens(association)
-  with Live = relay.new() {
+  with Live = relay.new(association.policy) {
     has_listened = listener.serve(
       options.listen.host,
       options.listen.port,
@@ -31,6 +31,7 @@ fn main() {
       port => Console.line("listening on {options.listen.line_with_port(port)}"),
       connection => talk.handle_connection(edit connection, association, tokens),
       talk.send_goodbye,
+      background: relay.keep_time,
     )
     if not has_listened { tasks.quit(1) }
   }

@@ -1,7 +1,8 @@
 // These tests run the real main on a simulated network, disk and clock.
+import tasks
 import time
 import server/scenarios {
-  checkpoint, move_clock, send_sigterm, start, wait, write_bytes, write_file,
+  checkpoint, close, move_clock, send_sigterm, start, wait, write_bytes, write_file,
 }
 
 with scenarios
@@ -9,6 +10,7 @@ with scenarios
 const association_json = `
   {
     "time_zone": "America/Mexico_City",
+    "warning_seconds": 10, "slice_seconds": 2, "ring_seconds": 20,
     "treasurers": ["rosa"],
     "families": {"cruz": ["ana", "luis"], "vega": ["eva"]},
     "phones": ["5201", "5202", "5301"],
@@ -171,5 +173,130 @@ test "nobody else can move money, and a village phone can't see it" {
     }
 
     expect send("5201", "STATUS") == "ERR forbidden"
+  })
+}
+
+// ## Calls
+//
+// 5201 and 5202 cost a cent a second. Each send or receive takes a tenth of a second.
+
+fn open_with(pot_amount: Str, allowance: Str) {
+  sign_in(everyone)
+  expect send("rosa", "DEPOSIT {pot_amount} raffle") == "OK"
+  for family in ["cruz", "vega"] { expect send("rosa", "ALLOW {family} {allowance}") == "OK" }
+}
+
+fn dial(member: Str, phone: Str) {
+  expect send(member, "DIAL {phone}").starts_with("OK rate=")
+  expect receive(phone) == "RING {member}"
+}
+
+fn connect(member: Str, phone: Str) {
+  dial(member, phone)
+  expect send(phone, "ANSWER") == "CONNECTED\nOK"
+  expect receive(member) == "CONNECTED"
+}
+
+test "a call is charged from the answer to the hang-up" {
+  with_server(() => {
+    open_with("5", "3")
+    dial("ana", "5201")
+    wait(7s)
+    expect pot() == "POT balance=5.00 held=0.10"
+    expect send("5201", "ANSWER") == "CONNECTED\nOK"
+    wait(4.5s)
+    expect send("5201", "HANGUP") == "ENDED hung_up\nOK"
+    expect receive("ana") == "CONNECTED\nENDED hung_up"
+    expect send("ana", "STATUS").lines()[1..]
+      == ["POT balance=4.95 held=0.00", "FAMILY cruz balance=2.95 held=0.00"]
+  })
+}
+
+test "a call that isn't answered costs nothing, however it ends" {
+  with_server(() => {
+    open_with("5", "3")
+    dial("ana", "5301")
+    ending = each("no_answer", "hung_up", "dropped")
+    match ending {
+      "no_answer" => wait(20s)
+      "hung_up" => _ = send("5301", "HANGUP")
+      else => close("5301")
+    }
+
+    expect receive("ana") == "ENDED {ending}"
+    expect pot() == "POT balance=5.00 held=0.00"
+  })
+}
+
+test "a call ends when either end loses its connection" {
+  with_server(() => {
+    open_with("5", "3")
+    connect("ana", "5201")
+    (lost, other) = each(("ana", "5201"), ("5201", "ana"))
+    if each(true, false) { close(lost) } else { _ = send("again", "HELLO {token_of(lost)}") }
+    expect receive(other).lines()[0] == "ENDED dropped"
+    expect pot() == "POT balance=4.99 held=0.00"
+  })
+}
+
+test "a call that can't be placed says why" {
+  with_server(() => {
+    open_with("5", "0.15")
+    close("5301")
+    dial("ana", "5201")
+    expect send("ana", "DIAL 5202") == "ERR in_call"
+    expect send("eva", "DIAL 5201") == "ERR busy"
+    expect send("eva", "DIAL 5301") == "ERR offline"
+    expect send("eva", "DIAL 911") == "ERR no_such_phone"
+    expect send("luis", "DIAL 5202") == "ERR allowance_promised"
+    expect send("luis", "HANGUP") == "ERR no_call"
+    expect send("ana", "ANSWER") == "ERR forbidden"
+    for name in ["rosa", "5202"] { expect send(name, "DIAL 5201") == "ERR forbidden" }
+  })
+}
+
+test "everyone is warned, and has the whole warning time, before the pot runs dry" {
+  with_server(() => {
+    open_with("0.40", "3")
+    connect("ana", "5201")
+    connect("eva", "5202")
+    notice_times = tasks.map(["ana", "5201", "eva", "5202"], name => {
+      expect receive(name, 30s) == "WARNING 10 pot"
+      warned_at = checkpoint().at
+      expect receive(name, 30s).lines()[0] == "ENDED out_of_credit"
+      checkpoint().at - warned_at
+    })
+
+    expect notice_times.all(ms => 10_000 <= ms <= 11_200)
+    expect receive("rosa").lines().sorted() == ["LOW pot cruz ana", "LOW pot vega eva"]
+    expect pot() == "POT balance=0.00 held=0.00"
+    expect send("luis", "DIAL 5201") == "ERR pot_low"
+  })
+}
+
+test "a family that runs dry is warned alone, and a larger allowance lifts the warning" {
+  with_server(() => {
+    open_with("5", "0.15")
+    expect send("rosa", "ALLOW vega 3") == "OK"
+    connect("ana", "5201")
+    connect("eva", "5202")
+    expect receive("ana", 30s) == "WARNING 10 allowance"
+    expect send("rosa", "ALLOW cruz 1") == "LOW allowance cruz ana\nOK"
+    expect receive("ana", 1s) == "REPRIEVE"
+    expect receive("eva", 20s) == ""
+  })
+}
+
+test "when several dial at once, only those whose warning time is paid for get through" {
+  with_server(() => {
+    set_clock("2027-01-10T21:00:00-06:00")  // All three calls then need ten cents.
+    open_with("0.29", "3")
+    attempts = [("ana", "5201"), ("luis", "5202"), ("eva", "5301")]
+    replies = simulate(only: [], () => {
+      tasks.map(attempts, ((member, phone)) => send(member, "DIAL {phone}"))
+    })
+
+    expect replies.count(reply => reply.starts_with("OK")) == 2
+    expect replies.has("ERR pot_promised")
   })
 }

@@ -9,6 +9,9 @@ pub const max_line_size = 2_048
 pub type Request =
   | ping
   | quote(Number)
+  | dial(Number)
+  | answer
+  | hang_up
   | status
   | pay(Payment)
   | allow(family: Name, amount: Amount)
@@ -24,11 +27,15 @@ pub fn parse(line: [u8]) -> Request {
   match text.words().list() {
     ["PING"] => :ping
     ["QUOTE", number] => :quote(Number.of(number) else fail Refusal.bad)
+    ["DIAL", number] => :dial(Number.of(number) else fail Refusal.bad)
+    ["ANSWER"] => :answer
+    ["HANGUP"] => :hang_up
     ["STATUS"] => :status
     ["DEPOSIT", amount, reference] => :pay(parse_payment(:deposit, amount, reference))
     ["WITHDRAW", amount, reference] => :pay(parse_payment(:withdrawal, amount, reference))
     ["ALLOW", family, amount] => :allow(Name.of(family) else fail Refusal.bad, parse_amount(amount))
-    ["PING" | "QUOTE" | "STATUS" | "DEPOSIT" | "WITHDRAW" | "ALLOW", ..] => fail Refusal.bad
+    ["PING" | "QUOTE" | "DIAL" | "ANSWER" | "HANGUP", ..] => fail Refusal.bad
+    ["STATUS" | "DEPOSIT" | "WITHDRAW" | "ALLOW", ..] => fail Refusal.bad
     else => fail Refusal.unknown
   }
 }

@@ -15,3 +15,4 @@ pub type Refusal =
   | reference_used      // A different payment already has that reference.
   | busy                // The phone is in another call.
   | no_call             // There's no call to answer, end or speak in.
+  | offline             // The phone isn't signed in.

@@ -1,17 +1,26 @@
 // The state that all connections share. A change runs on a draft, so if it fails or panics, the
 // state stays as it was and the other connections carry on.
 import shared_state { SharedState, Table, Tx, Visitor }
-import ./entries { Amount, Payment }
+import tasks
+import ./calls { Tick, Ticket }
+import ./entries { Amount, Ending, Payment }
+import ./exchange { Exchange, Policy }
 import ./lines { Lines, Session }
 import ./meter { Meter }
 import ./names { Name, Reference }
 import ./refusal { Refusal }
+import ./replies
+
+const tick_interval = 200ms
+const call_began = tasks.Notify.new()
 
 pub shared port Live = SharedState<Relay>
 
 pub type Relay {
-  pub readonly meter: Frozen<Meter> = Frozen.of(Meter()),
-  pub readonly lines: Lines = Lines(),
+  // This is frozen so that a change that only touches the lines doesn't copy every call.
+  pub readonly exchange: Frozen<Exchange>,
+  pub lines: Lines = Lines(),
+  metered_until: MonotonicTime,
   payments: Table<Reference, Payment> = Table(),
 }
 
@@ -20,27 +29,103 @@ fn Relay.visit_tables(edit self, edit visitor: Visitor) {
   @payments.visit(edit visitor)
 }
 
-pub fn new() -> SharedState<Relay> { shared_state.new(Relay {}, Relay.visit_tables) }
+pub fn new(policy: Policy) -> SharedState<Relay> {
+  start = Relay { exchange: Frozen.of(Exchange(Meter(), policy)), metered_until: Clock.monotonic() }
+  shared_state.new(start, Relay.visit_tables)
+}
 
-pub fn Relay.sign_in(edit self, edit tx: Tx, name: Str) -> Session { @lines.open(edit tx, name) }
+// Edits the exchange, and passes on what it has to say.
+fn Relay.operate(edit self, edit tx: Tx, action: fn(edit Exchange) fails Refusal) {
+  var edited = @exchange.value
+  action(edit edited)
+  @commit(edit tx, edited)
+}
 
-pub fn Relay.sign_out(edit self, session: Session) { @lines.close(session) }
+fn Relay.commit(edit self, edit tx: Tx, take edited: Exchange) {
+  output = edited.take_output()
+  @exchange = Frozen.of(edited)
+  for message in output.messages {
+    @lines.tell(edit tx, message.to, replies.notice(message.notice))
+  }
+}
+
+// ## Time
+
+// Brings the calls' clocks up to the present. Do this before each change to a call or to the money.
+pub fn catch_up() {
+  shared_state.change(Live, (live, tx) => live.tick(edit tx, Clock.monotonic()))
+}
+
+fn Relay.tick(edit self, edit tx: Tx, now: MonotonicTime) {
+  elapsed = (now - @metered_until).ms()
+  @metered_until += Duration.from_ms(elapsed)
+  if elapsed == 0 or not @has_calls() { return }
+
+  // A longer gap means that the relay itself was frozen. Nobody could talk in that time, so it
+  // isn't charged, and doesn't use up a warning.
+  var edited = @exchange.value
+  edited.tick(Tick(min(elapsed, calls.max_tick)))
+  @commit(edit tx, edited)
+}
+
+fn Relay.has_calls(self) -> Bool { not @exchange.meter.calls.is_empty() }
+
+// Runs until it's canceled.
+pub fn keep_time() {
+  while call_began.wait_until(forever, () => shared_state.read(Live, live => live.has_calls())) {
+    if tasks.sleep(tick_interval) is not :woke { return }
+    catch_up()
+  }
+}
+
+// ## Lines and calls
+
+pub fn Relay.sign_in(edit self, edit tx: Tx, name: Str) -> Session {
+  _ = @hang_up(edit tx, name, :dropped)  // An earlier connection may still be in a call.
+  @lines.open(edit tx, name)
+}
+
+pub fn Relay.sign_out(edit self, edit tx: Tx, session: Session, ending: Ending) {
+  if not @lines.is_current(session) { return }
+  @lines.close(session.name)
+  _ = @hang_up(edit tx, session.name, ending)
+}
+
+pub fn Relay.dial(edit self, edit tx: Tx, ticket: Ticket) {
+  if not @lines.is_open(ticket.phone) { fail Refusal.offline }
+  @operate(edit tx, edited => edited.dial(ticket))
+  tx.wake_all(call_began)
+}
+
+pub fn Relay.answer(edit self, edit tx: Tx, phone: Str) {
+  @operate(edit tx, edited => edited.answer(phone))
+}
+
+// Returns false if the party isn't in a call.
+pub fn Relay.hang_up(edit self, edit tx: Tx, party: Str, ending: Ending) -> Bool {
+  var edited = @exchange.value
+  if not edited.hang_up(party, ending) { return false }
+  @commit(edit tx, edited)
+  true
+}
+
+// ## The treasurer's changes
 
 // A payment that has been made already isn't made again.
-pub fn Relay.pay(edit self, payment: Payment) {
+pub fn Relay.pay(edit self, edit tx: Tx, payment: Payment) {
   if @payments.get(payment.reference) is some(earlier) {
     if earlier != payment { fail Refusal.reference_used }
     return
   }
 
-  @meter.edit_value(meter => match payment.direction {
-    :deposit => meter.deposit(payment.amount)
-    :withdrawal => meter.withdraw(payment.amount)
+  @operate(edit tx, edited => match payment.direction {
+    :deposit => edited.meter.deposit(payment.amount)
+    :withdrawal => edited.meter.withdraw(payment.amount)
   })
 
   @payments.put(payment.reference, payment)
 }
 
-pub fn Relay.allow(edit self, family: Name, amount: Amount) {
-  @meter.edit_value(meter => meter.set_allowance(family, amount))
+pub fn Relay.allow(edit self, edit tx: Tx, family: Name, amount: Amount) {
+  @operate(edit tx, edited => edited.meter.set_allowance(family, amount))
 }

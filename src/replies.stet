@@ -2,6 +2,7 @@
 import ./association { Role }
 import ./meter { Fund, Meter }
 import ./names { Name }
+import ./notices { Notice }
 import ./pricing { Money, Price }
 
 pub fn role(given: Role) -> Text {
@@ -17,6 +18,17 @@ pub fn price(given: Price) -> Text {
 }
 
 pub fn money(cents: Int) -> Money { Money.units(cents) }
+
+pub fn notice(given: Notice) -> Text {
+  match given {
+    :ring(member) => "RING {member}"
+    :connected => "CONNECTED"
+    :warning(time_left, shortage) => "WARNING {time_left / 1_000} {shortage.name}"
+    :reprieve => "REPRIEVE"
+    :ended(ending) => "ENDED {ending.name}"
+    :low(shortage, member, family) => "LOW {shortage.name} {family} {member}"
+  }
+}
 
 pub fn status(meter: Meter, families: [Name]) -> Text {
   var text = "OK {1 + families.size}\nPOT {fund(meter.pot)}"

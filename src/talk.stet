@@ -6,6 +6,7 @@ import server/config
 import server/listener
 import ./association { Association, Role }
 import ./commands
+import ./entries { Ending }
 import ./lines { Session }
 import ./protocol
 import ./refusal { Refusal }
@@ -23,7 +24,9 @@ pub const options: listener.Options = listener.Options {
 unique type SignedIn { session: Session } cleanup sign_out(session)
 
 fn sign_out(session: Session) {
-  shared_state.change(Live, (live, _) => live.sign_out(session))
+  ending: Ending = if listener.is_stopping() { :interrupted } else { :dropped }
+  relay.catch_up()
+  shared_state.change(Live, (live, tx) => live.sign_out(edit tx, session, ending))
 }
 
 pub fn handle_connection(
@@ -38,12 +41,13 @@ pub fn handle_connection(
   }
 
   role = association.role_of(name) else panic("main checks that every token's name is listed")
-  client = SignedIn {
+  relay.catch_up()
+  signed_in = SignedIn {
     session: shared_state.change(Live, (live, tx) => live.sign_in(edit tx, name)),
   }
 
   connection.send("OK {name} {replies.role(role)}\n")
-  serve(edit connection, association, role, client.session)
+  serve(edit connection, association, role, signed_in.session)
 }
 
 fn identify(socket: net.Conn, hello: [u8], tokens: config.Tokens) -> Text {
@@ -60,26 +64,29 @@ fn serve(
   role: Role,
   session: Session,
 ) {
+  var reply = ""
   loop {
+    // The notices that came before a request, or that it caused, go out ahead of its reply.
+    outbox = shared_state.change(Live, (live, _) => live.lines.take_outbox(session))
+    if outbox.is_last { return connection.send(outbox.text) }
+    connection.send(outbox.text + reply)
+    reply = ""
+
     connection.mark_idle()
     line = connection.read_line_or(
       protocol.max_line_size,
       lines.news_for(session.name),
-      () => not is_current(session),
-    )
-    if not is_current(session) { return connection.send("BYE replaced\n") }
+      () => shared_state.read(Live, live => live.lines.has_news(session)),
+    ) else continue
 
-    request = line else continue
-    reply = commands.run(association, role, protocol.parse(request)) catch reason {
+    // A connection that was replaced during that wait mustn't act for the one that replaced it.
+    if not shared_state.read(Live, live => live.lines.is_current(session)) { continue }
+    reply = commands.run(association, session.name, role, protocol.parse(line)) catch reason {
       "ERR {reason.name}"
     }
 
-    connection.send("{reply}\n")
+    reply.add("\n")
   }
-}
-
-fn is_current(session: Session) -> Bool {
-  shared_state.read(Live, live => live.lines.is_current(session))
 }
 
 // The listener calls this whenever a connection ends, unless handle_connection returned normally.
