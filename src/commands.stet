@@ -12,8 +12,9 @@ table may_send(role: Role, request: Request) -> Bool {
   _                        | :ping                   => true
   :treasurer or :member(_) | :quote(_) or :status    => true
   :treasurer               | :pay(_) or :allow(_, _) => true
-  :member(_)               | :dial(_) or :hang_up    => true
-  :phone                   | :answer or :hang_up     => true
+  :member(_)               | :dial(_)                => true
+  :phone                   | :answer                 => true
+  :member(_) or :phone     | :say(_) or :hang_up     => true
   _                        | _                       => false
 }
 
@@ -33,6 +34,10 @@ pub fn run(association: Association, name: Str, role: Role, request: Request) ->
     }
     :answer => {
       change((live, tx) => live.answer(edit tx, name))
+      "OK"
+    }
+    :say(speech) => {
+      shared_state.change(Live, (live, tx) => live.say(edit tx, name, speech))
       "OK"
     }
     :hang_up => {

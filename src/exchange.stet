@@ -32,6 +32,13 @@ pub fn Exchange.call_of(self, party: Str) -> read Call? {
   @meter.calls.get(try Name.of(party))
 }
 
+// Who hears this party. Nobody does until the call is answered.
+pub fn Exchange.other_end(self, party: Str) -> Text? {
+  call = try @call_of(party)
+  if not call.is_answered { return none }
+  if party == call.ticket.member { call.ticket.phone } else { call.ticket.member }
+}
+
 // ## Requests
 
 pub fn Exchange.dial(edit self, ticket: Ticket) {

@@ -129,7 +129,7 @@ fn Witness.hear(edit self, output: Output) {
         @pot -= charge
         @allowances[member.family] -= charge
       }
-      :ring(_) | :low(_, _, _) => panic("that isn't for a member")
+      :ring(_) | :low(_, _, _) | :hear(_) => panic("the exchange doesn't tell a member that")
     }
   }
 

@@ -4,6 +4,11 @@ import shared_state { Table, Tx, Visitor }
 import tasks
 
 const max_outbox_size = 256 << 10  // A client that falls further behind is disconnected.
+
+// Speech is dropped long before that, so that one end can't disconnect the other by flooding it,
+// or queue much ahead of a warning.
+const max_speech_backlog = 16 << 10
+
 const line_changed = tasks.Notify.new()
 
 // One connection's use of a name. The id tells it from a later connection under the same name.
@@ -46,6 +51,10 @@ pub fn Lines.tell(edit self, edit tx: Tx, name: Str, notice: Str) {
   line.outbox.is_last = line.outbox.text.size + notice.size > max_outbox_size
   line.outbox.text.add(if line.outbox.is_last { "BYE slow\n" } else { "{notice}\n" })
   tx.wake_all(news_for(name))
+}
+
+pub fn Lines.has_room_for_speech(self, name: Str) -> Bool {
+  @by_name.at(name).outbox.text.size < max_speech_backlog
 }
 
 pub fn Lines.has_news(self, session: Session) -> Bool {

@@ -300,3 +300,35 @@ test "when several dial at once, only those whose warning time is paid for get t
     expect replies.has("ERR pot_promised")
   })
 }
+
+// ## Speech
+
+test "only the other end hears, and only while the call is connected" {
+  with_server(() => {
+    open_with("5", "3")
+    connect("eva", "5202")
+    dial("ana", "5201")
+    for name in ["ana", "5201"] { expect send(name, "SAY for free") == "ERR no_call" }
+
+    expect send("5201", "ANSWER\nSAY ¿Bueno?") == "CONNECTED\nOK\nOK"
+    expect send("ana", "SAY Hola,  mamá") == "CONNECTED\nHEAR ¿Bueno?\nOK"
+    expect send("ana", "SAY \rENDED hung_up") == "ERR bad"
+    expect receive("5201") == "HEAR Hola,  mamá"
+    for name in everyone { expect receive(name) == "" }
+
+    expect send("5201", "HANGUP\nSAY one more thing") == "ENDED hung_up\nOK\nERR no_call"
+  })
+}
+
+test "a phone that's flooded loses speech, but keeps its line and gets its warning" {
+  with_server(() => {
+    open_with("0.20", "3")
+    connect("ana", "5201")
+    frame = "SAY {"x".repeat(2_000)}"
+    answers = List.filled_by(60, _ => send("ana", frame))
+    expect answers[0] == "OK" and answers[59] == "ERR congested"
+
+    expect receive("ana", 30s) == "WARNING 10 pot"
+    expect receive("5201").ends_with("x\nWARNING 10 pot")
+  })
+}

@@ -9,6 +9,7 @@ pub type Shortage = pot | allowance
 pub type Notice =
   | ring(member: Name)
   | connected
+  | hear(speech: Text)
   | warning(time_left: Millis, shortage: Shortage)
   | reprieve  // More credit has come, and the warning is lifted.
   | ended(Ending)

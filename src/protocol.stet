@@ -11,6 +11,7 @@ pub type Request =
   | quote(Number)
   | dial(Number)
   | answer
+  | say(speech: Text)
   | hang_up
   | status
   | pay(Payment)
@@ -24,6 +25,7 @@ pub fn parse_hello(line: [u8]) -> Text {
 
 pub fn parse(line: [u8]) -> Request {
   text = line.utf8() else fail Refusal.unknown
+  if text.strip_prefix("SAY ") is some(speech) { return :say(parse_speech(speech)) }
   match text.words().list() {
     ["PING"] => :ping
     ["QUOTE", number] => :quote(Number.of(number) else fail Refusal.bad)
@@ -34,10 +36,16 @@ pub fn parse(line: [u8]) -> Request {
     ["DEPOSIT", amount, reference] => :pay(parse_payment(:deposit, amount, reference))
     ["WITHDRAW", amount, reference] => :pay(parse_payment(:withdrawal, amount, reference))
     ["ALLOW", family, amount] => :allow(Name.of(family) else fail Refusal.bad, parse_amount(amount))
-    ["PING" | "QUOTE" | "DIAL" | "ANSWER" | "HANGUP", ..] => fail Refusal.bad
+    ["PING" | "QUOTE" | "DIAL" | "ANSWER" | "SAY" | "HANGUP", ..] => fail Refusal.bad
     ["STATUS" | "DEPOSIT" | "WITHDRAW" | "ALLOW", ..] => fail Refusal.bad
     else => fail Refusal.unknown
   }
+}
+
+// With a control character, such as CR, speech could pass for a line from the relay.
+fn parse_speech(text: Str) -> Text {
+  if text.is_empty() or text.char_list().any(c => c.is_unsafe_to_print()) { fail Refusal.bad }
+  text
 }
 
 fn parse_payment(direction: Direction, amount: Str, reference: Str) -> Payment {

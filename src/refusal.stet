@@ -16,3 +16,4 @@ pub type Refusal =
   | busy                // The phone is in another call.
   | no_call             // There's no call to answer, end or speak in.
   | offline             // The phone isn't signed in.
+  | congested           // The other end isn't keeping up, so this speech was dropped.

@@ -101,6 +101,12 @@ pub fn Relay.answer(edit self, edit tx: Tx, phone: Str) {
   @operate(edit tx, edited => edited.answer(phone))
 }
 
+pub fn Relay.say(edit self, edit tx: Tx, party: Str, speech: Str) {
+  hearer = @exchange.other_end(party) else fail Refusal.no_call
+  if not @lines.has_room_for_speech(hearer) { fail Refusal.congested }
+  @lines.tell(edit tx, hearer, replies.notice(:hear(speech)))
+}
+
 // Returns false if the party isn't in a call.
 pub fn Relay.hang_up(edit self, edit tx: Tx, party: Str, ending: Ending) -> Bool {
   var edited = @exchange.value

@@ -23,6 +23,7 @@ pub fn notice(given: Notice) -> Text {
   match given {
     :ring(member) => "RING {member}"
     :connected => "CONNECTED"
+    :hear(speech) => "HEAR {speech}"
     :warning(time_left, shortage) => "WARNING {time_left / 1_000} {shortage.name}"
     :reprieve => "REPRIEVE"
     :ended(ending) => "ENDED {ending.name}"
