@@ -31,3 +31,23 @@ pub fn Bill.of(call: Call, ending: Ending) -> Bill {
     ending,
   }
 }
+
+pub type Item =
+  | payment(treasurer: Name, payment: Payment)
+  | allowance(treasurer: Name, family: Name, amount: Amount)
+  | call(Bill)
+
+pub fn Item.change_to_pot(self) -> Int {
+  match self {
+    :payment(_, payment) => if payment.direction is :deposit {
+      payment.amount
+    } else {
+      -payment.amount
+    }
+    :allowance(_, _, _) => 0
+    :call(bill) => -bill.charge
+  }
+}
+
+// Entries are numbered from 1, in the order that they happened.
+pub data Entry { number: Int, at: Moment, item: Item }

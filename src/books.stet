@@ -1,0 +1,103 @@
+// What's saved on disk. The relay meters calls in memory, so that no warning waits for the disk,
+// and the books follow it a batch at a time. Each batch is the relay at one instant, so a crash
+// goes back to a state that the relay really was in.
+import server/saved_state
+import server/store
+import ./entries { Bill, Entry, Item, Payment }
+import ./meter { Meter }
+import ./names { Name }
+import ./pricing { Cents }
+
+// The calls that were under way at a moment, each with its bill if the relay never got further.
+pub data Checkpoint { at: Moment = Moment.epoch(), open_calls: List<Bill> = [] }
+
+pub data Batch {
+  entries: List<Entry>,  // All that aren't known to be saved.
+  last_number: Int,
+  pot: Cents,  // The relay's balance after them.
+  checkpoint: Checkpoint,
+}
+
+data Allowance { balance: Cents }
+
+pub type Books {
+  pub readonly pot: Cents = 0,
+  pub readonly last_number: Int = 0,
+  pub readonly entries: store.Table<(Moment, Int), Item> = store.Table(),  // By time and number.
+  allowances: store.Table<Name, Allowance> = store.Table(),
+  checkpoint: Checkpoint = Checkpoint {},
+}
+
+pub Books is store.Tables
+
+pub const database = saved_state.Database<Books>.new()
+
+pub Books is saved_state.Stored {
+  // This runs after every change, and nothing is saved if a rule is broken.
+  fn rules(before: Books, after: Books, edit tx: saved_state.Tx) {
+    entries_are_fixed = after.entries.all_old_rows(before.entries, _ => false)
+    tx.guard_rule("an entry is never changed or removed", entries_are_fixed)
+
+    entered = after.entries.total_change(before.entries, item => item.change_to_pot())
+    tx.guard_rule("the pot is the sum of the entries", entered == i128(after.pot) - before.pot)
+  }
+}
+
+pub fn Books.new() -> Books { Books {} }
+
+// A save that seemed to fail may have worked, or may yet, so a batch can come twice or come late.
+pub fn Books.record(edit self, batch: Batch) {
+  if batch.last_number < @last_number { return }
+  for entry in batch.entries {
+    if entry.number > @last_number { @post(entry) }
+  }
+
+  if @pot != batch.pot { panic("the books and the relay disagree about the pot") }
+  @checkpoint = batch.checkpoint
+}
+
+// After a crash, this charges each call that was cut off for the talk that's known to have
+// happened.
+pub fn Books.close_open_calls(edit self) {
+  Checkpoint { at, open_calls } = replace(edit @checkpoint, Checkpoint {})
+  for bill in open_calls {
+    @post(Entry { number: @last_number + 1, at, item: :call(bill) })
+  }
+}
+
+fn Books.post(edit self, entry: Entry) {
+  require entry.number == @last_number + 1
+
+  @last_number = entry.number
+  @entries.insert((entry.at, entry.number), entry.item)
+  @pot += entry.item.change_to_pot()
+  match entry.item {
+    :payment(_, _) => {}
+    :allowance(_, family, amount) => @allowances.put(family, Allowance { balance: amount })
+    :call(bill) => {
+      left = @allowances.get(bill.ticket.family)?.balance else 0
+      @allowances.put(bill.ticket.family, Allowance { balance: left - bill.charge })
+    }
+  }
+}
+
+// ## What a relay starts from
+
+pub fn Books.meter(self) -> Meter {
+  var restored = Meter()
+  restored.deposit(@pot)
+  for row in @allowances.all() {
+    restored.set_allowance(row.key(), row.value().balance) catch _ { panic("nothing is held yet") }
+  }
+
+  restored
+}
+
+pub fn Books.payments(self) -> List<Payment> {
+  var found = List<Payment>()
+  for row in @entries.all() {
+    if row.value() is :payment(_, payment) { found.push(payment) }
+  }
+
+  found
+}

@@ -1,0 +1,54 @@
+import ./samples { cent_a_second, ticket_for }
+
+fn bill_for(charge: Cents) -> Bill {
+  ticket = ticket_for("ana", "cruz", cent_a_second)
+  Bill { ticket, talked: charge * 1_000, reserved: charge + 30, charge, ending: :interrupted }
+}
+
+const raffle: Payment = Payment { direction: :deposit, reference: "raffle", amount: 500 }
+
+fn batch_of(items: List<Item>, pot: Cents, open_calls: List<Bill>) -> Batch {
+  at = Moment.epoch()
+  entries = List.filled_by(items.size, i => Entry { number: i + 1, at, item: items[i] })
+  Batch { entries, last_number: items.size, pot, checkpoint: Checkpoint { at, open_calls } }
+}
+
+const opening: List<Item> = [:payment("rosa", raffle), :allowance("rosa", "cruz", 100)]
+
+fn during_the_call() -> Batch { batch_of(opening, 500, [bill_for(7)]) }
+
+fn after_the_call() -> Batch { batch_of(opening + [Item.call(bill_for(9))], 491, []) }
+
+test "a call that a crash cut off is charged up to its checkpoint, once" {
+  var saved = Books()
+  saved.record(during_the_call())
+  for _ in 0..2 { saved.close_open_calls() }
+
+  expect saved.meter().pot.free() == 493
+  expect saved.meter().allowance("cruz").free() == 93
+  expect saved.payments() == [raffle]
+}
+
+test "a batch that's repeated or late charges nobody twice" {
+  var saved = Books()
+  for batch in [during_the_call(), after_the_call(), after_the_call(), during_the_call()] {
+    saved.record(batch)
+  }
+
+  saved.close_open_calls()
+  expect (saved.pot, saved.entries.size()) == (491, 3)
+}
+
+test "the rules refuse money without an entry, and an entry that's rewritten" {
+  var before = Books()
+  before.record(after_the_call())
+  var after = copy before, tx = saved_state.fake_tx("", Moment.epoch())
+  if each(true, false) {
+    after.pot += 1
+  } else {
+    after.entries.put((Moment.epoch(), 2), :allowance("rosa", "cruz", 1))
+  }
+
+  saved_state.run_rules(before, after, edit tx)
+  expect tx.broken_rule is not none
+}
