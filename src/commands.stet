@@ -1,6 +1,8 @@
 // Carries out the requests of a client that has signed in.
+import clock
 import shared_state { Tx }
 import ./association { Association, Role }
+import ./bookkeeper
 import ./calls { Ticket }
 import ./names { Name, Number }
 import ./protocol { Request }
@@ -46,19 +48,23 @@ pub fn run(association: Association, name: Str, role: Role, request: Request) ->
     }
     :status => status(association.families_seen_by(role))
     :pay(payment) => {
-      change((live, tx) => live.pay(edit tx, payment))
+      change((live, tx) => live.pay(edit tx, Name(name), payment))
+      bookkeeper.wait_until_saved()
       "OK"
     }
     :allow(family, amount) => {
       if not association.families.has(family) { fail Refusal.no_such_family }
-      change((live, tx) => live.allow(edit tx, family, amount))
+      change((live, tx) => live.allow(edit tx, Name(name), family, amount))
+      bookkeeper.wait_until_saved()
       "OK"
     }
   }
 }
 
 // The calls under way are metered first, so they get any credit that they need before a new call.
-fn change(action: pure fn(edit Relay, edit Tx) fails Refusal uses nothing) {
+fn change(
+  action: pure fn(edit Relay, edit Tx) fails Refusal uses nothing allowing clock.Rerunnable,
+) {
   relay.catch_up()
   shared_state.change(Live, (live, tx) => action(edit live, edit tx))
 }

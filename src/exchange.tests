@@ -129,7 +129,8 @@ fn Witness.hear(edit self, output: Output) {
         @pot -= charge
         @allowances[member.family] -= charge
       }
-      :ring(_) | :low(_, _, _) | :hear(_) => panic("the exchange doesn't tell a member that")
+      :ring(_) | :low(_, _, _) | :hear(_) | :charged(_) =>
+        panic("the exchange doesn't tell a member that")
     }
   }
 

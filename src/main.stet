@@ -1,4 +1,4 @@
-// TOKENS=name:token,… minutes --listen HOST:PORT --config FILE
+// TOKENS=name:token,… minutes --listen HOST:PORT --config FILE --data DIR
 //
 // A call relay that meters simultaneous calls against one prepaid pot. README.md has the protocol.
 import cli
@@ -8,32 +8,45 @@ import system
 import tasks
 import server/config
 import server/listener
+import server/saved_state
 import ./association { Association, Config }
+import ./bookkeeper
+import ./books { database }
 import ./relay { Live }
 import ./talk
 
 data Options is cli.Cli {
   listen: net.Address,  // where phones and the treasurer connect
   config: cli.File,     // the association's families, phones and tariffs, in JSON
+  data: cli.File,       // the folder that holds the books
 }
 
-// The exit code is 2 for a bad setting, and 1 for any other failure.
+// The exit code is 2 for a bad setting, 3 if the data is in use, 4 if it's damaged, and 1 for any
+// other failure.
 fn main() {
   system.private_file_modes()  // so that this machine's other users can't read what it saves
   options = cli.read<Options>("minutes")
   association = read_association(options.config.path())
   tokens = read_tokens(association)
-  with Live = relay.new(association.policy) {
+  with saved_state.Store = database.open_in(options.data.path(), saved_state.Options {}) {
+    database.upkeep().run(() => run_relay(options.listen, association, tokens))
+  }
+}
+
+fn run_relay(address: net.Address, association: Association, tokens: config.Tokens) {
+  bookkeeper.recover()
+  with Live = relay.new(database.state(), association.policy) {
     has_listened = listener.serve(
-      options.listen.host,
-      options.listen.port,
+      address.host,
+      address.port,
       talk.options,
-      port => Console.line("listening on {options.listen.line_with_port(port)}"),
+      port => Console.line("listening on {address.line_with_port(port)}"),
       connection => talk.handle_connection(edit connection, association, tokens),
       talk.send_goodbye,
-      background: relay.keep_time,
+      background: () => _ = tasks.all(relay.keep_time, bookkeeper.keep_books),
     )
     if not has_listened { tasks.quit(1) }
+    bookkeeper.save()  // The shutdown has ended the calls that were under way.
   }
 }
 

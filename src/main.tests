@@ -2,7 +2,8 @@
 import tasks
 import time
 import server/scenarios {
-  checkpoint, close, move_clock, send_sigterm, start, wait, write_bytes, write_file,
+  checkpoint, close, move_clock, power_loss, send_sigterm, set_disk_fault, start, wait, write_bytes,
+  write_file,
 }
 
 with scenarios
@@ -31,7 +32,15 @@ fn with_server(scenario: fn()) {
   tokens = "TOKENS={everyone.map(name => "{name}:{token_of(name)}").join(",")}"
   scenarios.run(
     main,
-    settings: ["--listen", "127.0.0.1:8090", "--config", "association.json", tokens],
+    settings: [
+      "--listen",
+      "127.0.0.1:8090",
+      "--config",
+      "association.json",
+      "--data",
+      "data",
+      tokens,
+    ],
     files: [("association.json", association_json)],
     scenario,
   )
@@ -206,7 +215,12 @@ test "a call is charged from the answer to the hang-up" {
     expect send("5201", "ANSWER") == "CONNECTED\nOK"
     wait(4.5s)
     expect send("5201", "HANGUP") == "ENDED hung_up\nOK"
-    expect receive("ana") == "CONNECTED\nENDED hung_up"
+
+    // A scene's steps run a few milliseconds late, so the last two digits of the time can't be
+    // known.
+    heard = receive("ana")
+    expect heard.starts_with("CONNECTED\nENDED hung_up\nCHARGED 5201 talked=4.6")
+    expect heard.ends_with(" billed=5 charge=0.05 returned=0.11")
     expect send("ana", "STATUS").lines()[1..]
       == ["POT balance=4.95 held=0.00", "FAMILY cruz balance=2.95 held=0.00"]
   })
@@ -330,5 +344,83 @@ test "a phone that's flooded loses speech, but keeps its line and gets its warni
 
     expect receive("ana", 30s) == "WARNING 10 pot"
     expect receive("5201").ends_with("x\nWARNING 10 pot")
+  })
+}
+
+// ## Restarts and a bad disk
+
+fn reconnect_treasurer() {
+  close("rosa")
+  sign_in(["rosa"])
+}
+
+test "a power failure keeps what was confirmed, and charges an open call no more than it talked" {
+  with_server(() => {
+    open_with("5", "3")
+    dial("eva", "5202")
+    connect("ana", "5201")
+    wait(9s)
+    power_loss()
+    wait(1h)
+    start([])
+
+    reconnect_treasurer()
+    expect send("rosa", "DEPOSIT 5 raffle") == "OK"
+    expect send("rosa", "STATUS").lines()[1..] == [
+      "POT balance=4.92 held=0.00",
+      "FAMILY cruz balance=2.92 held=0.00",
+      "FAMILY vega balance=3.00 held=0.00",
+    ]
+  })
+}
+
+test "a shutdown ends each call, and charges it exactly" {
+  with_server(() => {
+    open_with("5", "3")
+    connect("ana", "5201")
+    wait(3.3s)
+    send_sigterm()
+    expect receive("ana").ends_with("BYE shutdown")
+    start([])
+    reconnect_treasurer()
+    expect pot() == "POT balance=4.96 held=0.00"
+  })
+}
+
+test "while the disk is full, a call is still warned and cut off, and nothing new begins" {
+  with_server(() => {
+    open_with("0.25", "3")
+    connect("ana", "5201")
+    set_disk_fault(:full)
+    expect send("rosa", "ALLOW vega 1") == "ERR unsaved"
+    expect send("rosa", "DEPOSIT 5 dance") == "ERR down"
+    expect send("eva", "DIAL 5202") == "ERR down"
+    expect receive("ana", 30s) == "WARNING 10 pot"
+    expect receive("ana", 30s) == "ENDED out_of_credit"
+
+    set_disk_fault(:ok)
+    expect receive("ana", 30s) == "CHARGED 5201 talked=25.000 billed=25 charge=0.25 returned=0.00"
+    expect send("rosa", "DEPOSIT 5 dance").ends_with("OK")
+  })
+}
+
+// This runs many times, with a crash, a power loss or a disk fault at each write in turn.
+test "whatever fails, a deposit counts once, a call is charged once, and nothing stays held" {
+  with_server(() => {
+    set_clock("2027-01-10T21:00:00-06:00")  // The first 30 seconds then cost ten cents.
+    open_with("5", "3")
+    connect("ana", "5301")
+    wait(3s)
+    deposit = simulate(() => {
+      _ = send("ana", "HANGUP")
+      send("rosa", "DEPOSIT 1 dance")
+    })
+
+    wait(10s)
+    power_loss()
+    start([])
+    reconnect_treasurer()
+    if deposit != "OK" { expect send("rosa", "DEPOSIT 1 dance") == "OK" }
+    expect pot() == "POT balance=5.90 held=0.00"
   })
 }

@@ -1,5 +1,5 @@
 // What the relay tells a client without being asked.
-import ./entries { Ending }
+import ./entries { Bill, Ending }
 import ./names { Name }
 import ./pricing { Millis }
 
@@ -13,6 +13,7 @@ pub type Notice =
   | warning(time_left: Millis, shortage: Shortage)
   | reprieve  // More credit has come, and the warning is lifted.
   | ended(Ending)
+  | charged(Bill)                                        // For the member: the bill is on disk.
   | low(shortage: Shortage, member: Name, family: Name)  // For the treasurer: a call was warned.
 
 pub data Message { to: Text, notice: Notice }

@@ -2,11 +2,12 @@
 // state stays as it was and the other connections carry on.
 import shared_state { SharedState, Table, Tx, Visitor }
 import tasks
+import ./books { Batch, Books, Checkpoint }
 import ./calls { Tick, Ticket }
-import ./entries { Amount, Ending, Payment }
+import ./entries { Amount, Bill, Ending, Payment }
 import ./exchange { Exchange, Policy }
+import ./journal { Journal }
 import ./lines { Lines, Session }
-import ./meter { Meter }
 import ./names { Name, Reference }
 import ./refusal { Refusal }
 import ./replies
@@ -20,17 +21,25 @@ pub type Relay {
   // This is frozen so that a change that only touches the lines doesn't copy every call.
   pub readonly exchange: Frozen<Exchange>,
   pub lines: Lines = Lines(),
+  pub readonly journal: Journal,
   metered_until: MonotonicTime,
   payments: Table<Reference, Payment> = Table(),
 }
 
 fn Relay.visit_tables(edit self, edit visitor: Visitor) {
   @lines.visit_tables(edit visitor)
+  @journal.visit_tables(edit visitor)
   @payments.visit(edit visitor)
 }
 
-pub fn new(policy: Policy) -> SharedState<Relay> {
-  start = Relay { exchange: Frozen.of(Exchange(Meter(), policy)), metered_until: Clock.monotonic() }
+pub fn new(saved: Books, policy: Policy) -> SharedState<Relay> {
+  var start = Relay {
+    exchange: Frozen.of(Exchange(saved.meter(), policy)),
+    journal: Journal(saved.last_number),
+    metered_until: Clock.monotonic(),
+  }
+
+  for payment in saved.payments() { start.payments.put(payment.reference, payment) }
   shared_state.new(start, Relay.visit_tables)
 }
 
@@ -44,6 +53,7 @@ fn Relay.operate(edit self, edit tx: Tx, action: fn(edit Exchange) fails Refusal
 fn Relay.commit(edit self, edit tx: Tx, take edited: Exchange) {
   output = edited.take_output()
   @exchange = Frozen.of(edited)
+  for bill in output.bills { @journal.add(edit tx, Clock.now(), :call(bill)) }
   for message in output.messages {
     @lines.tell(edit tx, message.to, replies.notice(message.notice))
   }
@@ -68,7 +78,7 @@ fn Relay.tick(edit self, edit tx: Tx, now: MonotonicTime) {
   @commit(edit tx, edited)
 }
 
-fn Relay.has_calls(self) -> Bool { not @exchange.meter.calls.is_empty() }
+pub fn Relay.has_calls(self) -> Bool { not @exchange.meter.calls.is_empty() }
 
 // Runs until it's canceled.
 pub fn keep_time() {
@@ -92,6 +102,7 @@ pub fn Relay.sign_out(edit self, edit tx: Tx, session: Session, ending: Ending) 
 }
 
 pub fn Relay.dial(edit self, edit tx: Tx, ticket: Ticket) {
+  @check_books_are_up()
   if not @lines.is_open(ticket.phone) { fail Refusal.offline }
   @operate(edit tx, edited => edited.dial(ticket))
   tx.wake_all(call_began)
@@ -118,20 +129,49 @@ pub fn Relay.hang_up(edit self, edit tx: Tx, party: Str, ending: Ending) -> Bool
 // ## The treasurer's changes
 
 // A payment that has been made already isn't made again.
-pub fn Relay.pay(edit self, edit tx: Tx, payment: Payment) {
+pub fn Relay.pay(edit self, edit tx: Tx, treasurer: Name, payment: Payment) {
   if @payments.get(payment.reference) is some(earlier) {
     if earlier != payment { fail Refusal.reference_used }
     return
   }
 
+  @check_books_are_up()
   @operate(edit tx, edited => match payment.direction {
     :deposit => edited.meter.deposit(payment.amount)
     :withdrawal => edited.meter.withdraw(payment.amount)
   })
 
   @payments.put(payment.reference, payment)
+  @journal.add(edit tx, Clock.now(), :payment(treasurer, payment))
 }
 
-pub fn Relay.allow(edit self, edit tx: Tx, family: Name, amount: Amount) {
+pub fn Relay.allow(edit self, edit tx: Tx, treasurer: Name, family: Name, amount: Amount) {
+  @check_books_are_up()
   @operate(edit tx, edited => edited.meter.set_allowance(family, amount))
+  @journal.add(edit tx, Clock.now(), :allowance(treasurer, family, amount))
+}
+
+// ## Saving
+
+// While nothing can be saved, calls go on and can end, but nothing new begins.
+fn Relay.check_books_are_up(self) {
+  if @journal.is_stalled(Clock.monotonic()) { fail Refusal.down }
+}
+
+pub fn Relay.begin_save(edit self) -> Batch {
+  answered = @exchange.meter.calls.values().filter(call => call.is_answered)
+  open_calls = answered.map(call => Bill.of(call, :interrupted))
+  Batch {
+    entries: @journal.begin_save(Clock.monotonic()),
+    last_number: @journal.last_number,
+    pot: @exchange.meter.pot.balance,
+    checkpoint: Checkpoint { at: Clock.now(), open_calls },
+  }
+}
+
+pub fn Relay.finish_save(edit self, edit tx: Tx, through: Int) {
+  for entry in @journal.finish_save(edit tx, through) {
+    :call(bill) = entry.item else continue
+    @lines.tell(edit tx, bill.ticket.member, replies.notice(:charged(bill)))
+  }
 }

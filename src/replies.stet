@@ -1,5 +1,6 @@
 // Writes the lines that clients are sent. README.md describes them.
 import ./association { Role }
+import ./entries { Bill }
 import ./meter { Fund, Meter }
 import ./names { Name }
 import ./notices { Notice }
@@ -27,8 +28,15 @@ pub fn notice(given: Notice) -> Text {
     :warning(time_left, shortage) => "WARNING {time_left / 1_000} {shortage.name}"
     :reprieve => "REPRIEVE"
     :ended(ending) => "ENDED {ending.name}"
+    :charged(bill) => "CHARGED {bill.ticket.phone} {charge(bill)}"
     :low(shortage, member, family) => "LOW {shortage.name} {family} {member}"
   }
+}
+
+pub fn charge(bill: Bill) -> Text {
+  talked = "{bill.talked / 1_000}.{(bill.talked % 1_000).zero_pad(3)}"
+  seconds = "talked={talked} billed={bill.ticket.price.billed_seconds(bill.talked)}"
+  "{seconds} charge={money(bill.charge)} returned={money(bill.reserved - bill.charge)}"
 }
 
 pub fn status(meter: Meter, families: [Name]) -> Text {

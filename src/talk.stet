@@ -71,6 +71,7 @@ fn serve(
     if outbox.is_last { return connection.send(outbox.text) }
     connection.send(outbox.text + reply)
     reply = ""
+    if role is :treasurer { connection.flush() }  // Their next request may wait for the disk.
 
     connection.mark_idle()
     line = connection.read_line_or(

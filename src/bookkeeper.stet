@@ -1,0 +1,49 @@
+// Carries the relay's entries and checkpoints to the books.
+import shared_state
+import tasks
+import server/rules
+import ./books { database }
+import ./journal
+import ./refusal { Refusal }
+import ./relay { Live }
+
+const checkpoint_interval = 2s  // A crash forgets about this much of each call, which is then free.
+const retry_interval = 1s
+
+// Do this before the relay starts.
+pub fn recover() {
+  database.change(rules.no_caller(), (saved, _) => saved.close_open_calls())
+}
+
+// Runs until it's canceled.
+pub fn keep_books() {
+  while not tasks.is_canceled() {
+    has_entries = journal.changed.wait_until(checkpoint_interval, () => {
+      shared_state.read(Live, live => live.journal.needs_saving())
+    })
+
+    if not has_entries and not shared_state.read(Live, live => live.has_calls()) { continue }
+
+    save() catch e {
+      if tasks.is_canceled() { return }
+      Log.line("can't save the books: {e}")
+      _ = tasks.sleep(retry_interval)
+    }
+  }
+}
+
+pub fn save() {
+  batch = shared_state.change(Live, (live, _) => live.begin_save())
+  database.change(rules.no_caller(), (saved, _) => saved.record(batch))
+  shared_state.change(Live, (live, tx) => live.finish_save(edit tx, batch.last_number))
+}
+
+// Waits until all that has happened so far is on disk.
+pub fn wait_until_saved() {
+  number = shared_state.read(Live, live => live.journal.last_number)
+  is_saved = journal.changed.wait_until(journal.max_save_time, () => {
+    shared_state.read(Live, live => live.journal.has_saved(number))
+  })
+
+  if not is_saved { fail Refusal.unsaved }
+}
