@@ -9,21 +9,25 @@ import ./protocol { Request }
 import ./refusal { Refusal }
 import ./relay { Live, Relay }
 import ./replies
+import ./statement { Period }
 
 table may_send(role: Role, request: Request) -> Bool {
   _                        | :ping                   => true
   :treasurer or :member(_) | :quote(_) or :status    => true
   :treasurer               | :pay(_) or :allow(_, _) => true
+  :treasurer               | :statement(_, _)        => true
   :member(_)               | :dial(_)                => true
   :phone                   | :answer                 => true
   :member(_) or :phone     | :say(_) or :hang_up     => true
   _                        | _                       => false
 }
 
-// Returns the reply.
-pub fn run(association: Association, name: Str, role: Role, request: Request) -> Text {
+// A statement may be too long to hold as one text.
+pub type Reply = text(Text) | statement(Period)
+
+pub fn run(association: Association, name: Str, role: Role, request: Request) -> Reply {
   if not may_send(role, request) { fail Refusal.forbidden }
-  match request {
+  text = match request {
     :ping => "OK"
     :quote(number) => {
       price = association.price_of(number, Clock.now()) else fail Refusal.no_such_phone
@@ -58,7 +62,10 @@ pub fn run(association: Association, name: Str, role: Role, request: Request) ->
       bookkeeper.wait_until_saved()
       "OK"
     }
+    :statement(first, last) => return :statement(Period.of_days(first, last, association.zone))
   }
+
+  :text(text)
 }
 
 // The calls under way are metered first, so they get any credit that they need before a new call.

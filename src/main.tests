@@ -174,10 +174,15 @@ test "a payment that's sent twice counts once" {
   })
 }
 
-test "nobody else can move money, and a village phone can't see it" {
+test "nobody else can move money or read the statement, and a village phone sees no balance" {
   with_server(() => {
     sign_in(["ana", "5201"])
-    for request in ["DEPOSIT 5 a", "WITHDRAW 5 a", "ALLOW cruz 5"] {
+    for request in [
+      "DEPOSIT 5 a",
+      "WITHDRAW 5 a",
+      "ALLOW cruz 5",
+      "STATEMENT 2027-01-01 2027-01-31",
+    ] {
       for name in ["ana", "5201"] { expect send(name, request) == "ERR forbidden" }
     }
 
@@ -344,6 +349,28 @@ test "a phone that's flooded loses speech, but keeps its line and gets its warni
 
     expect receive("ana", 30s) == "WARNING 10 pot"
     expect receive("5201").ends_with("x\nWARNING 10 pot")
+  })
+}
+
+// ## The statement
+
+test "the statement itemizes an answered call at the rate that it was quoted" {
+  with_server(() => {
+    set_clock("2027-01-10T19:59:50-06:00")
+    open_with("5", "3")
+    dial("eva", "5201")
+    connect("ana", "5301")
+    wait(40s)  // The cheaper band begins meanwhile.
+    _ = send("ana", "HANGUP")
+
+    listed = send("rosa", "STATEMENT 2027-01-10 2027-01-10").lines()
+    expect listed.map(line => line.cut(' ').0)
+      == ["OK", "OPENING", "DEPOSIT", "ALLOWANCE", "ALLOWANCE", "CALL", "TOTAL", "CLOSING"]
+    expect listed[2]
+      == "DEPOSIT 1 2027-01-10T19:59:50-06:00 by=rosa amount=5.00 reference=raffle pot=5.00"
+    expect listed[5].contains(" rate=0.4000 steps=30/6 talked=40.")
+    expect listed[5].ends_with(" billed=42 charge=0.28 returned=0.08 ended=hung_up pot=4.72")
+    expect send("rosa", "STATEMENT 2027-01-10 2027-02-30") == "ERR bad"
   })
 }
 

@@ -1,4 +1,5 @@
 // Reads the lines that clients send. README.md describes them.
+import time { Date }
 import ./entries { Amount, Direction, Payment }
 import ./names { Name, Number, Reference }
 import ./pricing { Money }
@@ -16,6 +17,7 @@ pub type Request =
   | status
   | pay(Payment)
   | allow(family: Name, amount: Amount)
+  | statement(first: Date, last: Date)
 
 // Returns the token from a connection's first line.
 pub fn parse_hello(line: [u8]) -> Text {
@@ -36,8 +38,9 @@ pub fn parse(line: [u8]) -> Request {
     ["DEPOSIT", amount, reference] => :pay(parse_payment(:deposit, amount, reference))
     ["WITHDRAW", amount, reference] => :pay(parse_payment(:withdrawal, amount, reference))
     ["ALLOW", family, amount] => :allow(Name.of(family) else fail Refusal.bad, parse_amount(amount))
+    ["STATEMENT", first, last] => :statement(parse_date(first), parse_date(last))
     ["PING" | "QUOTE" | "DIAL" | "ANSWER" | "SAY" | "HANGUP", ..] => fail Refusal.bad
-    ["STATUS" | "DEPOSIT" | "WITHDRAW" | "ALLOW", ..] => fail Refusal.bad
+    ["STATUS" | "DEPOSIT" | "WITHDRAW" | "ALLOW" | "STATEMENT", ..] => fail Refusal.bad
     else => fail Refusal.unknown
   }
 }
@@ -58,3 +61,5 @@ fn parse_amount(text: Str) -> Amount {
   money = Money.read(text) else fail Refusal.bad
   Amount.of(money.units) else fail Refusal.bad
 }
+
+fn parse_date(text: Str) -> Date { Date.parse(text) else fail Refusal.bad }

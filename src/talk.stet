@@ -1,17 +1,20 @@
 // Handles one connection: it signs the client in, and then answers each of its requests.
 import net
 import shared_state
+import tasks
 import server/auth_throttle
 import server/config
 import server/listener
 import ./association { Association, Role }
-import ./commands
+import ./books { database }
+import ./commands { Reply }
 import ./entries { Ending }
 import ./lines { Session }
 import ./protocol
 import ./refusal { Refusal }
 import ./relay { Live }
 import ./replies
+import ./statement
 
 pub const options: listener.Options = listener.Options {
   idle_timeout: 90s,  // This is how a phone that has lost its signal is noticed.
@@ -64,15 +67,8 @@ fn serve(
   role: Role,
   session: Session,
 ) {
-  var reply = ""
-  loop {
-    // The notices that came before a request, or that it caused, go out ahead of its reply.
-    outbox = shared_state.change(Live, (live, _) => live.lines.take_outbox(session))
-    if outbox.is_last { return connection.send(outbox.text) }
-    connection.send(outbox.text + reply)
-    reply = ""
+  while send_notices(edit connection, session) {
     if role is :treasurer { connection.flush() }  // Their next request may wait for the disk.
-
     connection.mark_idle()
     line = connection.read_line_or(
       protocol.max_line_size,
@@ -83,11 +79,27 @@ fn serve(
     // A connection that was replaced during that wait mustn't act for the one that replaced it.
     if not shared_state.read(Live, live => live.lines.is_current(session)) { continue }
     reply = commands.run(association, session.name, role, protocol.parse(line)) catch reason {
-      "ERR {reason.name}"
+      Reply.text("ERR {reason.name}")
     }
 
-    reply.add("\n")
+    // The notices that came before a request, or that it caused, go out ahead of its reply.
+    if not send_notices(edit connection, session) { return }
+    match reply {
+      :text(text) => connection.send("{text}\n")
+      :statement(period) => statement.write(database.state(), period, association.zone, page => {
+        connection.send(page)
+        _ = tasks.yield_now()  // Calls are still metered during a long statement.
+      })
+    }
   }
+}
+
+// Returns false if the connection has to end.
+fn send_notices(edit connection: listener.Connection, session: Session) -> Bool {
+  if not shared_state.read(Live, live => live.lines.has_news(session)) { return true }
+  outbox = shared_state.change(Live, (live, _) => live.lines.take_outbox(session))
+  connection.send(outbox.text)
+  not outbox.is_last
 }
 
 // The listener calls this whenever a connection ends, unless handle_connection returned normally.

@@ -1,0 +1,78 @@
+import tzdata
+import ./books { Batch, Checkpoint }
+import ./calls
+import ./entries { Bill, Entry, Payment }
+import ./samples { dime_a_minute, ticket_for }
+
+fn at(text: Str) -> Moment { time.parse(text) else panic("that's a time") }
+
+fn deposit(amount: entries.Amount) -> Item {
+  :payment("rosa", Payment { direction: :deposit, reference: "raffle", amount })
+}
+
+fn call_by(member: Name, family: Name) -> Item {
+  ticket = calls.Ticket {
+    ..ticket_for(member, family, dime_a_minute),
+    dialed_at: at("2027-01-10T18:00:00Z"),
+  }
+
+  :call(Bill { ticket, talked: 61_005, reserved: 30, charge: 20, ending: :hung_up })
+}
+
+fn books_of(items: [(Moment, Item)]) -> Books {
+  var saved = Books()
+  saved.record(Batch {
+    entries: List.filled_by(items.size, i => Entry {
+      number: i + 1,
+      at: items[i].0,
+      item: items[i].1,
+    }),
+    last_number: items.size,
+    pot: items.sum(((_, item)) => item.change_to_pot()),
+    checkpoint: Checkpoint {},
+  })
+
+  saved
+}
+
+fn statement_of(saved: Books, first: Str, last: Str) -> Text {
+  local = tzdata.load("America/Mexico_City") else panic("that's a zone")
+  (some(first_day), some(last_day)) =
+    (Date.parse(first), Date.parse(last)) else panic("those are dates")
+  var text = ""
+  write(saved, Period.of_days(first_day, last_day, local), local, page => text.add(page))
+  text
+}
+
+test "a statement has the local days asked for, even if the clock was set back" {
+  saved = books_of([
+    (at("2027-01-09T23:59:59.999-06:00"), deposit(500)),
+    (at("2027-01-10T00:00:00-06:00"), :allowance("rosa", "cruz", 100)),
+    (at("2027-01-11T00:00:00-06:00"), call_by("luis", "cruz")),
+    (at("2027-01-10T12:01:10-06:00"), call_by("ana", "cruz")),
+  ])
+  expect statement_of(saved, "2027-01-10", "2027-01-10").lines() == [
+    "OK 5",
+    "OPENING pot=5.00",
+    "ALLOWANCE 2 2027-01-10T00:00:00-06:00 by=rosa family=cruz amount=1.00 pot=5.00",
+    "CALL 4 2027-01-10T12:01:10-06:00 by=ana family=cruz to=5201 dialed=2027-01-10T12:00:00-06:00 "
+      + "rate=0.1000 steps=60/60 talked=61.005 billed=120 charge=0.20 returned=0.10 ended=hung_up "
+      + "pot=4.80",
+    "TOTAL cruz calls=1 charged=0.20",
+    "CLOSING pot=4.80",
+  ]
+  expect statement_of(saved, "2027-01-12", "9999-12-30")
+    == "OK 2\nOPENING pot=4.60\nCLOSING pot=4.60\n"
+  expect statement_of(saved, "0000-01-01", "2027-01-08")
+    == "OK 2\nOPENING pot=0.00\nCLOSING pot=0.00\n"
+  expect statement_of(saved, "2027-01-11", "2027-01-10") fails :bad
+}
+
+test "no entry is lost or repeated between pages, though they share one moment" {
+  count = each(199, 200, 201, 401)
+  saved = books_of(List.filled(count, (at("2027-01-10T12:00:00Z"), deposit(1))))
+  listed = statement_of(saved, "2027-01-10", "2027-01-10").lines()
+  expect listed[0] == "OK {listed.size - 1}"
+  expect listed[2..listed.size - 1].map(line => line.words().get(1)?.to_int() else 0)
+    == List.filled_by(count, i => i + 1)
+}
