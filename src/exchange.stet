@@ -2,11 +2,14 @@
 // be said or recorded is left in `output`.
 import ./calls { Call, Terms, Tick, Ticket }
 import ./entries { Bill, Ending }
+import ./forecast { Forecast }
 import ./meter { Meter }
 import ./names { Name, Number }
 import ./notices { Message, Notice, Shortage }
 import ./pricing { Millis }
 import ./refusal { Refusal }
+
+const forecast_interval = 1_000
 
 pub data Policy { terms: Terms, ring_time: Millis, treasurers: List<Name> }
 
@@ -16,6 +19,9 @@ pub type Exchange {
   pub meter: Meter,
   policy: Policy,
   caller_of: Map<Number, Name> = Map(),  // The member that each busy phone is in a call with.
+  since_forecast: Millis = 0,
+  // When each member was last told that their call would end.
+  told_end: Map<Name, Millis?> = Map(),
   output: Output = Output {},
 }
 
@@ -71,6 +77,12 @@ pub fn Exchange.tick(edit self, elapsed: Tick) {
   for member in @meter.calls.keys() {
     if @meter.calls[member].is_answered { @talk(member, elapsed) } else { @ring(member, elapsed) }
   }
+
+  @since_forecast += elapsed
+  if @since_forecast >= forecast_interval {
+    @since_forecast = 0
+    @send_forecasts()
+  }
 }
 
 fn Exchange.ring(edit self, member: Name, elapsed: Tick) {
@@ -92,7 +104,10 @@ fn Exchange.talk(edit self, member: Name, elapsed: Tick) {
       @tell_treasurers(:low(@shortage(call), member, call.ticket.family))
     }
     (true, true) => if call.funded != was_funded { @warn(call) }
-    (true, false) => @tell_both(call.ticket, :reprieve)
+    (true, false) => {
+      @tell_both(call.ticket, :reprieve)
+      _ = @told_end.swap_remove(member)
+    }
   }
 }
 
@@ -106,9 +121,36 @@ fn Exchange.shortage(self, call: Call) -> Shortage {
 
 fn Exchange.end(edit self, member: Name, ending: Ending) {
   call = @meter.settle(member)
+  _ = @told_end.swap_remove(member)
   _ = @caller_of.swap_remove(call.ticket.phone)
   @tell_both(call.ticket, :ended(ending))
   if call.is_answered { @output.bills.push(Bill.of(call, ending)) }
+}
+
+// ## Forecasts
+
+// A member is told at the start, and again when the predicted end moves by more than a slice. One
+// who has been warned knows the exact time already.
+fn Exchange.send_forecasts(edit self) {
+  outlook = Forecast.of(@meter)
+  for member, call in @meter.calls {
+    if not call.is_answered or call.warned_at is not none { continue }
+
+    // What the call has reserved is its own, whatever the others do.
+    time_left = outlook.for_family(call.ticket.family)
+      .map(seconds => Millis(max(seconds * 1_000, call.time_left())))
+    end = time_left.map(left => call.talked + left)
+    if @told_end.get(member) is some(told) and is_near(told, end, call.terms.slice) { continue }
+    @told_end[member] = end
+    @output.messages.push(Message { to: member, notice: :forecast(time_left) })
+  }
+}
+
+fn is_near(told: Millis?, predicted: Millis?, margin: Millis) -> Bool {
+  match (told, predicted) {
+    (some(before), some(after)) => (after - before).abs() <= margin
+    else => told == predicted
+  }
 }
 
 // ## Notices

@@ -110,6 +110,7 @@ fn Witness.hear(edit self, output: Output) {
     edit watch = @watches[message.to]
     match message.notice {
       :connected => watch.answered_at = @now
+      :forecast(_) => expect watch.answered_at is not none and watch.warned_at is none
       :reprieve => watch.warned_at = none
       :warning(time_left, _) => {
         expect @now + time_left >= watch.cutoff
@@ -188,5 +189,38 @@ test "callers get their warning and pay for what they used" (
   for family in ["cruz", "vega"] {
     expect witness.allowances[family] >= 0
     expect exchange.meter.allowance(family).free() == witness.allowances[family]
+  }
+}
+
+type Funds = Int where 0 <= it <= 300
+
+test "if nothing changes, the money runs out when it was forecast to" (
+  pot: Funds,
+  cap: Funds,
+  dials: List<(Member, Phone, Tick)>,
+) {
+  var exchange = new_exchange(pot, cap, promised)
+  for (member, phone, pause) in dials {
+    exchange.dial(ticket(member, phone)) catch _ { continue }
+    exchange.answer(phone.number)
+    exchange.tick(pause)
+  }
+
+  outlook = Forecast.of(exchange.meter)
+  due = Map.of(exchange.meter.calls.values(), call => {
+    (call.ticket.member, outlook.for_family(call.ticket.family) else panic("no call is free"))
+  })
+
+  _ = exchange.take_output()
+
+  var seconds = 0
+  while not exchange.meter.calls.is_empty() {
+    // The calls can't all outlast the forecast.
+    if exchange.meter.calls.size == due.size { expect due.all((_, lasts) => seconds <= lasts) }
+
+    // None ends much before it. Another call may be a slice, and a tick, ahead in reserving.
+    exchange.tick(1_000)
+    seconds += 1
+    for bill in exchange.take_output().bills { expect seconds >= due[bill.ticket.member] - 3 }
   }
 }

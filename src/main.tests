@@ -3,7 +3,7 @@ import tasks
 import time
 import server/scenarios {
   checkpoint, close, move_clock, power_loss, send_sigterm, set_disk_fault, start, wait, write_bytes,
-  write_file,
+  write_bytes_until, write_file,
 }
 
 with scenarios
@@ -47,13 +47,19 @@ fn with_server(scenario: fn()) {
 }
 
 // Sends a line on the named connection, which stays open, and returns the lines that come back.
-fn send(connection: Str, request: Str) -> Text {
-  write_bytes(connection, "{request}\n", 10s).bytes().utf8_lossy().trim_end()
-}
+fn send(connection: Str, request: Str) -> Text { converse(connection, "{request}\n", 10s) }
 
 // Returns what has arrived, or else the first that arrives in this time.
-fn receive(connection: Str, timeout: Duration = 100ms) -> Text {
-  write_bytes(connection, "", timeout).bytes().utf8_lossy().trim_end()
+fn receive(connection: Str, timeout: Duration = 100ms) -> Text { converse(connection, "", timeout) }
+
+// Forecasts can come at any moment of a call, so this skips them. They have a test of their own.
+fn converse(connection: Str, text: Str, timeout: Duration) -> Text {
+  reply = write_bytes_until(connection, text, timeout, so_far => without_forecasts(so_far) != "")
+  without_forecasts(reply)
+}
+
+fn without_forecasts(reply: scenarios.Reply) -> Text {
+  reply.bytes().utf8_lossy().lines().filter(line => not line.starts_with("FORECAST ")).join("\n")
 }
 
 // Each name gets a connection of the same name.
@@ -318,6 +324,30 @@ test "when several dial at once, only those whose warning time is paid for get t
     expect replies.count(reply => reply.starts_with("OK")) == 2
     expect replies.has("ERR pot_promised")
   })
+}
+
+test "a caller hears how long the money will last, and again when that changes" {
+  with_server(() => {
+    open_with("5", "4")
+    connect("ana", "5201")
+    expect receive_all("ana", 2s) == "FORECAST 399"
+    expect receive_all("ana", 5s) == ""
+
+    dial("eva", "5202")
+    expect receive_all("ana", 2s) == "FORECAST 246"
+    expect send("rosa", "STATUS").lines()[1..] == [
+      "POT balance=5.00 held=0.29 lasts=246",
+      "FAMILY cruz balance=4.00 held=0.19 lasts=393",
+      "FAMILY vega balance=4.00 held=0.10 lasts=400",
+    ]
+
+    _ = send("eva", "HANGUP")
+    expect receive_all("ana", 2s) == "FORECAST 392"
+  })
+}
+
+fn receive_all(connection: Str, timeout: Duration) -> Text {
+  write_bytes(connection, "", timeout).bytes().utf8_lossy().trim_end()
 }
 
 // ## Speech

@@ -10,6 +10,7 @@ pub type Notice =
   | ring(member: Name)
   | connected
   | hear(speech: Text)
+  | forecast(time_left: Millis?)  // For the member: how long the money is expected to last.
   | warning(time_left: Millis, shortage: Shortage)
   | reprieve  // More credit has come, and the warning is lifted.
   | ended(Ending)

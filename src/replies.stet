@@ -1,6 +1,7 @@
 // Writes the lines that clients are sent. README.md describes them.
 import ./association { Role }
 import ./entries { Bill }
+import ./forecast { Forecast }
 import ./meter { Fund, Meter }
 import ./names { Name }
 import ./notices { Notice }
@@ -25,6 +26,11 @@ pub fn notice(given: Notice) -> Text {
     :ring(member) => "RING {member}"
     :connected => "CONNECTED"
     :hear(speech) => "HEAR {speech}"
+    :forecast(time_left) => if time_left is some(ms) {
+      "FORECAST {ms / 1_000}"
+    } else {
+      "FORECAST ample"
+    }
     :warning(time_left, shortage) => "WARNING {time_left / 1_000} {shortage.name}"
     :reprieve => "REPRIEVE"
     :ended(ending) => "ENDED {ending.name}"
@@ -40,12 +46,16 @@ pub fn charge(bill: Bill) -> Text {
 }
 
 pub fn status(meter: Meter, families: [Name]) -> Text {
-  var text = "OK {1 + families.size}\nPOT {fund(meter.pot)}"
+  outlook = Forecast.of(meter)
+  var text = "OK {1 + families.size}\nPOT {fund(meter.pot, outlook.pot)}"
   for family in families {
-    text.add("\nFAMILY {family} {fund(meter.allowance(family))}")
+    text.add("\nFAMILY {family} {fund(meter.allowance(family), outlook.allowances.get(family))}")
   }
 
   text
 }
 
-fn fund(given: Fund) -> Text { "balance={money(given.balance)} held={money(given.held)}" }
+fn fund(given: Fund, seconds_left: Int?) -> Text {
+  amounts = "balance={money(given.balance)} held={money(given.held)}"
+  if seconds_left is some(seconds) { "{amounts} lasts={seconds}" } else { amounts }
+}
