@@ -444,6 +444,16 @@ test "a shutdown ends each call, and charges it exactly" {
   })
 }
 
+test "time in which the relay was frozen isn't charged, and can't skip a warning" {
+  with_server(() => {
+    open_with("0.20", "3")
+    connect("ana", "5201")
+    scenarios.main_host().pause(40s)
+    expect receive("ana", 60s) == "WARNING 10 pot"
+    expect receive("ana", 10s) == ""
+  })
+}
+
 test "while the disk is full, a call is still warned and cut off, and nothing new begins" {
   with_server(() => {
     open_with("0.25", "3")

@@ -21,6 +21,7 @@ pub const options: listener.Options = listener.Options {
   request_read_timeout: 30s,
   shutdown_timeout: 4s,
   files_per_connection: 0,
+  memory_per_connection: 96 << 10,  // As measured with a thousand calls at once.
 }
 
 // However the connection ends, even in a panic, this is dropped and its cleanup runs.

@@ -1,0 +1,133 @@
+// A busy Sunday on the built relay: hundreds of calls at once drain one pot, the relay is killed,
+// and the statement still agrees with every caller's receipt.
+//
+// This starts in an empty folder, with the program's path in PROGRAM and a free port in PORT.
+import exec
+import io
+import json
+import net
+import settings
+import tasks
+import server/listener { Connection }
+
+const call_count = 400
+const pot_cents = 8 * call_count  // Each call costs a cent a second.
+const warning_time = 3s
+
+fn member(i: Int) -> Text { "member-{i}" }
+
+fn phone(i: Int) -> Text { "{5_000 + i}" }
+
+fn token(name: Str) -> Text { "secret-token-of-{name}" }
+
+fn write_config() {
+  families =
+    Map.of_pairs(List.filled_by(call_count, i => ("family-{i}", List.filled(1, member(i)))))
+  config = """
+    \{
+      "time_zone": "UTC", "warning_seconds": {warning_time.seconds()}, "slice_seconds": 1,
+      "treasurers": ["rosa"],
+      "families": {json.encode(families)},
+      "phones": {json.encode(List.filled_by(call_count, i => phone(i)))},
+      "tariffs": [
+        \{"prefix": "5", "first_step": 1, "step": 1, "rates": [\{"from": "00:00", "per_minute": 0.60}]}
+      ]
+    }
+    """
+  io.save("association.json", config)
+}
+
+fn start_relay(port: net.Port) -> exec.Child {
+  var names: List<Text> = ["rosa"]
+  for i in 0..call_count { names.append([member(i), phone(i)]) }
+  tokens = names.map(name => "{name}:{token(name)}").join(",")
+
+  program = Env.get("PROGRAM") else panic("PROGRAM isn't set")
+  words = ["--listen", "127.0.0.1:{port}", "--config", "association.json", "--data", "data"]
+  setup = exec.Start {
+    output: :pipe,
+    error: :inherit,
+    env: [exec.Variable { name: "TOKENS", value: tokens }],
+  }
+
+  :started(relay) =
+    exec.start(exec.any_program(program, words), setup) else panic("the relay didn't start")
+  if Exec.stream(relay, :output)?.next() is none { panic("the relay didn't start") }
+  relay
+}
+
+type Client { socket: net.Conn, line: Connection }
+
+// Skips other lines until one begins with the prefix.
+fn Client.read_until(edit self, prefix: Str) -> Text {
+  loop {
+    text = @line.read_line(4_096).utf8_lossy()
+    if text.starts_with(prefix) { return text }
+    if text.starts_with("ERR") or text.starts_with("ENDED") {
+      panic("got {text}, and not {prefix}")
+    }
+  }
+}
+
+fn Client.ask(edit self, request: Str) {
+  @line.send("{request}\n")
+  _ = @read_until("OK")
+}
+
+fn sign_in(port: net.Port, name: Str) -> Client {
+  socket = net.connect("127.0.0.1", port)
+  line = listener.wrap_outgoing(socket.id(), 60s)
+  var client = Client { socket, line }
+  client.ask("HELLO {token(name)}")
+  client
+}
+
+fn cents_in(text: Str, key: Str) -> Int {
+  value = text.words().filter_map(word => word.strip_prefix("{key}=")).first()
+    else panic("no {key} in {text}")
+  value.replace(".", "").to_int() else panic("{value} isn't an amount")
+}
+
+type Call { caller: Client, village: Client, charge: Int = 0 }
+
+fn dial(port: net.Port, i: Int) -> Call {
+  var call = Call { caller: sign_in(port, member(i)), village: sign_in(port, phone(i)) }
+  call.caller.ask("DIAL {phone(i)}")
+  call
+}
+
+// Talks until the money runs out, and keeps the charge on the receipt.
+fn Call.talk(edit self, i: Int) {
+  speech = "{i}".pad_end(2_044, '.')  // This makes the longest line that's allowed.
+  @village.ask("ANSWER")
+  @caller.line.send("SAY {speech}\n")
+  if @village.read_until("HEAR") != "HEAR {speech}" { panic("the lines are crossed") }
+
+  _ = @caller.read_until("WARNING")
+  if @caller.read_until("ENDED") != "ENDED out_of_credit" { panic("the call ended early") }
+  @charge = cents_in(@caller.read_until("CHARGED"), "charge")
+}
+
+fn main() {
+  port = settings.port("PORT") else panic("PORT isn't set")
+  write_config()
+  first_run = start_relay(port)
+  var treasurer = sign_in(port, "rosa")
+  treasurer.ask("DEPOSIT {pot_cents / 100} raffle")
+  for i in 0..call_count { treasurer.ask("ALLOW family-{i} 100") }
+
+  var calls = List.filled_by(call_count, i => dial(port, i))
+  tasks.each(edit calls, (i, call) => call.talk(i))
+  charges = calls.map(call => call.charge)
+  if charges.sum() != pot_cents { panic("the calls cost {charges.sum()} cents") }
+
+  _ = exec.stop(first_run, :kill, 10s)
+  second_run = start_relay(port)
+  treasurer = sign_in(port, "rosa")
+  treasurer.ask("STATEMENT 2000-01-01 2999-12-31")
+  listed = List.filled_by(call_count, _ => cents_in(treasurer.read_until("CALL"), "charge"))
+  if listed.sorted() != charges.sorted() { panic("the statement differs from the receipts") }
+  if treasurer.read_until("CLOSING") != "CLOSING pot=0.00" { panic("the pot isn't empty") }
+
+  if exec.stop(second_run, :term, 10s) is not :exited(0) { panic("the relay didn't stop cleanly") }
+}
