@@ -5,8 +5,7 @@ import tasks
 
 const max_outbox_size = 256 << 10  // A client that falls further behind is disconnected.
 
-// Speech is dropped long before that, so that one end can't disconnect the other by flooding it,
-// or queue much ahead of a warning.
+// Speech is dropped long before that, so that one end can't disconnect the other by flooding it.
 const max_speech_backlog = 16 << 10
 
 const line_changed = tasks.Notify.new()

@@ -83,7 +83,10 @@ pub fn Meter.admit(edit self, ticket: Ticket, terms: Terms) {
       and needed <= old @pot.balance - old @pot.held
       and needed <= (old self).allowance(ticket.family).free())
   claim if succeeds {
-    @calls.get(ticket.member) is some(call) and call.ticket == ticket
+    @calls.get(ticket.member) is some(call)
+      and call.ticket == ticket
+      and call.terms == terms
+      and not call.is_answered
   }
 
   claim if fails { identical(self, old self) }
@@ -105,6 +108,7 @@ pub fn Meter.admit(edit self, ticket: Ticket, terms: Terms) {
 pub fn Meter.ring(edit self, member: Name, elapsed: Tick) {
   require @calls.has(member)
   claim leaves_other_calls(old self, self, member) and keeps_balances(old self, self)
+  claim @calls.get(member) is some(call) and call.is_answered == (old @calls)[member].is_answered
 
   @calls[member].ring(elapsed)
 }
