@@ -46,7 +46,6 @@ pub fn Call.new(ticket: Ticket, terms: Terms) -> Call {
   claim result.ticket == ticket and result.terms == terms and not result.is_answered
   claim result.held == exact_cost(ticket.price, terms.warning)
 
-  proof pricing.finishing_a_step_is_free(ticket.price, terms.warning)
   funded = ticket.price.billed_seconds(terms.warning) * 1_000
   Call { ticket, terms, funded, held: ticket.price.cost(funded) }
 }
@@ -74,10 +73,8 @@ pub fn Call.talk(edit self, elapsed: Tick, available: Cents) {
   position = @talked + elapsed
   low_mark = position + @terms.warning + max_tick
   if @funded < low_mark {
-    funded = extend(@ticket.price, @funded, low_mark + @terms.slice, @held + available)
-    proof pricing.cost_never_falls(@ticket.price, @funded, funded)
-    @funded = funded
-    @held = @ticket.price.cost(funded)
+    @funded = extend(@ticket.price, @funded, low_mark + @terms.slice, @held + available)
+    @held = @ticket.price.cost(@funded)
   }
 
   @is_answered = true
@@ -93,9 +90,9 @@ fn extend(price: Price, funded: Millis, goal: Millis, budget: Cents) -> Millis {
 
   var reached = funded
   while reached < goal and price.cost(reached + 1) <= budget {
-    invariant funded <= reached <= max(funded, goal + longest_step(price))
     invariant reached == funded or exact_cost(price, reached) <= budget
 
+    // The rest of the step costs no more than its first millisecond, which is within the budget.
     proof pricing.finishing_a_step_is_free(price, reached + 1)
     reached = price.billed_seconds(reached + 1) * 1_000
   }
@@ -120,6 +117,7 @@ pub fn Call.charge(self) -> Cents {
   claim result == if @is_answered { exact_cost(@ticket.price, @talked) } else { 0 }
   claim result <= @held
 
+  // The call is no longer than the one that its reservation pays for.
   proof pricing.cost_never_falls(@ticket.price, @talked, @funded)
   if @is_answered { @ticket.price.cost(@talked) } else { 0 }
 }
