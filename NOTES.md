@@ -14,3 +14,21 @@
 5. I pay the price that I was quoted, for the billing steps that I began.
 6. The statement accounts for every cent, once, and a crash loses nothing that was confirmed.
 7. Only the treasurer moves money or reads the statement, and only the other end hears my call.
+
+## Other rules that a user would notice
+- Answering begins the first billing step, however short the call.
+- A family can't call until it has been given an allowance, unless the rate is zero.
+- A balance falls when a call ends. Until then, the talk so far is part of `held`.
+- The treasurer can't withdraw money that calls hold, or set an allowance below what the family's calls hold.
+- One payment or allowance is at most 1,000,000,000.00, and a rate at most 100 a minute.
+- A member sees the pot and their own family's allowance. A village phone sees no amounts.
+- A forecast is an estimate, and counts ringing calls as answered. It's sent again when it moves by more than a slice. A call may end about a slice sooner, or go on longer if dearer calls end first.
+- If a little more credit comes during a warning, the warning is sent again with the longer time.
+- Warning time is measured at the relay, so a phone on a slow link hears it late.
+- Speech for a phone that isn't keeping up is dropped, and can't hold control characters.
+- Signing in again replaces the earlier connection, and ends its call.
+- Unanswered calls aren't on the statement. An answered one is listed under the local day on which it ended.
+- Stopping the relay ends all calls at once, without a warning, and charges them for the time talked.
+- After a crash, an open call is charged up to its last checkpoint. That's saved every two seconds, so the rest is free.
+- If the relay itself is frozen, at most one second of that is charged or counted against a warning.
+- While the books can't be saved, calls go on and are warned as usual. After five seconds, new calls and the treasurer's changes are refused. A change that got `ERR unsaved` is in effect, but a crash before the disk recovers loses it, along with the talk since the last save.
