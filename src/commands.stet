@@ -26,6 +26,28 @@ table may_send(role: Role, request: Request) -> Bool {
 pub type Reply = text(Text) | statement(Period)
 
 pub fn run(association: Association, name: Str, role: Role, request: Request) -> Reply {
+  // **Only a treasurer** moves money or gets the statement.
+  claim before Relay.pay(treasurer: who) { role is :treasurer and who == name }
+  claim before Relay.allow(treasurer: who) { role is :treasurer and who == name }
+  claim if succeeds and result is :statement(_) { role is :treasurer }
+
+  // **A village phone** gets no reply that could hold an amount.
+  claim if succeeds and role is :phone { result is :text(text) and text == "OK" }
+
+  // **A member** calls on their own family's allowance, and is shown no other.
+  claim before Relay.dial(ticket: ticket) {
+    ticket.member == name and role is :member(family) and ticket.family == family
+  }
+
+  claim before replies.status(_, families) {
+    role is :treasurer or (role is :member(family) and families == [family])
+  }
+
+  // Nobody answers, speaks or hangs up for someone else.
+  claim before Relay.answer(phone: who) { who == name }
+  claim before Relay.say(party: who) { who == name }
+  claim before Relay.hang_up(party: who) { who == name }
+
   if not may_send(role, request) { fail Refusal.forbidden }
   text = match request {
     :ping => "OK"

@@ -14,6 +14,14 @@ import ./bookkeeper
 import ./books { database }
 import ./relay { Live }
 import ./talk
+import ./commands
+import ./statement
+
+// Money is moved, and the statement is read, only where the client's role is checked.
+claim never uses relay.Relay.pay except [commands.run]
+claim never uses relay.Relay.allow except [commands.run]
+claim never uses commands.run except [talk.handle_connection]
+claim never uses statement.write except [talk.handle_connection]
 
 data Options is cli.Cli {
   listen: net.Address,  // where phones and the treasurer connect

@@ -196,6 +196,31 @@ test "nobody else can move money or read the statement, and a village phone sees
   })
 }
 
+test "each request is refused to just those whom README.md doesn't list for it" {
+  with_server(() => {
+    clients = ["rosa", "ana", "5201"]
+    sign_in(clients)
+    for (request, senders) in [
+      ("PING", "rosa ana 5201"),
+      ("QUOTE 5201", "rosa ana"),
+      ("QUOTE 911", "rosa ana"),
+      ("DIAL 5202", "ana"),
+      ("ANSWER", "5201"),
+      ("SAY hola", "ana 5201"),
+      ("HANGUP", "ana 5201"),
+      ("STATUS", "rosa ana"),
+      ("DEPOSIT 5 raffle", "rosa"),
+      ("WITHDRAW 1 fee", "rosa"),
+      ("ALLOW cruz 5", "rosa"),
+      ("ALLOW rios 5", "rosa"),
+      ("STATEMENT 2027-01-01 2027-01-31", "rosa"),
+    ] {
+      let_in = clients.filter(name => send(name, request) != "ERR forbidden")
+      expect (request, let_in.join(" ")) == (request, senders)
+    }
+  })
+}
+
 // ## Calls
 //
 // 5201 and 5202 cost a cent a second. Each send or receive takes a tenth of a second.

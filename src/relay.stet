@@ -91,6 +91,8 @@ pub fn keep_time() {
 // ## Lines and calls
 
 pub fn Relay.sign_in(edit self, edit tx: Tx, name: Str) -> Session {
+  claim result.name == name
+
   _ = @hang_up(edit tx, name, :dropped)  // An earlier connection may still be in a call.
   @lines.open(edit tx, name)
 }

@@ -38,6 +38,15 @@ pub fn handle_connection(
   association: Association,
   tokens: config.Tokens,
 ) {
+  // A client acts under the name that its token belongs to, in the role that the config gives it.
+  claim before commands.run(_, name, role, _) {
+    identify returned name and association.role_of(name) == role
+  }
+
+  claim before statement.write(_, _, _, _) {
+    any identify returned name { association.role_of(name) is some(:treasurer) }
+  }
+
   connection.mark_idle()
   hello = connection.read_line(protocol.max_line_size)
   name = identify(connection.socket, hello, tokens) catch reason {
