@@ -14,7 +14,9 @@ pub data Checkpoint { at: Moment = Moment.epoch(), open_calls: List<Bill> = [] }
 pub data Batch {
   entries: List<Entry>,  // All that aren't known to be saved.
   last_number: Int,
-  pot: Cents,  // The relay's balance after them.
+  // The relay's balances after them.
+  pot: Cents,
+  allowances: Map<Name, Cents>,
   checkpoint: Checkpoint,
 }
 
@@ -53,8 +55,20 @@ pub fn Books.record(edit self, batch: Batch) {
   }
 
   if @pot != batch.pot { panic("the books and the relay disagree about the pot") }
+  if not @has_allowances(batch.allowances) {
+    panic("the books and the relay disagree about an allowance")
+  }
+
   @checkpoint = batch.checkpoint
 }
+
+// A family that either side doesn't list has nothing there.
+fn Books.has_allowances(self, expected: Map<Name, Cents>) -> Bool {
+  expected.all((family, balance) => @allowance(family) == balance)
+    and @allowances.all().keys().all(family => expected.has(family) or @allowance(family) == 0)
+}
+
+fn Books.allowance(self, family: Name) -> Cents { @allowances.get(family)?.balance else 0 }
 
 // After a crash, this charges each call that was cut off for the talk that's known to have
 // happened.
@@ -75,7 +89,7 @@ fn Books.post(edit self, entry: Entry) {
     :payment(_, _) => {}
     :allowance(_, family, amount) => @allowances.put(family, Allowance { balance: amount })
     :call(bill) => {
-      left = @allowances.get(bill.ticket.family)?.balance else 0
+      left = @allowance(bill.ticket.family)
       @allowances.put(bill.ticket.family, Allowance { balance: left - bill.charge })
     }
   }

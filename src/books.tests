@@ -1,3 +1,5 @@
+import sim
+import tasks
 import ./samples { cent_a_second, ticket_for }
 
 fn bill_for(charge: Cents) -> Bill {
@@ -7,17 +9,23 @@ fn bill_for(charge: Cents) -> Bill {
 
 const raffle: Payment = Payment { direction: :deposit, reference: "raffle", amount: 500 }
 
-fn batch_of(items: List<Item>, pot: Cents, open_calls: List<Bill>) -> Batch {
+fn batch_of(items: List<Item>, pot: Cents, cruz: Cents, open_calls: List<Bill>) -> Batch {
   at = Moment.epoch()
   entries = List.filled_by(items.size, i => Entry { number: i + 1, at, item: items[i] })
-  Batch { entries, last_number: items.size, pot, checkpoint: Checkpoint { at, open_calls } }
+  Batch {
+    entries,
+    last_number: items.size,
+    pot,
+    allowances: Map.of_pairs([(Name("cruz"), cruz)]),
+    checkpoint: Checkpoint { at, open_calls },
+  }
 }
 
 const opening: List<Item> = [:payment("rosa", raffle), :allowance("rosa", "cruz", 100)]
 
-fn during_the_call() -> Batch { batch_of(opening, 500, [bill_for(7)]) }
+fn during_the_call() -> Batch { batch_of(opening, 500, 100, [bill_for(7)]) }
 
-fn after_the_call() -> Batch { batch_of(opening + [Item.call(bill_for(9))], 491, []) }
+fn after_the_call() -> Batch { batch_of(opening + [Item.call(bill_for(9))], 491, 91, []) }
 
 test "a call that a crash cut off is charged up to its checkpoint, once" {
   var saved = Books()
@@ -37,6 +45,30 @@ test "a batch that's repeated or late charges nobody twice" {
 
   saved.close_open_calls()
   expect (saved.pot, saved.entries.size()) == (491, 3)
+}
+
+test "a new allowance replaces what was left" {
+  var saved = Books()
+  items = opening + [Item.call(bill_for(9)), :allowance("rosa", "cruz", 40)]
+  saved.record(batch_of(items, 491, 40, []))
+  expect saved.meter().allowance("cruz").balance == 40
+}
+
+test "a batch is refused if the relay's balances aren't what its entries come to" {
+  var batch = after_the_call()
+  match each("pot", "more", "less", "extra family", "missing family") {
+    "pot" => batch.pot += 1
+    "more" => batch.allowances["cruz"] += 1
+    "less" => batch.allowances["cruz"] -= 1
+    "extra family" => batch.allowances["vega"] = 1
+    else => batch.allowances.clear()
+  }
+
+  sim.allow_panics(1)
+  expect tasks.isolated(() => {
+    var saved = Books()
+    saved.record(batch)
+  }) fails tasks.StopReport { .. }
 }
 
 test "the rules refuse money without an entry, and an entry that's rewritten" {

@@ -167,6 +167,7 @@ pub fn Relay.begin_save(edit self) -> Batch {
     entries: @journal.begin_save(Clock.monotonic()),
     last_number: @journal.last_number,
     pot: @exchange.meter.pot.balance,
+    allowances: Map.of(@exchange.meter.allowances.entry_list(), it => (it.key, it.value.balance)),
     checkpoint: Checkpoint { at: Clock.now(), open_calls },
   }
 }

@@ -3,6 +3,7 @@ import ./books { Batch, Checkpoint }
 import ./calls
 import ./entries { Bill, Entry, Payment }
 import ./samples { dime_a_minute, ticket_for }
+import ./pricing
 
 fn at(text: Str) -> Moment { time.parse(text) else panic("that's a time") }
 
@@ -19,7 +20,7 @@ fn call_by(member: Name, family: Name) -> Item {
   :call(Bill { ticket, talked: 61_005, reserved: 30, charge: 20, ending: :hung_up })
 }
 
-fn books_of(items: [(Moment, Item)]) -> Books {
+fn books_of(items: [(Moment, Item)], allowances: Map<Name, pricing.Cents> = Map()) -> Books {
   var saved = Books()
   saved.record(Batch {
     entries: List.filled_by(items.size, i => Entry {
@@ -29,6 +30,7 @@ fn books_of(items: [(Moment, Item)]) -> Books {
     }),
     last_number: items.size,
     pot: items.sum(((_, item)) => item.change_to_pot()),
+    allowances,
     checkpoint: Checkpoint {},
   })
 
@@ -45,12 +47,15 @@ fn statement_of(saved: Books, first: Str, last: Str) -> Text {
 }
 
 test "a statement has the local days asked for, even if the clock was set back" {
-  saved = books_of([
-    (at("2027-01-09T23:59:59.999-06:00"), deposit(500)),
-    (at("2027-01-10T00:00:00-06:00"), :allowance("rosa", "cruz", 100)),
-    (at("2027-01-11T00:00:00-06:00"), call_by("luis", "cruz")),
-    (at("2027-01-10T12:01:10-06:00"), call_by("ana", "cruz")),
-  ])
+  saved = books_of(
+    [
+      (at("2027-01-09T23:59:59.999-06:00"), deposit(500)),
+      (at("2027-01-10T00:00:00-06:00"), :allowance("rosa", "cruz", 100)),
+      (at("2027-01-11T00:00:00-06:00"), call_by("luis", "cruz")),
+      (at("2027-01-10T12:01:10-06:00"), call_by("ana", "cruz")),
+    ],
+    Map.of_pairs([("cruz", 60)]),
+  )
   expect statement_of(saved, "2027-01-10", "2027-01-10").lines() == [
     "OK 5",
     "OPENING pot=5.00",
