@@ -38,10 +38,13 @@ pub Books is saved_state.Stored {
   // This runs after every change, and nothing is saved if a rule is broken.
   fn rules(before: Books, after: Books, edit tx: saved_state.Tx) {
     entries_are_fixed = after.entries.all_old_rows(before.entries, _ => false)
-    tx.guard_rule("an entry is never changed or removed", entries_are_fixed)
+    kept_entries = tx.keeps_rule("an entry is never changed or removed", entries_are_fixed)
+    proved require kept_entries
 
     entered = after.entries.total_change(before.entries, item => item.change_to_pot())
-    tx.guard_rule("the pot is the sum of the entries", entered == i128(after.pot) - before.pot)
+    adds_up = entered == i128(after.pot) - before.pot
+    kept_sum = tx.keeps_rule("the pot is the sum of the entries", adds_up)
+    proved require kept_sum
   }
 }
 
@@ -51,6 +54,8 @@ pub fn Books.new() -> Books { Books {} }
 pub fn Books.record(edit self, batch: Batch) {
   if batch.last_number < @last_number { return }
   for entry in batch.entries {
+    invariant keeps_entries(old self, self)
+
     if entry.number > @last_number { @post(entry) }
   }
 
@@ -75,12 +80,28 @@ fn Books.allowance(self, family: Name) -> Cents { @allowances.get(family)?.balan
 pub fn Books.close_open_calls(edit self) {
   Checkpoint { at, open_calls } = replace(edit @checkpoint, Checkpoint {})
   for bill in open_calls {
+    invariant keeps_entries(old self, self)
+
     @post(Entry { number: @last_number + 1, at, item: :call(bill) })
   }
 }
 
 fn Books.post(edit self, entry: Entry) {
   require entry.number == @last_number + 1
+
+  // The entry is added, and no other is touched.
+  spec key = (entry.at, entry.number)
+  claim (old @entries).row(key) is none and identical(@entries.row(key), some(entry.item))
+  claim @entries.differs_only_at(old @entries, key)
+
+  // A new allowance replaces what was left, and only the family's own calls use it up.
+  claim every family: Name {
+    @allowance(family) == match entry.item {
+      :allowance(_, whose, amount) if whose == family => amount
+      :call(bill) if bill.ticket.family == family => (old self).allowance(family) - bill.charge
+      else => (old self).allowance(family)
+    }
+  }
 
   @last_number = entry.number
   @entries.insert((entry.at, entry.number), entry.item)
@@ -95,21 +116,49 @@ fn Books.post(edit self, entry: Entry) {
   }
 }
 
+spec fn keeps_entries(before: Books, after: Books) -> Bool {
+  every key: (Moment, Int) {
+    before.entries.row(key) is none or identical(after.entries.row(key), before.entries.row(key))
+  }
+}
+
 // ## What a relay starts from
 
 pub fn Books.meter(self) -> Meter {
+  // **A restart** neither adds to the pot or an allowance nor takes from it, and holds nothing.
+  claim result.calls.is_empty() and result.pot.balance == @pot
+  claim every family: Name { result.allowance(family).balance == @allowance(family) }
+
   var restored = Meter()
   restored.deposit(@pot)
-  for row in @allowances.all() {
-    restored.set_allowance(row.key(), row.value().balance) catch _ { panic("nothing is held yet") }
+  families = @allowances.all().keys()
+  for done, name in families {
+    invariant restored.calls.is_empty() and restored.pot.balance == @pot
+    invariant every family: Name {
+      restored.allowance(family).balance
+        == if families[..done].has(family) { @allowance(family) } else { 0 }
+    }
+
+    restored.set_allowance(name, @allowance(name)) catch _ { panic("nothing is held yet") }
   }
 
   restored
 }
 
 pub fn Books.payments(self) -> List<Payment> {
+  // No payment is forgotten, in either direction, or a retry would make it again.
+  claim every key: (Moment, Int) {
+    if @entries.row(key) is some(:payment(_, payment)) { result.has(payment) }
+  }
+
   var found = List<Payment>()
   for row in @entries.all() {
+    invariant every key: (Moment, Int) {
+      if @entries.row(key) is some(:payment(_, payment)) {
+        found.has(payment) or _rest.rows_left().get(key) is not none
+      }
+    }
+
     if row.value() is :payment(_, payment) { found.push(payment) }
   }
 
