@@ -456,6 +456,24 @@ test "a power failure keeps what was confirmed, and charges an open call no more
   })
 }
 
+test "after a restart, a retried payment isn't made again, and an allowance is as it was last set" {
+  with_server(() => {
+    open_with("5", "3")
+    for request in ["WITHDRAW 1 fee", "ALLOW cruz 2"] { expect send("rosa", request) == "OK" }
+    power_loss()
+    start([])
+
+    reconnect_treasurer()
+    for request in ["DEPOSIT 5 raffle", "WITHDRAW 1 fee"] { expect send("rosa", request) == "OK" }
+    expect send("rosa", "DEPOSIT 1 fee") == "ERR reference_used"
+    expect send("rosa", "STATUS").lines()[1..] == [
+      "POT balance=4.00 held=0.00",
+      "FAMILY cruz balance=2.00 held=0.00",
+      "FAMILY vega balance=3.00 held=0.00",
+    ]
+  })
+}
+
 test "a shutdown ends each call, and charges it exactly" {
   with_server(() => {
     open_with("5", "3")
@@ -514,5 +532,152 @@ test "whatever fails, a deposit counts once, a call is charged once, and nothing
     reconnect_treasurer()
     if deposit != "OK" { expect send("rosa", "DEPOSIT 1 dance") == "OK" }
     expect pot() == "POT balance=5.90 held=0.00"
+  })
+}
+
+// The treasurer retries whatever wasn't confirmed, and a confirmed change has to be there already.
+test "whatever fails, a withdrawal is taken once, and a new allowance replaces the old" {
+  with_server(() => {
+    open_with("5", "3")
+    requests = ["WITHDRAW 1 fee", "ALLOW cruz 2"]
+    replies = simulate(() => requests.map(request => send("rosa", request)))
+
+    wait(10s)
+    power_loss()
+    start([])
+    reconnect_treasurer()
+    for i, request in requests {
+      if replies[i] != "OK" { expect send("rosa", request) == "OK" }
+    }
+
+    expect send("rosa", "STATUS").lines()[1..3]
+      == ["POT balance=4.00 held=0.00", "FAMILY cruz balance=2.00 held=0.00"]
+  })
+}
+
+// ## The relay against a paper ledger
+
+type Cents = Int where 1 <= it <= 40
+type CallSeconds = Int where 1 <= it <= 9  // Even the shortest warning lasts longer.
+type Slip = raffle | dance | fee           // With so few references, they're often used again.
+type Stop = power_loss | kill | sigterm
+
+table Caller | family: Str {
+  ana        | "cruz"
+  eva        | "vega"
+}
+
+type Action =
+  | deposit(Slip, Cents)
+  | withdraw(Slip, Cents)
+  | retry(Slip)
+  | allow(Caller, Cents)
+  | call(Caller, CallSeconds)
+  | restart(Stop)
+
+type Actions = List<Action> where it.size <= 12
+
+data Ledger {
+  pot: Int,
+  allowances: Map<Text, Int>,
+  slips: Map<Slip, Int> = Map(),  // What each payment did to the pot.
+  lines: List<Text>,              // Each entry's kind, and the pot after it.
+}
+
+fn money(cents: Int) -> Text { "{cents / 100}.{(cents % 100).zero_pad(2)}" }
+
+fn Ledger.enter(edit self, kind: Str, change: Int) {
+  @pot += change
+  @lines.push("{kind} pot={money(@pot)}")
+}
+
+fn Ledger.pay(edit self, slip: Slip, change: Int) {
+  reply = send(
+    "rosa",
+    "{if change > 0 { "DEPOSIT" } else { "WITHDRAW" }} {money(change.abs())} {slip.name}",
+  )
+  if @slips.get(slip) is some(earlier) {
+    expect reply == if earlier == change { "OK" } else { "ERR reference_used" }
+  } else if @pot + change < 0 {
+    expect reply == "ERR pot_low"
+  } else {
+    expect reply == "OK"
+    @slips[slip] = change
+    @enter(if change > 0 { "DEPOSIT" } else { "WITHDRAWAL" }, change)
+  }
+}
+
+// The call costs a cent a second, and needs ten cents to begin.
+fn Ledger.call(edit self, caller: Caller, seconds: Int) {
+  if min(@pot, @allowances[caller.family]) < 10 {
+    expect send(caller.name, "DIAL 5201")
+      == if @pot < 10 { "ERR pot_low" } else { "ERR allowance_low" }
+    return
+  }
+
+  dial(caller.name, "5201")
+  _ = send("5201", "ANSWER")
+  wait(1s * seconds - 600ms)
+  _ = send("5201", "HANGUP")
+  expect receive(caller.name).contains(" billed={seconds} charge={money(seconds)} ")
+  _ = receive("rosa")  // She's told if the call was warned.
+  @allowances[caller.family] -= seconds
+  @enter("CALL", -seconds)
+}
+
+fn restart(stop: Stop) {
+  match stop {
+    :power_loss => power_loss()
+    :kill => scenarios.kill()
+    :sigterm => send_sigterm()
+  }
+
+  start([])
+  for name in everyone { close(name) }
+  sign_in(everyone)
+}
+
+fn Ledger.act(edit self, action: Action) {
+  match action {
+    :deposit(slip, amount) => @pay(slip, amount)
+    :withdraw(slip, amount) => @pay(slip, -amount)
+    :retry(slip) => if @slips.get(slip) is some(change) { @pay(slip, change) }
+    :allow(caller, amount) => {
+      expect send("rosa", "ALLOW {caller.family} {money(amount)}") == "OK"
+      @allowances[caller.family] = amount
+      @enter("ALLOWANCE", 0)
+    }
+    :call(caller, seconds) => @call(caller, seconds)
+    :restart(stop) => restart(stop)
+  }
+
+  expect send("rosa", "STATUS").lines()[1..] == [
+    "POT balance={money(@pot)} held=0.00",
+    "FAMILY cruz balance={money(@allowances["cruz"])} held=0.00",
+    "FAMILY vega balance={money(@allowances["vega"])} held=0.00",
+  ]
+}
+
+test "the balances and the statement agree with a paper ledger, across restarts" (
+  actions: Actions,
+) {
+  set_time_limit(120s)
+  with_server(() => {
+    sign_in(everyone)
+    var ledger = Ledger {
+      pot: 0,
+      allowances: Map.of_pairs([("cruz", 0), ("vega", 0)]),
+      lines: ["OPENING pot=0.00"],
+    }
+
+    opening: List<Action> = [:deposit(:raffle, 30), :allow(:ana, 25)]
+    ending: List<Action> = [:restart(:power_loss), :retry(:raffle), :retry(:dance), :retry(:fee)]
+    for action in opening + actions + ending { ledger.act(action) }
+
+    listed = send("rosa", "STATEMENT 2000-01-01 2999-12-31")
+      .lines()
+      .filter(line => line.contains(" pot="))
+      .map(line => "{line.cut(' ').0} {line.words().last() else ""}")
+    expect listed == ledger.lines + ["CLOSING pot={money(ledger.pot)}"]
   })
 }
