@@ -31,6 +31,15 @@ pub fn run(association: Association, name: Str, role: Role, request: Request) ->
   claim before Relay.allow(treasurer: who) { role is :treasurer and who == name }
   claim if succeeds and result is :statement(_) { role is :treasurer }
 
+  // Their change is only confirmed after a wait for the disk.
+  claim if succeeds {
+    after Relay.pay(_, _, _, _) returned _ { bookkeeper.wait_until_saved returned _ }
+  }
+
+  claim if succeeds {
+    after Relay.allow(_, _, _, _, _) returned _ { bookkeeper.wait_until_saved returned _ }
+  }
+
   // **A village phone** gets no reply that could hold an amount.
   claim if succeeds and role is :phone { result is :text(text) and text == "OK" }
 

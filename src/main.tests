@@ -514,6 +514,25 @@ test "while the disk is full, a call is still warned and cut off, and nothing ne
   })
 }
 
+test "once the books are down, a new change is refused and leaves no trace" {
+  with_server(() => {
+    open_with("5", "3")
+    set_disk_fault(each(scenarios.DiskFault.full, :slow(60s)))
+    expect send("rosa", "DEPOSIT 1 dance") == "ERR unsaved"
+    before = send("rosa", "STATUS")
+    for request in ["DEPOSIT 1 gift", "WITHDRAW 1 fee", "ALLOW cruz 9"] {
+      expect send("rosa", request) == "ERR down"
+    }
+
+    expect send("ana", "DIAL 5201") == "ERR down"
+    expect receive("5201") == ""
+    expect send("rosa", "STATUS") == before
+
+    // A retry doesn't confirm a payment that still isn't on disk.
+    expect send("rosa", "DEPOSIT 1 dance") == "ERR unsaved"
+  })
+}
+
 // This runs many times, with a crash, a power loss or a disk fault at each write in turn.
 test "whatever fails, a deposit counts once, a call is charged once, and nothing stays held" {
   with_server(() => {

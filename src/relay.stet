@@ -104,6 +104,8 @@ pub fn Relay.sign_out(edit self, edit tx: Tx, session: Session, ending: Ending) 
 }
 
 pub fn Relay.dial(edit self, edit tx: Tx, ticket: Ticket) {
+  claim before Exchange.dial(_, _) { Relay.check_books_are_up returned _ }
+
   @check_books_are_up()
   if not @lines.is_open(ticket.phone) { fail Refusal.offline }
   @operate(edit tx, edited => edited.dial(ticket))
@@ -132,6 +134,8 @@ pub fn Relay.hang_up(edit self, edit tx: Tx, party: Str, ending: Ending) -> Bool
 
 // A payment that has been made already isn't made again.
 pub fn Relay.pay(edit self, edit tx: Tx, treasurer: Name, payment: Payment) {
+  claim before Relay.operate(_, _, _) { Relay.check_books_are_up returned _ }
+
   if @payments.get(payment.reference) is some(earlier) {
     if earlier != payment { fail Refusal.reference_used }
     return
@@ -148,6 +152,8 @@ pub fn Relay.pay(edit self, edit tx: Tx, treasurer: Name, payment: Payment) {
 }
 
 pub fn Relay.allow(edit self, edit tx: Tx, treasurer: Name, family: Name, amount: Amount) {
+  claim before Relay.operate(_, _, _) { Relay.check_books_are_up returned _ }
+
   @check_books_are_up()
   @operate(edit tx, edited => edited.meter.set_allowance(family, amount))
   @journal.add(edit tx, Clock.now(), :allowance(treasurer, family, amount))
