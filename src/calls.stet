@@ -50,25 +50,32 @@ pub fn Call.new(ticket: Ticket, terms: Terms) -> Call {
   Call { ticket, terms, funded, held: ticket.price.cost(funded) }
 }
 
-pub fn Call.ring(edit self, elapsed: Tick) { @rung += elapsed }
+pub fn Call.ring(edit self, elapsed: Tick) {
+  claim @has_rung(old self, elapsed)
+
+  @rung += elapsed
+}
+
+// Ringing changes nothing but the time rung.
+pub spec fn Call.has_rung(self, was: Call, elapsed: Int) -> Bool {
+  @ticket == was.ticket
+    and @terms == was.terms
+    and @rung == was.rung + elapsed
+    and (@is_answered, @talked, @funded, @warned_at)
+      == (was.is_answered, was.talked, was.funded, was.warned_at)
+}
 
 // Moves the clock, and reserves up to `available` more if the call is running low. The first use,
 // with no time elapsed, is the answer.
 pub fn Call.talk(edit self, elapsed: Tick, available: Cents) {
   require @is_answered or elapsed == 0
-  claim @is_answered and @ticket == old @ticket and @terms == old @terms
-  claim @talked == min(old @talked + elapsed, @funded)
-
-  // Time that has been promised is never taken back.
-  claim @funded >= old @funded and 0 <= @held - old @held <= available
+  claim @has_talked(old self, elapsed)
+  claim 0 <= @held - old @held <= available
 
   // A call is only warned if the money for its next step isn't there.
   claim if @warned_at is not none {
     exact_cost(@ticket.price, @funded + 1) > old @held + available
   }
-
-  // A warning begins now, or is the one that was already in force.
-  claim if @warned_at is some(start) { start == (old @warned_at else @talked) }
 
   position = @talked + elapsed
   low_mark = position + @terms.warning + max_tick
@@ -80,6 +87,17 @@ pub fn Call.talk(edit self, elapsed: Tick, available: Cents) {
   @is_answered = true
   @talked = min(position, @funded)
   @warned_at = if @funded < low_mark { @warned_at else @talked } else { none }
+}
+
+// The clock has moved by the time given, unless the credit ran out first. Time that was promised
+// hasn't been taken back. A warning begins now, or is the one that was already in force.
+pub spec fn Call.has_talked(self, was: Call, elapsed: Int) -> Bool {
+  @is_answered
+    and @ticket == was.ticket
+    and @terms == was.terms
+    and @talked == min(was.talked + elapsed, @funded)
+    and @funded >= was.funded
+    and if @warned_at is some(start) { start == (was.warned_at else @talked) }
 }
 
 // Adds billing steps to `funded` until it reaches the goal, or the next would be over the budget.

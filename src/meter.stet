@@ -25,6 +25,15 @@ pub type Meter {
       and allowance_in(@allowances, family).held <= allowance_in(@allowances, family).balance
   }
 
+  // **The price and the warning time** that a call was dialed with stay with it.
+  claim every method {
+    every member: Name {
+      if (old @calls).get(member) is some(was) and @calls.get(member) is some(call) {
+        call.ticket == was.ticket and call.terms == was.terms
+      }
+    }
+  }
+
 fn allowance_in(allowances: Map<Name, Fund>, family: Name) -> Fund {
   allowances.get(family) else Fund {}
 }
@@ -108,7 +117,7 @@ pub fn Meter.admit(edit self, ticket: Ticket, terms: Terms) {
 pub fn Meter.ring(edit self, member: Name, elapsed: Tick) {
   require @calls.has(member)
   claim leaves_other_calls(old self, self, member) and keeps_balances(old self, self)
-  claim @calls.get(member) is some(call) and call.is_answered == (old @calls)[member].is_answered
+  claim @calls.get(member) is some(call) and call.has_rung((old @calls)[member], elapsed)
 
   @calls[member].ring(elapsed)
 }
@@ -117,7 +126,7 @@ pub fn Meter.ring(edit self, member: Name, elapsed: Tick) {
 pub fn Meter.talk(edit self, member: Name, elapsed: Tick) {
   require @calls.has(member)
   claim leaves_other_calls(old self, self, member) and keeps_balances(old self, self)
-  claim @calls.get(member) is some(call) and call.funded >= (old @calls)[member].funded
+  claim @calls.get(member) is some(call) and call.has_talked((old @calls)[member], elapsed)
 
   // A call is only warned if the pot or the allowance has too little free for its next step.
   claim if @calls.get(member) is some(call) and call.warned_at is not none {
