@@ -91,6 +91,7 @@ data Witness {
   pot: Int,
   allowances: Map<Text, Int>,
   watches: Map<Text, Watch> = Map(),
+  callers: Map<Text, Text> = Map(),  // The member at the other end of each busy phone.
 }
 
 // Counts the steps one at a time, as a payphone would.
@@ -103,10 +104,32 @@ fn plain_cost(price: Price, talked: Int) -> Int {
 
 const promised = 3_000
 
+// Leaves out the notices that are for one end alone.
+fn shared_notices(output: Output, party: Str) -> List<Notice> {
+  output.messages
+    .filter(message => message.to == party and message.notice is not (:ring(_) | :forecast(_)))
+    .map(message => message.notice)
+}
+
 fn Witness.hear(edit self, output: Output) {
+  // A village phone is told all that its caller is, in the same order.
+  for phone, member in @callers {
+    expect shared_notices(output, phone) == shared_notices(output, member)
+  }
+
   var owed = List<(Text, Int)>()
   for message in output.messages {
-    member = Member.from_name(message.to) else continue
+    if message.to == "rosa" {
+      expect message.notice is :low(_, _, _)
+      continue
+    }
+
+    member = Member.from_name(message.to) else {
+      expect message.notice is not (:forecast(_) | :low(_, _, _) | :charged(_))
+      expect @callers.has(message.to)
+      continue
+    }
+
     edit watch = @watches[message.to]
     match message.notice {
       :connected => watch.answered_at = @now
@@ -135,6 +158,9 @@ fn Witness.hear(edit self, output: Output) {
     }
   }
 
+  @callers.retain(
+    (phone, _) => not shared_notices(output, phone).any(notice => notice is :ended(_))
+  )
   expect output.bills.map(bill => (Text(bill.ticket.member), Int(bill.charge))) == owed
 }
 
@@ -143,6 +169,7 @@ fn take_step(edit exchange: Exchange, edit witness: Witness, step: Step) {
     :dial(member, phone) | :call(member, phone) => {
       exchange.dial(ticket(member, phone))
       witness.watches[member.name] = Watch { price: phone.price }
+      witness.callers[phone.number] = member.name
       if step is :call(_, _) { exchange.answer(phone.number) }
     }
     :answer(phone) => exchange.answer(phone.number)

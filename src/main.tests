@@ -333,6 +333,7 @@ test "a family that runs dry is warned alone, and a larger allowance lifts the w
     expect receive("ana", 30s) == "WARNING 10 allowance"
     expect send("rosa", "ALLOW cruz 1") == "LOW allowance cruz ana\nOK"
     expect receive("ana", 1s) == "REPRIEVE"
+    expect receive("5201") == "WARNING 10 allowance\nREPRIEVE"
     expect receive("eva", 20s) == ""
   })
 }
