@@ -5,3 +5,6 @@ limits src/main.stet
   may listen on $--listen
   may read $--config, $BACKUP_SENT
   may edit $--data
+
+  // A bill comes from a call on the exchange's meter, and from nowhere else.
+  only src/exchange may use src/entries.Bill.of

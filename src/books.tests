@@ -1,10 +1,9 @@
 import sim
 import tasks
-import ./samples { cent_a_second, ticket_for }
+import ./samples { bill_after, cent_a_second, ticket_for }
 
 fn bill_for(charge: Cents) -> Bill {
-  ticket = ticket_for("ana", "cruz", cent_a_second)
-  Bill { ticket, talked: charge * 1_000, reserved: charge + 30, charge, ending: :interrupted }
+  bill_after(ticket_for("ana", "cruz", cent_a_second), charge * 1_000, :interrupted)
 }
 
 const raffle: Payment = Payment { direction: :deposit, reference: "raffle", amount: 500 }

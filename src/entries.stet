@@ -1,7 +1,8 @@
 // The things that the association's books record.
+import bytes { Bytes }
 import ./calls { Call, Ticket }
 import ./names { Name, Reference }
-import ./pricing { Cents, Millis }
+import ./pricing { exact_cost, Cents, Millis }
 
 // What the treasurer may name in one request: up to a billion, in cents.
 pub type Amount = Int where 0 <= it <= 100_000_000_000
@@ -18,11 +19,25 @@ pub type Ending =
   | dropped      // One end lost its connection.
   | interrupted  // The relay stopped.
 
-// The record of an answered call.
-pub data Bill { ticket: Ticket, talked: Millis, reserved: Cents, charge: Cents, ending: Ending }
+// The record of an answered call. Its rules are claimed of `Bill.of` and not of the type, so that
+// the bills in the books could still be read if the way of pricing ever changed.
+pub type Bill {
+  pub readonly ticket: Ticket,
+  pub readonly talked: Millis,
+  pub readonly reserved: Cents,
+  pub readonly charge: Cents,
+  pub readonly ending: Ending,
+}
+
+pub Bill is Bytes  // for the books
 
 // The bill for a call if it ends now.
 pub fn Bill.of(call: Call, ending: Ending) -> Bill {
+  proved require call.is_answered
+  claim result.ticket == call.ticket and result.talked == call.talked and result.ending == ending
+  claim result.charge == exact_cost(call.ticket.price, call.talked)
+  claim result.charge <= result.reserved and result.reserved == call.held
+
   Bill {
     ticket: call.ticket,
     talked: call.talked,

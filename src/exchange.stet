@@ -1,7 +1,7 @@
 // Connects calls, runs their clocks and ends them. Nothing here waits or uses a port: what has to
 // be said or recorded is left in `output`.
 import ./calls { Call, Terms, Tick, Ticket }
-import ./entries { Bill, Ending }
+import ./entries { Amount, Bill, Ending, Payment }
 import ./forecast { Forecast }
 import ./meter { Meter }
 import ./names { Name, Number }
@@ -16,7 +16,7 @@ pub data Policy { terms: Terms, ring_time: Millis, treasurers: List<Name> }
 pub data Output { messages: List<Message> = [], bills: List<Bill> = [] }
 
 pub type Exchange {
-  pub meter: Meter,
+  pub readonly meter: Meter,
   policy: Policy,
   caller_of: Map<Number, Name> = Map(),  // The member that each busy phone is in a call with.
   since_forecast: Millis = 0,
@@ -45,6 +45,12 @@ pub fn Exchange.other_end(self, party: Str) -> Text? {
   if party == call.ticket.member { call.ticket.phone } else { call.ticket.member }
 }
 
+// What each answered call would be billed if the relay got no further.
+pub fn Exchange.open_bills(self) -> List<Bill> {
+  @meter.calls.values()
+    .filter_map(call => if call.is_answered { Bill.of(call, :interrupted) } else { none })
+}
+
 // ## Requests
 
 pub fn Exchange.dial(edit self, ticket: Ticket) {
@@ -69,6 +75,19 @@ pub fn Exchange.hang_up(edit self, party: Str, ending: Ending) -> Bool {
   member = @call_of(party)?.ticket.member else return false
   @end(member, ending)
   true
+}
+
+// ## The treasurer's changes
+
+pub fn Exchange.pay(edit self, payment: Payment) {
+  match payment.direction {
+    :deposit => @meter.deposit(payment.amount)
+    :withdrawal => @meter.withdraw(payment.amount)
+  }
+}
+
+pub fn Exchange.allow(edit self, family: Name, amount: Amount) {
+  @meter.set_allowance(family, amount)
 }
 
 // ## Time

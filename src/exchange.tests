@@ -181,15 +181,15 @@ fn take_step(edit exchange: Exchange, edit witness: Witness, step: Step) {
       witness.hear(exchange.take_output())
     }
     :deposit(amount) => {
-      exchange.meter.deposit(amount)
+      exchange.pay(Payment { direction: :deposit, reference: "raffle", amount })
       witness.pot += amount
     }
     :withdraw(amount) => {
-      exchange.meter.withdraw(amount)
+      exchange.pay(Payment { direction: :withdrawal, reference: "fee", amount })
       witness.pot -= amount
     }
     :allow(member, amount) => {
-      exchange.meter.set_allowance(member.family, amount)
+      exchange.allow(member.family, amount)
       witness.allowances[member.family] = amount
     }
   }

@@ -16,10 +16,13 @@ import ./relay { Live }
 import ./talk
 import ./commands
 import ./statement
+import ./exchange
 
 // Money is moved, and the statement is read, only where the client's role is checked.
 claim never uses relay.Relay.pay except [commands.run]
 claim never uses relay.Relay.allow except [commands.run]
+claim never uses exchange.Exchange.pay except [relay.Relay.pay]
+claim never uses exchange.Exchange.allow except [relay.Relay.allow]
 claim never uses commands.run except [talk.handle_connection]
 claim never uses statement.write except [talk.handle_connection]
 

@@ -4,7 +4,7 @@ import shared_state { SharedState, Table, Tx, Visitor }
 import tasks
 import ./books { Batch, Books, Checkpoint }
 import ./calls { Tick, Ticket }
-import ./entries { Amount, Bill, Ending, Payment }
+import ./entries { Amount, Ending, Payment }
 import ./exchange { Exchange, Policy }
 import ./journal { Journal }
 import ./lines { Lines, Session }
@@ -142,11 +142,7 @@ pub fn Relay.pay(edit self, edit tx: Tx, treasurer: Name, payment: Payment) {
   }
 
   @check_books_are_up()
-  @operate(edit tx, edited => match payment.direction {
-    :deposit => edited.meter.deposit(payment.amount)
-    :withdrawal => edited.meter.withdraw(payment.amount)
-  })
-
+  @operate(edit tx, edited => edited.pay(payment))
   @payments.put(payment.reference, payment)
   @journal.add(edit tx, Clock.now(), :payment(treasurer, payment))
 }
@@ -155,7 +151,7 @@ pub fn Relay.allow(edit self, edit tx: Tx, treasurer: Name, family: Name, amount
   claim before Relay.operate(_, _, _) { Relay.check_books_are_up returned _ }
 
   @check_books_are_up()
-  @operate(edit tx, edited => edited.meter.set_allowance(family, amount))
+  @operate(edit tx, edited => edited.allow(family, amount))
   @journal.add(edit tx, Clock.now(), :allowance(treasurer, family, amount))
 }
 
@@ -167,14 +163,12 @@ fn Relay.check_books_are_up(self) {
 }
 
 pub fn Relay.begin_save(edit self) -> Batch {
-  answered = @exchange.meter.calls.values().filter(call => call.is_answered)
-  open_calls = answered.map(call => Bill.of(call, :interrupted))
   Batch {
     entries: @journal.begin_save(Clock.monotonic()),
     last_number: @journal.last_number,
     pot: @exchange.meter.pot.balance,
     allowances: Map.of(@exchange.meter.allowances.entry_list(), it => (it.key, it.value.balance)),
-    checkpoint: Checkpoint { at: Clock.now(), open_calls },
+    checkpoint: Checkpoint { at: Clock.now(), open_calls: @exchange.open_bills() },
   }
 }
 

@@ -1,8 +1,8 @@
 import tzdata
 import ./books { Batch, Checkpoint }
 import ./calls
-import ./entries { Bill, Entry, Payment }
-import ./samples { dime_a_minute, ticket_for }
+import ./entries { Entry, Payment }
+import ./samples { bill_after, dime_a_minute, ticket_for }
 import ./pricing
 
 fn at(text: Str) -> Moment { time.parse(text) else panic("that's a time") }
@@ -17,7 +17,8 @@ fn call_by(member: Name, family: Name) -> Item {
     dialed_at: at("2027-01-10T18:00:00Z"),
   }
 
-  :call(Bill { ticket, talked: 61_005, reserved: 30, charge: 20, ending: :hung_up })
+  terms = calls.Terms { warning: 30_000, slice: 100_000 }  // so that it reserves three minutes
+  :call(bill_after(ticket, 61_005, :hung_up, terms))
 }
 
 fn books_of(items: [(Moment, Item)], allowances: Map<Name, pricing.Cents> = Map()) -> Books {
