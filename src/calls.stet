@@ -16,6 +16,8 @@ pub data Terms { warning: Millis, slice: Millis }
 // What was settled when the member dialed.
 pub data Ticket { member: Name, family: Name, phone: Number, price: Price, dialed_at: Moment }
 
+pub spec fn Ticket.has_end(self, party: Str) -> Bool { party == @member or party == @phone }
+
 // Apart from `rung`, times count from the answer.
 pub type Call {
   pub readonly ticket: Ticket,

@@ -24,8 +24,21 @@ pub type Exchange {
   told_end: Map<Name, Millis?> = Map(),
   output: Output = Output {},
 }
+  // **The lines aren't crossed.** A phone is busy exactly when it's in a call, and it's in only
+  // one.
+  claim every member: Name {
+    if @meter.calls.get(member) is some(call) {
+      call.ticket.member == member and @caller_of.get(call.ticket.phone) == member
+    }
+  }
+
+  claim every phone: Number {
+    if @caller_of.get(phone) is some(member) { @meter.calls.get(member)?.ticket.phone == phone }
+  }
 
 pub fn Exchange.new(take meter: Meter, take policy: Policy) -> Exchange {
+  proved require meter.calls.is_empty()
+
   Exchange { meter, policy }
 }
 
@@ -34,12 +47,30 @@ pub fn Exchange.take_output(edit self) -> Output { replace(edit @output, Output 
 // The call that a member or a phone is in. Names and numbers can't be confused, since only a number
 // starts with a digit.
 pub fn Exchange.call_of(self, party: Str) -> read Call? {
+  claim if result is some(call) {
+    @meter.calls.get(call.ticket.member) == call and call.ticket.has_end(party)
+  }
+
+  claim every member: Name {
+    if @meter.calls.get(member) is some(call) and call.ticket.has_end(party) { result == call }
+  }
+
   if Number.of(party) is some(phone) { return @meter.calls.get(try @caller_of.get(phone)) }
   @meter.calls.get(try Name.of(party))
 }
 
 // Who hears this party. Nobody does until the call is answered.
 pub fn Exchange.other_end(self, party: Str) -> Text? {
+  // **Only the other end** of a connected call hears, and it always does.
+  claim if result is some(hearer) {
+    @call_of(party) is some(call)
+      and call.is_answered
+      and call.ticket.has_end(hearer)
+      and hearer != party
+  }
+
+  claim if @call_of(party) is some(call) and call.is_answered { result is not none }
+
   call = try @call_of(party)
   if not call.is_answered { return none }
   if party == call.ticket.member { call.ticket.phone } else { call.ticket.member }

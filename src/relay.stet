@@ -117,6 +117,8 @@ pub fn Relay.answer(edit self, edit tx: Tx, phone: Str) {
 }
 
 pub fn Relay.say(edit self, edit tx: Tx, party: Str, speech: Str) {
+  claim before Lines.tell(_, _, to, _) { (old @exchange).other_end(party) == to }
+
   hearer = @exchange.other_end(party) else fail Refusal.no_call
   if not @lines.has_room_for_speech(hearer) { fail Refusal.congested }
   @lines.tell(edit tx, hearer, replies.notice(:hear(speech)))
