@@ -11,7 +11,7 @@ pub const max_tick = 1_000
 pub type Tick = Int where 0 <= it <= max_tick
 
 // How much warning a call is promised, and how much more talk it reserves at a time.
-pub data Terms { warning: Millis, slice: Millis }
+pub data Terms { warning: Millis, slice: Millis } where warning > 0
 
 // What was settled when the member dialed.
 pub data Ticket { member: Name, family: Name, phone: Number, price: Price, dialed_at: Moment }

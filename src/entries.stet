@@ -19,6 +19,9 @@ pub type Ending =
   | dropped      // One end lost its connection.
   | interrupted  // The relay stopped.
 
+// The endings that don't come from the call's own clock.
+pub type Parting = Ending where it is :hung_up | :dropped | :interrupted
+
 // The record of an answered call. Its rules are claimed of `Bill.of` and not of the type, so that
 // the bills in the books could still be read if the way of pricing ever changed.
 pub type Bill {

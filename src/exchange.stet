@@ -1,10 +1,11 @@
 // Connects calls, runs their clocks and ends them. Nothing here waits or uses a port: what has to
-// be said or recorded is left in `output`.
+// be said or recorded is left for `take_output`.
+import ./announcer { Announcer, Belief }
 import ./calls { Call, Terms, Tick, Ticket }
-import ./entries { Amount, Bill, Ending, Payment }
+import ./entries { Amount, Bill, Ending, Parting, Payment }
 import ./forecast { Forecast }
 import ./meter { Meter }
-import ./names { Name, Number }
+import ./names { no_name_is_a_number, Name, Number }
 import ./notices { Message, Notice, Shortage }
 import ./pricing { Millis }
 import ./refusal { Refusal }
@@ -13,7 +14,7 @@ const forecast_interval = 1_000
 
 pub data Policy { terms: Terms, ring_time: Millis, treasurers: List<Name> }
 
-pub data Output { messages: List<Message> = [], bills: List<Bill> = [] }
+pub data Output { messages: List<Message>, bills: List<Bill> }
 
 pub type Exchange {
   pub readonly meter: Meter,
@@ -22,7 +23,8 @@ pub type Exchange {
   since_forecast: Millis = 0,
   // When each member was last told that their call would end.
   told_end: Map<Name, Millis?> = Map(),
-  output: Output = Output {},
+  announcer: Announcer,
+  bills: List<Bill> = [],
 }
   // **The lines aren't crossed.** A phone is busy exactly when it's in a call, and it's in only
   // one.
@@ -36,13 +38,48 @@ pub type Exchange {
     if @caller_of.get(phone) is some(member) { @meter.calls.get(member)?.ticket.phone == phone }
   }
 
+  // **Both ends know** whether their call is connected, and whether it's under warning.
+  claim every member: Name {
+    if @meter.calls.get(member) is some(call) {
+      call.terms == @policy.terms and both_know(@announcer, call, @announcer.now())
+    } else {
+      @announcer.belief(member) is :not_connected
+    }
+  }
+
+  claim every phone: Number {
+    @caller_of.has(phone) or @announcer.belief(phone) is :not_connected
+  }
+
+  // Warnings are timed by the ticks alone, against the time that the association chose.
+  claim @announcer.warning_time() == @policy.terms.warning
+  claim every method except [tick] { @announcer.now() == (old @announcer).now() }
+
+spec fn both_know(told: Announcer, call: Call, now: Int) -> Bool {
+  fits(told.belief(call.ticket.member), call, now)
+    and fits(told.belief(call.ticket.phone), call, now)
+}
+
+// A warning was given no later than the call counts it from, and promised no more than is paid for.
+spec fn fits(belief: Belief, call: Call, now: Int) -> Bool {
+  match belief {
+    :not_connected => not call.is_answered
+    :talking => call.is_answered and call.warned_at is none
+    :warned(since, cutoff) => call.warned_at is some(start)
+      and now - since >= call.talked - start
+      and cutoff - now <= call.funded - call.talked
+  }
+}
+
 pub fn Exchange.new(take meter: Meter, take policy: Policy) -> Exchange {
   proved require meter.calls.is_empty()
 
-  Exchange { meter, policy }
+  Exchange { meter, announcer: Announcer(policy.terms.warning), policy }
 }
 
-pub fn Exchange.take_output(edit self) -> Output { replace(edit @output, Output {}) }
+pub fn Exchange.take_output(edit self) -> Output {
+  Output { messages: @announcer.take_messages(), bills: replace(edit @bills, []) }
+}
 
 // The call that a member or a phone is in. Names and numbers can't be confused, since only a number
 // starts with a digit.
@@ -89,7 +126,7 @@ pub fn Exchange.dial(edit self, ticket: Ticket) {
   if @caller_of.has(ticket.phone) { fail Refusal.busy }
   @meter.admit(ticket, @policy.terms)
   @caller_of[ticket.phone] = ticket.member
-  @tell(ticket.phone, :ring(ticket.member))
+  @announcer.tell(ticket.phone, :ring(ticket.member))
 }
 
 pub fn Exchange.answer(edit self, phone: Str) {
@@ -97,12 +134,11 @@ pub fn Exchange.answer(edit self, phone: Str) {
   if call.is_answered { fail Refusal.in_call }
   ticket = call.ticket
   if ticket.phone != phone { fail Refusal.no_call }
-  @tell_both(ticket, :connected)
   @talk(ticket.member, 0)
 }
 
 // Returns false if the party isn't in a call.
-pub fn Exchange.hang_up(edit self, party: Str, ending: Ending) -> Bool {
+pub fn Exchange.hang_up(edit self, party: Str, ending: Parting) -> Bool {
   member = @call_of(party)?.ticket.member else return false
   @end(member, ending)
   true
@@ -124,7 +160,22 @@ pub fn Exchange.allow(edit self, family: Name, amount: Amount) {
 // ## Time
 
 pub fn Exchange.tick(edit self, elapsed: Tick) {
-  for member in @meter.calls.keys() {
+  claim @announcer.now() == (old @announcer).now() + elapsed
+
+  // Time alone only ends a call that nobody answered, or one that has had its warning.
+  claim before Announcer.tell(_, _, notice) {
+    if notice is :ended(ending) { ending is :no_answer | :out_of_credit }
+  }
+
+  @announcer.pass_time(elapsed)
+  members = @meter.calls.keys()
+  for done, member in members {
+    invariant @announcer.now() == (old @announcer).now() + elapsed
+    invariant every i in done..members.size {
+      @meter.calls.get(members[i]) is some(call)
+        and both_know(@announcer, call, @announcer.now() - elapsed)
+    }
+
     if @meter.calls[member].is_answered { @talk(member, elapsed) } else { @ring(member, elapsed) }
   }
 
@@ -136,13 +187,27 @@ pub fn Exchange.tick(edit self, elapsed: Tick) {
 }
 
 fn Exchange.ring(edit self, member: Name, elapsed: Tick) {
+  proved require @meter.calls.get(member) is some(call) and not call.is_answered
+  claim leaves_others(old self, self, member)
+
   @meter.ring(member, elapsed)
   if @meter.calls[member].rung >= @policy.ring_time { @end(member, :no_answer) }
 }
 
+// The first use, with no time elapsed, is the answer.
 fn Exchange.talk(edit self, member: Name, elapsed: Tick) {
+  // The time has really passed since the call's clock last moved.
+  proved require @meter.calls.get(member) is some(call)
+    and both_know(@announcer, call, @announcer.now() - elapsed)
+  claim leaves_others(old self, self, member)
+
+  proof no_other_call_shares_an_end(self, member)
   was_warned = @meter.calls[member].warned_at is not none
   was_funded = @meter.calls[member].funded
+  if not @meter.calls[member].is_answered {
+    @announcer.tell_both(@meter.calls[member].ticket, :connected)
+  }
+
   @meter.talk(member, elapsed)
 
   call = @meter.calls[member]
@@ -150,31 +215,77 @@ fn Exchange.talk(edit self, member: Name, elapsed: Tick) {
   match (was_warned, call.warned_at is not none) {
     (false, false) => {}
     (false, true) => {
-      @warn(call)
-      @tell_treasurers(:low(@shortage(call), member, call.ticket.family))
+      @announcer.tell_both(call.ticket, warning(@meter, call))
+      @report_low(call)
     }
-    (true, true) => if call.funded != was_funded { @warn(call) }
+    (true, true) => if call.funded != was_funded {
+      @announcer.tell_both(call.ticket, warning(@meter, call))
+    }
     (true, false) => {
-      @tell_both(call.ticket, :reprieve)
+      @announcer.tell_both(call.ticket, :reprieve)
       _ = @told_end.swap_remove(member)
     }
   }
+
+  prove both_know(@announcer, @meter.calls[member], @announcer.now())
+  prove leaves_others(old self, self, member)
 }
 
-fn Exchange.warn(edit self, call: Call) {
-  @tell_both(call.ticket, :warning(call.time_left(), @shortage(call)))
+fn warning(meter: Meter, call: Call) -> Notice { :warning(call.time_left(), shortage(meter, call)) }
+
+fn Exchange.report_low(edit self, call: Call) {
+  claim identical(@meter, old @meter)
+  claim every party: Text { @announcer.belief(party) == (old @announcer).belief(party) }
+
+  notice = Notice.low(shortage(@meter, call), call.ticket.member, call.ticket.family)
+  for treasurer in @policy.treasurers {
+    invariant @announcer.sounds_like(old @announcer)
+
+    @announcer.tell(treasurer, notice)
+  }
 }
 
-fn Exchange.shortage(self, call: Call) -> Shortage {
-  if @meter.pot.free() <= @meter.allowance(call.ticket.family).free() { :pot } else { :allowance }
+fn shortage(meter: Meter, call: Call) -> Shortage {
+  if meter.pot.free() <= meter.allowance(call.ticket.family).free() { :pot } else { :allowance }
 }
 
 fn Exchange.end(edit self, member: Name, ending: Ending) {
+  proved require @meter.calls.get(member) is some(call)
+    and @announcer.may_tell(member, :ended(ending))
+    and @announcer.may_tell(call.ticket.phone, :ended(ending))
+  claim leaves_others(old self, self, member)
+
+  proof no_other_call_shares_an_end(self, member)
   call = @meter.settle(member)
   _ = @told_end.swap_remove(member)
   _ = @caller_of.swap_remove(call.ticket.phone)
-  @tell_both(call.ticket, :ended(ending))
-  if call.is_answered { @output.bills.push(Bill.of(call, ending)) }
+  @announcer.tell_both(call.ticket, :ended(ending))
+  if call.is_answered { @bills.push(Bill.of(call, ending)) }
+}
+
+proof fn no_other_call_shares_an_end(exchange: Exchange, member: Name) {
+  require exchange.meter.calls.has(member)
+
+  spec ticket = exchange.meter.calls[member].ticket
+  claim every other: Name { other != ticket.phone }
+  claim every phone: Number { phone != member }
+  claim every other: Name {
+    if other != member and exchange.meter.calls.get(other) is some(call) {
+      not ticket.has_end(call.ticket.member) and not ticket.has_end(call.ticket.phone)
+    }
+  }
+
+  no_name_is_a_number()
+}
+
+spec fn leaves_others(before: Exchange, after: Exchange, member: Name) -> Bool {
+  every other: Name {
+    if other != member and before.meter.calls.get(other) is some(call) {
+      after.meter.calls.get(other) == call
+        and after.announcer.belief(other) == before.announcer.belief(other)
+        and after.announcer.belief(call.ticket.phone) == before.announcer.belief(call.ticket.phone)
+    }
+  }
 }
 
 // ## Forecasts
@@ -184,6 +295,8 @@ fn Exchange.end(edit self, member: Name, ending: Ending) {
 fn Exchange.send_forecasts(edit self) {
   outlook = Forecast.of(@meter)
   for member, call in @meter.calls {
+    invariant @announcer.sounds_like(old @announcer)
+
     if not call.is_answered or call.warned_at is not none { continue }
 
     // What the call has reserved is its own, whatever the others do.
@@ -192,7 +305,7 @@ fn Exchange.send_forecasts(edit self) {
     end = time_left.map(left => call.talked + left)
     if @told_end.get(member) is some(told) and is_near(told, end, call.terms.slice) { continue }
     @told_end[member] = end
-    @output.messages.push(Message { to: member, notice: :forecast(time_left) })
+    @announcer.tell(member, :forecast(time_left))
   }
 }
 
@@ -201,19 +314,4 @@ fn is_near(told: Millis?, predicted: Millis?, margin: Millis) -> Bool {
     (some(before), some(after)) => (after - before).abs() <= margin
     else => told == predicted
   }
-}
-
-// ## Notices
-
-fn Exchange.tell(edit self, to: Str, notice: Notice) {
-  @output.messages.push(Message { to, notice })
-}
-
-fn Exchange.tell_both(edit self, ticket: Ticket, notice: Notice) {
-  @tell(ticket.member, notice)
-  @tell(ticket.phone, notice)
-}
-
-fn Exchange.tell_treasurers(edit self, notice: Notice) {
-  for to in @policy.treasurers { @output.messages.push(Message { to, notice }) }
 }

@@ -17,6 +17,7 @@ import ./talk
 import ./commands
 import ./statement
 import ./exchange
+import ./announcer
 
 // Money is moved, and the statement is read, only where the client's role is checked.
 claim never uses relay.Relay.pay except [commands.run]
@@ -25,6 +26,9 @@ claim never uses exchange.Exchange.pay except [relay.Relay.pay]
 claim never uses exchange.Exchange.allow except [relay.Relay.allow]
 claim never uses commands.run except [talk.handle_connection]
 claim never uses statement.write except [talk.handle_connection]
+
+// The exchange's notices leave it by one way, so none is dropped inside it.
+claim never uses announcer.Announcer.take_messages except [exchange.Exchange.take_output]
 
 data Options is cli.Cli {
   listen: net.Address,  // where phones and the treasurer connect

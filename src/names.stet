@@ -16,3 +16,9 @@ fn is_name(text: Str) -> Bool {
 }
 
 fn is_number(text: Str) -> Bool { 1 <= text.size <= 15 and text.bytes.all(c => c.is_digit()) }
+
+pub proof fn no_name_is_a_number() {
+  claim every name: Name {
+    every number: Number { name != number }
+  }
+}

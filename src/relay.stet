@@ -4,7 +4,7 @@ import shared_state { SharedState, Table, Tx, Visitor }
 import tasks
 import ./books { Batch, Books, Checkpoint }
 import ./calls { Tick, Ticket }
-import ./entries { Amount, Ending, Payment }
+import ./entries { Amount, Parting, Payment }
 import ./exchange { Exchange, Policy }
 import ./journal { Journal }
 import ./lines { Lines, Session }
@@ -97,7 +97,7 @@ pub fn Relay.sign_in(edit self, edit tx: Tx, name: Str) -> Session {
   @lines.open(edit tx, name)
 }
 
-pub fn Relay.sign_out(edit self, edit tx: Tx, session: Session, ending: Ending) {
+pub fn Relay.sign_out(edit self, edit tx: Tx, session: Session, ending: Parting) {
   if not @lines.is_current(session) { return }
   @lines.close(session.name)
   _ = @hang_up(edit tx, session.name, ending)
@@ -125,7 +125,7 @@ pub fn Relay.say(edit self, edit tx: Tx, party: Str, speech: Str) {
 }
 
 // Returns false if the party isn't in a call.
-pub fn Relay.hang_up(edit self, edit tx: Tx, party: Str, ending: Ending) -> Bool {
+pub fn Relay.hang_up(edit self, edit tx: Tx, party: Str, ending: Parting) -> Bool {
   var edited = @exchange.value
   if not edited.hang_up(party, ending) { return false }
   @commit(edit tx, edited)

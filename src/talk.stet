@@ -8,7 +8,7 @@ import server/listener
 import ./association { Association, Role }
 import ./books { database }
 import ./commands { Reply }
-import ./entries { Ending }
+import ./entries { Parting }
 import ./lines { Session }
 import ./protocol
 import ./refusal { Refusal }
@@ -28,7 +28,7 @@ pub const options: listener.Options = listener.Options {
 unique type SignedIn { session: Session } cleanup sign_out(session)
 
 fn sign_out(session: Session) {
-  ending: Ending = if listener.is_stopping() { :interrupted } else { :dropped }
+  ending: Parting = if listener.is_stopping() { :interrupted } else { :dropped }
   relay.catch_up()
   shared_state.change(Live, (live, tx) => live.sign_out(edit tx, session, ending))
 }

@@ -1,0 +1,96 @@
+// Queues the exchange's notices. For the proofs alone, it also follows what each party would
+// believe from the notices given to it, so that the rule about warnings covers every one.
+import ./calls { Ticket }
+import ./notices { Message, Notice }
+import ./pricing { Millis }
+
+// Times are in milliseconds, on the exchange's clock.
+pub spec type Belief = not_connected | talking | warned(since: Int, cutoff: Int)
+
+spec data Hearsay { warning_time: Int, now: Int, beliefs: SpecMap<Text, Belief> }
+
+pub type Announcer { pub readonly messages: List<Message> = [], hearsay: ProofOnly<Hearsay> }
+
+pub spec fn Announcer.warning_time(self) -> Int { @hearsay.warning_time }
+
+pub spec fn Announcer.now(self) -> Int { @hearsay.now }
+
+pub spec fn Announcer.belief(self, party: Str) -> Belief {
+  @hearsay.beliefs.get(party) else :not_connected
+}
+
+pub fn Announcer.new(warning_time: Millis) -> Announcer {
+  Announcer { hearsay: proof_only(Hearsay { warning_time, now: 0, beliefs: SpecMap() }) }
+}
+
+pub fn Announcer.pass_time(edit self, elapsed: Millis) {
+  @hearsay = proof_only(Hearsay { ..@hearsay, now: @now() + elapsed })
+}
+
+pub fn Announcer.tell(edit self, to: Str, notice: Notice) {
+  proved require @may_tell(to, notice)
+  claim @messages == old @messages + [Message { to, notice }]
+  claim @now() == (old self).now() and @warning_time() == (old self).warning_time()
+  claim @belief(to) == (old self).belief_after(to, notice)
+  claim every other: Text { other == to or @belief(other) == (old self).belief(other) }
+
+  @hearsay = proof_only(
+    Hearsay { ..@hearsay, beliefs: @hearsay.beliefs.with_entry(to, @belief_after(to, notice)) }
+  )
+  @messages.push(Message { to, notice })
+}
+
+pub fn Announcer.tell_both(edit self, ticket: Ticket, notice: Notice) {
+  proved require @may_tell(ticket.member, notice) and @may_tell(ticket.phone, notice)
+  claim @now() == (old self).now() and @warning_time() == (old self).warning_time()
+  claim every party: Text {
+    @belief(party)
+      == if ticket.has_end(party) {
+        (old self).belief_after(party, notice)
+      } else {
+        (old self).belief(party)
+      }
+  }
+
+  @tell(ticket.member, notice)
+  @tell(ticket.phone, notice)
+}
+
+pub fn Announcer.take_messages(edit self) -> List<Message> {
+  claim result == old @messages and @messages.is_empty()
+
+  replace(edit @messages, [])
+}
+
+pub spec fn Announcer.may_tell(self, to: Str, notice: Notice) -> Bool {
+  match notice {
+    // **Nobody is cut off for money** unless they've been under warning for the whole warning time,
+    // and the time that they were last given has come.
+    :ended(:out_of_credit) => @belief(to) is :warned(since, cutoff)
+      and @now() - since >= @warning_time()
+      and @now() >= cutoff
+    :connected | :ended(:no_answer) => @belief(to) is :not_connected
+    :warning(_, _) => @belief(to) is not :not_connected
+    :reprieve => @belief(to) is :warned(_, _)
+    else => true
+  }
+}
+
+pub spec fn Announcer.belief_after(self, to: Str, notice: Notice) -> Belief {
+  match notice {
+    :connected | :reprieve => :talking
+    :warning(time_left, _) => {
+      since = if @belief(to) is :warned(first, _) { first } else { @now() }
+      :warned(since, @now() + time_left)
+    }
+    :ended(_) => :not_connected
+    else => @belief(to)
+  }
+}
+
+// Nothing has been said since then that changes what anyone believes.
+pub spec fn Announcer.sounds_like(self, earlier: Announcer) -> Bool {
+  @now() == earlier.now()
+    and @warning_time() == earlier.warning_time()
+    and every party: Text { @belief(party) == earlier.belief(party) }
+}
