@@ -55,6 +55,38 @@ pub type Exchange {
   claim @announcer.warning_time() == @policy.terms.warning
   claim every method except [tick] { @announcer.now() == (old @announcer).now() }
 
+  // **One bill** is written for each answered call, as it ends, and for nothing else.
+  claim every method except [take_output, answer, talk] { bills_each_call(old self, self) }
+
+  // **The bills** add up to just what the pot and each allowance have paid.
+  claim every method except [take_output, pay] { @pot_with_bills() == (old self).pot_with_bills() }
+  claim every method except [take_output, allow] { bills_each_family(old self, self) }
+
+// The member's bills that haven't been taken yet, and the one that their call is running up.
+spec fn Exchange.bills_due(self, member: Name) -> Int {
+  is_talking = @meter.calls.get(member) is some(call) and call.is_answered
+  @bills.count(bill => bill.ticket.member == member) + if is_talking { 1 } else { 0 }
+}
+
+spec fn bills_each_call(before: Exchange, after: Exchange) -> Bool {
+  every member: Name { after.bills_due(member) == before.bills_due(member) }
+}
+
+spec fn Exchange.pot_with_bills(self) -> Int {
+  @meter.pot.balance + @bills.sum(bill => bill.charge)
+}
+
+spec fn Exchange.allowance_with_bills(self, family: Name) -> Int {
+  @meter.allowance(family).balance
+    + @bills.sum(bill => if bill.ticket.family == family { bill.charge } else { 0 })
+}
+
+spec fn bills_each_family(before: Exchange, after: Exchange) -> Bool {
+  every family: Name {
+    after.allowance_with_bills(family) == before.allowance_with_bills(family)
+  }
+}
+
 spec fn both_know(told: Announcer, call: Call, now: Int) -> Bool {
   fits(told.belief(call.ticket.member), call, now)
     and fits(told.belief(call.ticket.phone), call, now)
@@ -78,6 +110,10 @@ pub fn Exchange.new(take meter: Meter, take policy: Policy) -> Exchange {
 }
 
 pub fn Exchange.take_output(edit self) -> Output {
+  claim result.messages == old @announcer.messages and @announcer.messages.is_empty()
+  claim result.bills == old @bills and @bills.is_empty()
+  claim identical(@meter, old @meter)
+
   Output { messages: @announcer.take_messages(), bills: replace(edit @bills, []) }
 }
 
@@ -130,6 +166,12 @@ pub fn Exchange.dial(edit self, ticket: Ticket) {
 }
 
 pub fn Exchange.answer(edit self, phone: Str) {
+  // The call that this phone was ringing for now owes a bill.
+  claim every member: Name {
+    is_answered_now = succeeds and (old @meter).calls.get(member)?.ticket.phone == phone
+    @bills_due(member) == (old self).bills_due(member) + if is_answered_now { 1 } else { 0 }
+  }
+
   call = @call_of(phone) else fail Refusal.no_call
   if call.is_answered { fail Refusal.in_call }
   ticket = call.ticket
@@ -147,6 +189,9 @@ pub fn Exchange.hang_up(edit self, party: Str, ending: Parting) -> Bool {
 // ## The treasurer's changes
 
 pub fn Exchange.pay(edit self, payment: Payment) {
+  spec change = if payment.direction is :deposit { payment.amount } else { -payment.amount }
+  claim @pot_with_bills() == (old self).pot_with_bills() + if succeeds { change } else { 0 }
+
   match payment.direction {
     :deposit => @meter.deposit(payment.amount)
     :withdrawal => @meter.withdraw(payment.amount)
@@ -154,6 +199,11 @@ pub fn Exchange.pay(edit self, payment: Payment) {
 }
 
 pub fn Exchange.allow(edit self, family: Name, amount: Amount) {
+  claim if succeeds { @meter.allowance(family).balance == amount }
+  claim every other: Name {
+    other == family or @allowance_with_bills(other) == (old self).allowance_with_bills(other)
+  }
+
   @meter.set_allowance(family, amount)
 }
 
@@ -171,6 +221,8 @@ pub fn Exchange.tick(edit self, elapsed: Tick) {
   members = @meter.calls.keys()
   for done, member in members {
     invariant @announcer.now() == (old @announcer).now() + elapsed
+    invariant bills_each_call(old self, self) and bills_each_family(old self, self)
+    invariant @pot_with_bills() == (old self).pot_with_bills()
     invariant every i in done..members.size {
       @meter.calls.get(members[i]) is some(call)
         and both_know(@announcer, call, @announcer.now() - elapsed)
@@ -200,6 +252,10 @@ fn Exchange.talk(edit self, member: Name, elapsed: Tick) {
   proved require @meter.calls.get(member) is some(call)
     and both_know(@announcer, call, @announcer.now() - elapsed)
   claim leaves_others(old self, self, member)
+  claim every other: Name {
+    is_answered_now = other == member and not (old @meter).calls[member].is_answered
+    @bills_due(other) == (old self).bills_due(other) + if is_answered_now { 1 } else { 0 }
+  }
 
   proof no_other_call_shares_an_end(self, member)
   was_warned = @meter.calls[member].warned_at is not none
@@ -234,7 +290,7 @@ fn Exchange.talk(edit self, member: Name, elapsed: Tick) {
 fn warning(meter: Meter, call: Call) -> Notice { :warning(call.time_left(), shortage(meter, call)) }
 
 fn Exchange.report_low(edit self, call: Call) {
-  claim identical(@meter, old @meter)
+  claim identical(@meter, old @meter) and identical(@bills, old @bills)
   claim every party: Text { @announcer.belief(party) == (old @announcer).belief(party) }
 
   notice = Notice.low(shortage(@meter, call), call.ticket.member, call.ticket.family)
@@ -254,6 +310,11 @@ fn Exchange.end(edit self, member: Name, ending: Ending) {
     and @announcer.may_tell(member, :ended(ending))
     and @announcer.may_tell(call.ticket.phone, :ended(ending))
   claim leaves_others(old self, self, member)
+
+  // The bill is for this call: its price, the time that it talked and what it had reserved.
+  spec ended = (old @meter).calls[member]
+  claim not @meter.calls.has(member)
+  claim @bills == if ended.is_answered { old @bills + [Bill.of(ended, ending)] } else { old @bills }
 
   proof no_other_call_shares_an_end(self, member)
   call = @meter.settle(member)
