@@ -51,6 +51,14 @@ fn Relay.operate(edit self, edit tx: Tx, action: fn(edit Exchange) fails Refusal
 }
 
 fn Relay.commit(edit self, edit tx: Tx, take edited: Exchange) {
+  // Every bill is entered in the journal, and every notice is passed to its party's line.
+  claim last Exchange.take_output returned output
+    and @journal.last_number == old @journal.last_number + output.bills.size
+    and output.bills.all(bill => Journal.add(item: :call(bill)) called)
+    and output.messages.all(
+      message => Lines.tell(name: message.to, notice: replies.notice(message.notice)) called
+    )
+
   output = edited.take_output()
   @exchange = Frozen.of(edited)
   for bill in output.bills { @journal.add(edit tx, Clock.now(), :call(bill)) }
@@ -67,6 +75,10 @@ pub fn catch_up() {
 }
 
 fn Relay.tick(edit self, edit tx: Tx, now: MonotonicTime) {
+  // The calls' clocks never run ahead of the real one, so a warning lasts as long as it says.
+  claim before Exchange.tick(_, counted) { counted <= (now - old @metered_until).ms() }
+  claim @metered_until == old @metered_until + Duration.from_ms((now - old @metered_until).ms())
+
   elapsed = (now - @metered_until).ms()
   @metered_until += Duration.from_ms(elapsed)
   if elapsed == 0 or not @has_calls() { return }
