@@ -1,6 +1,7 @@
 # Notes
 
 ## Open questions about the spec
+- **May the pot's forecast give away another family's allowance?** Here it may. A member is never shown one, but the pot's `lasts` and `FORECAST` allow for the families that will run dry first. With 5.00 in the pot and two calls at a cent a second, `lasts=400` tells one caller that the other's family has 1.00 left. Leaving that out would make members' forecasts too short, and the pot's `held` would still show when a family runs dry.
 - **Does a call change price when it crosses into another time of day?** Here it doesn't. It keeps the rate that its caller was quoted on dialing.
 - **Can a village phone place a call?** Here it can't. It dials in to the relay and waits to be rung, since the pot is for members' calls.
 - **When is an allowance renewed?** Here only when the treasurer sets it again. It's a cap on the family's use of the pot, so allowances may add up to more than the pot holds.
@@ -21,7 +22,7 @@
 - A balance falls when a call ends. Until then, the talk so far is part of `held`.
 - The treasurer can't withdraw money that calls hold, or set an allowance below what the family's calls hold.
 - One payment or allowance is at most 1,000,000,000.00, and a rate at most 100 a minute.
-- A member sees the pot and their own family's allowance. A village phone sees no amounts.
+- A member is shown the pot and their own family's allowance, and no other (but see the first open question). A village phone sees no amounts.
 - A forecast is an estimate, and counts ringing calls as answered. It's sent again when it moves by more than a slice. A call may end about a slice sooner, or go on longer if dearer calls end first.
 - If a little more credit comes during a warning, the warning is sent again with the longer time.
 - Warning time is measured at the relay, so a phone on a slow link hears it late.

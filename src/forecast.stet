@@ -10,26 +10,53 @@ const horizon_seconds = 7 * 24 * 3_600
 // the horizon.
 pub data Forecast { pot: Int?, allowances: Map<Name, Int> }
 
-data Spender { family: Name, allowance: Int, calls: List<Call> }
+data Spender { allowance: Int, calls: List<Call> }
 
 pub fn Forecast.of(meter: Meter) -> Forecast {
-  spenders = meter.calls.values().group_by(call => call.ticket.family).map((family, its_calls) => {
-    Spender { family, allowance: meter.allowance(family).balance, calls: its_calls }
-  })
-
-  var allowances = Map<Name, Int>()
-  for spender in spenders {
-    lasts = last_second(seconds => spender.bill_after(seconds) <= spender.allowance) else continue
-    allowances[spender.family] = lasts
+  // A family's own forecast doesn't depend on another's allowance.
+  claim every family: Name {
+    result.allowances.get(family)
+      == if calls_by_family(meter.calls).get(family) is some(its_calls) {
+        allowance_lasts(its_calls, meter.allowance(family).balance)
+      } else {
+        none
+      }
   }
 
-  // A family stops drawing on the pot once its own allowance is gone.
-  pot = last_second(seconds => {
-    spenders.sum(spender => min(spender.bill_after(seconds), spender.allowance))
-      <= meter.pot.balance
-  })
+  claim result.pot == pot_lasts(meter)
 
-  Forecast { pot, allowances }
+  var allowances = Map<Name, Int>()
+  for family, its_calls in calls_by_family(meter.calls) {
+    allowances[family] = allowance_lasts(its_calls, meter.allowance(family).balance) else continue
+  }
+
+  Forecast { pot: pot_lasts(meter), allowances }
+}
+
+fn spenders_of(meter: Meter) -> List<Spender> {
+  calls_by_family(meter.calls).map((family, its_calls) => Spender {
+    allowance: meter.allowance(family).balance,
+    calls: its_calls,
+  })
+}
+
+fn calls_by_family(all: Map<Name, Call>) -> Map<Name, List<Call>> {
+  claim every family, _ in result { all.values().any(call => call.ticket.family == family) }
+
+  all.values().group_by(call => call.ticket.family)
+}
+
+fn allowance_lasts(its_calls: [Call], allowance: Int) -> Int? {
+  last_second(seconds => bill_after(its_calls, seconds) <= allowance)
+}
+
+pub fn pot_lasts(meter: Meter) -> Int? { shared_fund_lasts(spenders_of(meter), meter.pot.balance) }
+
+// A family stops drawing on the pot once its own allowance is gone.
+fn shared_fund_lasts(spenders: [Spender], pot: Int) -> Int? {
+  last_second(seconds => {
+    spenders.sum(spender => min(bill_after(spender.calls, seconds), spender.allowance)) <= pot
+  })
 }
 
 // How long a family's calls can go on, until one fund or the other runs dry.
@@ -38,8 +65,8 @@ pub fn Forecast.for_family(self, family: Name) -> Int? {
   min(own, @pot else own)
 }
 
-fn Spender.bill_after(self, seconds: Int) -> Int {
-  @calls.sum(call => call.ticket.price.cost(call.talked + seconds * 1_000))
+fn bill_after(its_calls: [Call], seconds: Int) -> Int {
+  its_calls.sum(call => call.ticket.price.cost(call.talked + seconds * 1_000))
 }
 
 // Bills only grow with time, and the present is always paid for, so a binary search finds the last.
@@ -52,4 +79,16 @@ fn last_second(is_paid_for: fn(Int) -> Bool) -> Int? {
   }
 
   paid
+}
+
+pub proof fn idle_family_is_no_spender(a: Meter, b: Meter, idle: Name) {
+  require identical(a.calls, b.calls)
+    and not a.calls.values().any(call => call.ticket.family == idle)
+  require every family: Name { family == idle or a.allowance(family) == b.allowance(family) }
+  claim if spenders_of(a) returns ours and spenders_of(b) returns theirs { identical(ours, theirs) }
+
+  if calls_by_family(a.calls) returns groups {
+    prove not groups.has(idle)
+    prove every family, _ in groups { a.allowance(family) == b.allowance(family) }
+  }
 }

@@ -15,6 +15,7 @@ import ./books { database }
 import ./relay { Live }
 import ./talk
 import ./commands
+import ./secrecy
 import ./statement
 import ./exchange
 import ./announcer

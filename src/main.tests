@@ -376,6 +376,38 @@ fn receive_all(connection: Str, timeout: Duration) -> Text {
   write_bytes(connection, "", timeout).bytes().utf8_lossy().trim_end()
 }
 
+// ## Who sees which amounts
+
+test "a member's whole call goes the same way, whatever another family's allowance is" {
+  with_server(() => {
+    open_with("5", "0.15")
+    expect send("rosa", "ALLOW cruz {each("0", "0.12", "900")}") == "OK"
+    connect("eva", "5202")
+    expect receive_all("eva", 2s) == "FORECAST 14"
+    expect send("eva", "STATUS").lines()
+      == ["OK 2", "POT balance=5.00 held=0.13", "FAMILY vega balance=0.15 held=0.13 lasts=14"]
+    wait(20s)
+    expect receive_all("eva", 1s).lines() == [
+      "WARNING 10 allowance",
+      "ENDED out_of_credit",
+      "CHARGED 5202 talked=15.000 billed=15 charge=0.15 returned=0.00",
+    ]
+    expect send("eva", "DIAL 5202") == "ERR allowance_low"
+  })
+}
+
+test "a call's amounts go to its member, and not to the village phone or anyone else" {
+  with_server(() => {
+    open_with("0.15", "3")
+    connect("ana", "5201")
+    wait(20s)
+    expect receive_all("5201", 1s).lines() == ["WARNING 10 pot", "ENDED out_of_credit"]
+    expect receive_all("rosa", 1s) == "LOW pot cruz ana"
+    for name in ["luis", "eva", "5202", "5301"] { expect receive_all(name, 1s) == "" }
+    expect receive("ana").ends_with(" charge=0.15 returned=0.00")
+  })
+}
+
 // ## Speech
 
 test "only the other end hears, and only while the call is connected" {

@@ -47,9 +47,15 @@ pub fn charge(bill: Bill) -> Text {
 
 pub fn status(meter: Meter, families: [Name]) -> Text {
   outlook = Forecast.of(meter)
-  var text = "OK {1 + families.size}\nPOT {fund(meter.pot, outlook.pot)}"
-  for family in families {
-    text.add("\nFAMILY {family} {fund(meter.allowance(family), outlook.allowances.get(family))}")
+  shown = families.map(family => (family, meter.allowance(family), outlook.allowances.get(family)))
+  listing(meter.pot, outlook.pot, shown)
+}
+
+// This is given only what may be shown, so the proofs in secrecy.stet needn't look inside it.
+fn listing(pot: Fund, pot_lasts: Int?, families: [(Name, Fund, Int?)]) -> Text {
+  var text = "OK {1 + families.size}\nPOT {fund(pot, pot_lasts)}"
+  for (family, allowance, lasts) in families {
+    text.add("\nFAMILY {family} {fund(allowance, lasts)}")
   }
 
   text
