@@ -151,6 +151,8 @@ pub fn Exchange.other_end(self, party: Str) -> Text? {
 
 // What each answered call would be billed if the relay got no further.
 pub fn Exchange.open_bills(self) -> List<Bill> {
+  claim result.size == @meter.calls.values().count(call => call.is_answered)
+
   @meter.calls.values()
     .filter_map(call => if call.is_answered { Bill.of(call, :interrupted) } else { none })
 }

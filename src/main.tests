@@ -507,6 +507,61 @@ test "after a restart, a retried payment isn't made again, and an allowance is a
   })
 }
 
+// Each call on the statement, without its number, its times and what comes of them.
+fn calls_listed() -> List<Text> {
+  kept = ["by=", "billed=", "charge=", "ended="]
+  send("rosa", "STATEMENT 2000-01-01 2999-12-31")
+    .lines()
+    .filter(line => line.starts_with("CALL "))
+    .map(line => line.words().filter(word => kept.any(key => word.starts_with(key))).join(" "))
+}
+
+test "a crash bills every answered call once, warned or not, though the relay crashes again" {
+  with_server(() => {
+    set_clock("2027-01-10T21:00:00-06:00")  // The first 30 seconds to 5301 then cost ten cents.
+    open_with("5", "3")
+    expect send("rosa", "ALLOW vega 0.10") == "OK"
+    connect("ana", "5301")
+    dial("luis", "5201")
+    dial("eva", "5202")
+    expect send("5202", "ANSWER") == "CONNECTED\nWARNING 10 allowance\nOK"
+    wait(4.5s)  // The last checkpoint is a little under three seconds into Eva's call.
+    for _ in 0..2 { restart(:power_loss) }
+
+    expect calls_listed() == [
+      "by=ana billed=30 charge=0.10 ended=interrupted",
+      "by=eva billed=3 charge=0.03 ended=interrupted",
+    ]
+  })
+}
+
+test "a shutdown saves the last bills, even on a slow disk" {
+  with_server(() => {
+    open_with("5", "3")
+    connect("ana", "5201")
+    set_disk_fault(:slow(1s))
+    wait(2.3s)  // The checkpoint from two seconds in is now being written.
+    send_sigterm()
+    set_disk_fault(:ok)
+    start([])
+    reconnect_treasurer()
+    expect calls_listed() == ["by=ana billed=3 charge=0.03 ended=interrupted"]
+  })
+}
+
+test "the books come back up with the disk, though there's nothing left to save" {
+  with_server(() => {
+    open_with("5", "3")
+    dial("ana", "5201")
+    set_disk_fault(:full)
+    wait(25s)  // The checkpoints fail, and then the call ends unanswered.
+    expect send("eva", "DIAL 5202") == "ERR down"
+    set_disk_fault(:ok)
+    wait(30s)
+    dial("eva", "5202")
+  })
+}
+
 test "a shutdown ends each call, and charges it exactly" {
   with_server(() => {
     open_with("5", "3")

@@ -82,3 +82,57 @@ test "no entry is lost or repeated between pages, though they share one moment" 
   expect listed[2..listed.size - 1].map(line => line.words().get(1)?.to_int() else 0)
     == List.filled_by(count, i => i + 1)
 }
+
+type Day = Int where 9 <= it <= 12
+type Hour = Int where 0 <= it <= 23
+type Happening = deposit | withdrawal | call_by_cruz | call_by_vega
+
+// The entries come in any order of time, as if the clock had been set back.
+test "a statement's balances and totals are those of a plain list" (
+  happenings: List<(Day, Hour, Happening)>,
+  one_day: Day,
+  another_day: Day,
+) {
+  (first, last) = (min(one_day, another_day), max(one_day, another_day))
+  long_ago = at("2026-01-01T00:00:00Z")
+  var items: List<(Moment, Item)> = [(long_ago, deposit(900_000))]
+  var allowances = Map<Name, pricing.Cents>()
+  for family in ["cruz", "vega"] {
+    items.push((long_ago, :allowance("rosa", family, 900_000)))
+    allowances[family] = 900_000
+  }
+
+  var opening = 900_000, closing = 900_000, listed = 0, call_counts = Map<Text, Int>()
+  for (day, hour, happening) in happenings {
+    (item, change, family): (Item, Int, Name?) = match happening {
+      :deposit => (deposit(7), 7, none)
+      :withdrawal => (
+        :payment("rosa", Payment { direction: :withdrawal, reference: "fee", amount: 3 }),
+        -3,
+        none,
+      )
+      :call_by_cruz => (call_by("ana", "cruz"), -20, "cruz")
+      :call_by_vega => (call_by("eva", "vega"), -20, "vega")
+    }
+
+    items.push((at("2027-01-{day.zero_pad(2)}T{hour.zero_pad(2)}:00:00-06:00"), item))
+    if family is some(name) { allowances[name] += change }
+    if day < first { opening += change }
+    if day <= last { closing += change }
+    if first <= day <= last {
+      listed += 1
+      if family is some(name) { call_counts.increment(name) }
+    }
+  }
+
+  lines = statement_of(
+    books_of(items, allowances),
+    "2027-01-{first.zero_pad(2)}",
+    "2027-01-{last.zero_pad(2)}",
+  ).lines()
+  totals =
+    call_counts.map((family, count) => "TOTAL {family} calls={count} charged={money(count * 20)}")
+  expect lines[0] == "OK {lines.size - 1}" and lines[1] == "OPENING pot={money(opening)}"
+  expect lines[2 + listed..].join("\n")
+    == (totals.sorted() + ["CLOSING pot={money(closing)}"]).join("\n")
+}
