@@ -45,6 +45,10 @@ pub BadConfig is Shown {
 }
 
 pub fn Association.new(config: Config) -> Association {
+  claim if succeeds {
+    result.policy.terms.warning == config.warning_seconds * 1_000
+  }
+
   local_zone = tzdata.load(config.time_zone) else fail BadConfig.no_such_zone
   policy = Policy {
     terms: Terms { warning: config.warning_seconds * 1_000, slice: config.slice_seconds * 1_000 },

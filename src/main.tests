@@ -289,6 +289,28 @@ test "a call ends when either end loses its connection" {
   })
 }
 
+test "a dropped call is charged up to the moment that it dropped, between two ticks" {
+  with_server(() => {
+    open_with("5", "3")
+    connect("ana", "5201")
+    tenths = each(4, 5)
+    wait(3s + 100ms * (tenths - 2))  // Connecting took two tenths.
+    if each(true, false) { close("5201") } else { _ = send("again", "HELLO {token_of("5201")}") }
+    expect receive("ana").contains("CHARGED 5201 talked=3.{tenths}")
+  })
+}
+
+test "the price in the reply to DIAL is that of the moment, and is the one that's charged" {
+  with_server(() => {
+    open_with("5", "3")
+    (at, rate, charge) = each(("19:59:59.9", "0.4000", "0.20"), ("20:00:00.0", "0.2000", "0.10"))
+    set_clock("2027-01-10T{at}-06:00")
+    expect send("ana", "DIAL 5301") == "OK rate={rate} steps=30/6"
+    _ = send("5301", "ANSWER\nHANGUP")
+    expect receive("ana").contains(" billed=30 charge={charge} ")
+  })
+}
+
 test "a call that can't be placed says why" {
   with_server(() => {
     open_with("5", "0.15")

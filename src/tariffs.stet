@@ -19,6 +19,13 @@ pub data Tariff is Json { prefix: Number, first_step: StepSeconds, step: StepSec
 
 // The longest prefix wins.
 pub fn tariff_for(tariffs: [Tariff], number: Str) -> Tariff? {
+  claim if result is some(chosen) { tariffs.has(chosen) and number.starts_with(chosen.prefix) }
+  claim every tariff in tariffs {
+    if number.starts_with(tariff.prefix) {
+      result is some(chosen) and chosen.prefix.size >= tariff.prefix.size
+    }
+  }
+
   tariffs.filter(tariff => number.starts_with(tariff.prefix)).max_by(tariff => tariff.prefix.size)
 }
 
