@@ -66,6 +66,31 @@ test "a reservation that comes back lifts another call's warning" {
   expect exchange.told("ana") == [:reprieve]
 }
 
+test "a little more credit repeats the warning at both ends, with the longer time" {
+  var exchange = new_exchange(3, 500, 3_000)
+  exchange.dial(ticket(:ana, :shop))
+  exchange.answer("1")
+  exchange.tick(1_000)
+  exchange.tick(1_000)
+  _ = exchange.take_output()
+
+  exchange.pay(Payment { direction: :deposit, reference: "raffle", amount: 1 })
+  exchange.tick(0)
+  expect exchange.told(each("ana", "1")) == [:warning(2_000, :pot)]
+}
+
+test "a caller who was told that the money is ample hears when it no longer is" {
+  var exchange = new_exchange(9_000_000, 9_000_000, 3_000)
+  exchange.dial(ticket(:ana, :shop))
+  exchange.answer("1")
+  for _ in 0..2 { exchange.tick(1_000) }
+  expect exchange.told("ana") == [:connected, :forecast(none)]
+
+  exchange.allow("cruz", 60)
+  exchange.tick(1_000)
+  expect exchange.told("ana") == [:forecast(57_000)]
+}
+
 // ## Any Sunday, as its callers see it
 
 type Small = Int where 0 <= it <= 60

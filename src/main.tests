@@ -398,6 +398,18 @@ fn receive_all(connection: Str, timeout: Duration) -> Text {
   write_bytes(connection, "", timeout).bytes().utf8_lossy().trim_end()
 }
 
+test "a connection that's being replaced can't start a call for the one that replaces it" {
+  with_server(() => {
+    open_with("5", "3")
+    _ = receive("new")  // This opens the connection.
+    simulate(only: [], () => {
+      _ = tasks.all(() => send("ana", "DIAL 5201"), () => send("new", "HELLO {token_of("ana")}"))
+    })
+
+    expect send("new", "HANGUP") == "ERR no_call"
+  })
+}
+
 // ## Who sees which amounts
 
 test "a member's whole call goes the same way, whatever another family's allowance is" {

@@ -64,6 +64,8 @@ pub fn handle_connection(
 }
 
 fn identify(socket: net.Conn, hello: [u8], tokens: config.Tokens) -> Text {
+  claim if succeeds { auth_throttle.verify_token_text returned :valid(result) }
+
   match auth_throttle.verify_token_text(socket, protocol.parse_hello(hello), tokens) {
     :valid(name) => name
     :invalid => fail Refusal.denied
