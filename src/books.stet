@@ -133,7 +133,6 @@ pub fn Books.meter(self) -> Meter {
   restored.deposit(@pot)
   families = @allowances.all().keys()
   for done, name in families {
-    invariant restored.calls.is_empty() and restored.pot.balance == @pot
     invariant every family: Name {
       restored.allowance(family).balance
         == if families[..done].has(family) { @allowance(family) } else { 0 }
@@ -153,12 +152,6 @@ pub fn Books.payments(self) -> List<Payment> {
 
   var found = List<Payment>()
   for row in @entries.all() {
-    invariant every key: (Moment, Int) {
-      if @entries.row(key) is some(:payment(_, payment)) {
-        found.has(payment) or _rest.rows_left().get(key) is not none
-      }
-    }
-
     if row.value() is :payment(_, payment) { found.push(payment) }
   }
 

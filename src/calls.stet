@@ -110,8 +110,6 @@ fn extend(price: Price, funded: Millis, goal: Millis, budget: Cents) -> Millis {
 
   var reached = funded
   while reached < goal and price.cost(reached + 1) <= budget {
-    invariant reached == funded or exact_cost(price, reached) <= budget
-
     // The rest of the step costs no more than its first millisecond, which is within the budget.
     proof pricing.finishing_a_step_is_free(price, reached + 1)
     reached = price.billed_seconds(reached + 1) * 1_000

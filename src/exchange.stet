@@ -358,8 +358,6 @@ spec fn leaves_others(before: Exchange, after: Exchange, member: Name) -> Bool {
 fn Exchange.send_forecasts(edit self) {
   outlook = Forecast.of(@meter)
   for member, call in @meter.calls {
-    invariant @announcer.sounds_like(old @announcer)
-
     if not call.is_answered or call.warned_at is not none { continue }
 
     // What the call has reserved is its own, whatever the others do.

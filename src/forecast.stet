@@ -86,9 +86,4 @@ pub proof fn idle_family_is_no_spender(a: Meter, b: Meter, idle: Name) {
     and not a.calls.values().any(call => call.ticket.family == idle)
   require every family: Name { family == idle or a.allowance(family) == b.allowance(family) }
   claim if spenders_of(a) returns ours and spenders_of(b) returns theirs { identical(ours, theirs) }
-
-  if calls_by_family(a.calls) returns groups {
-    prove not groups.has(idle)
-    prove every family, _ in groups { a.allowance(family) == b.allowance(family) }
-  }
 }
