@@ -183,6 +183,13 @@ pub fn Exchange.answer(edit self, phone: Str) {
 
 // Returns false if the party isn't in a call.
 pub fn Exchange.hang_up(edit self, party: Str, ending: Parting) -> Bool {
+  // It ends the party's own call, and no other.
+  claim every member: Name {
+    if (old @meter).calls.get(member) is some(call) {
+      @meter.calls.get(member) == if call.ticket.has_end(party) { none } else { some(call) }
+    }
+  }
+
   member = @call_of(party)?.ticket.member else return false
   @end(member, ending)
   true
@@ -214,6 +221,9 @@ pub fn Exchange.allow(edit self, family: Name, amount: Amount) {
 pub fn Exchange.tick(edit self, elapsed: Tick) {
   claim @announcer.now() == (old @announcer).now() + elapsed
 
+  // Every call that goes on has been metered for just that long.
+  claim every member: Name { was_metered(old self, self, member, elapsed) }
+
   // Time alone only ends a call that nobody answered, or one that has had its warning.
   claim before Announcer.tell(_, _, notice) {
     if notice is :ended(ending) { ending is :no_answer | :out_of_credit }
@@ -225,8 +235,13 @@ pub fn Exchange.tick(edit self, elapsed: Tick) {
     invariant @announcer.now() == (old @announcer).now() + elapsed
     invariant bills_each_call(old self, self) and bills_each_family(old self, self)
     invariant @pot_with_bills() == (old self).pot_with_bills()
+    invariant every other: Name {
+      members[done..].has(other) or was_metered(old self, self, other, elapsed)
+    }
+
     invariant every i in done..members.size {
       @meter.calls.get(members[i]) is some(call)
+        and (old @meter).calls.get(members[i]) == call
         and both_know(@announcer, call, @announcer.now() - elapsed)
     }
 
@@ -242,7 +257,7 @@ pub fn Exchange.tick(edit self, elapsed: Tick) {
 
 fn Exchange.ring(edit self, member: Name, elapsed: Tick) {
   proved require @meter.calls.get(member) is some(call) and not call.is_answered
-  claim leaves_others(old self, self, member)
+  claim leaves_others(old self, self, member) and was_metered(old self, self, member, elapsed)
 
   @meter.ring(member, elapsed)
   if @meter.calls[member].rung >= @policy.ring_time { @end(member, :no_answer) }
@@ -254,6 +269,7 @@ fn Exchange.talk(edit self, member: Name, elapsed: Tick) {
   proved require @meter.calls.get(member) is some(call)
     and both_know(@announcer, call, @announcer.now() - elapsed)
   claim leaves_others(old self, self, member)
+  claim if (old @meter).calls[member].is_answered { was_metered(old self, self, member, elapsed) }
   claim every other: Name {
     is_answered_now = other == member and not (old @meter).calls[member].is_answered
     @bills_due(other) == (old self).bills_due(other) + if is_answered_now { 1 } else { 0 }
@@ -343,11 +359,22 @@ proof fn no_other_call_shares_an_end(exchange: Exchange, member: Name) {
 
 spec fn leaves_others(before: Exchange, after: Exchange, member: Name) -> Bool {
   every other: Name {
-    if other != member and before.meter.calls.get(other) is some(call) {
-      after.meter.calls.get(other) == call
-        and after.announcer.belief(other) == before.announcer.belief(other)
-        and after.announcer.belief(call.ticket.phone) == before.announcer.belief(call.ticket.phone)
+    if other != member {
+      after.meter.calls.get(other) == before.meter.calls.get(other)
+        and if before.meter.calls.get(other) is some(call) {
+          after.announcer.belief(other) == before.announcer.belief(other)
+            and after.announcer.belief(call.ticket.phone)
+              == before.announcer.belief(call.ticket.phone)
+        }
     }
+  }
+}
+
+spec fn was_metered(before: Exchange, after: Exchange, member: Name, elapsed: Int) -> Bool {
+  if after.meter.calls.get(member) is some(call) {
+    before.meter.calls.get(member) is some(was)
+      and call.ticket == was.ticket
+      and call.talked == was.talked + if was.is_answered { elapsed } else { 0 }
   }
 }
 
