@@ -28,8 +28,17 @@ claim never uses exchange.Exchange.allow except [relay.Relay.allow]
 claim never uses commands.run except [talk.handle_connection]
 claim never uses statement.write except [talk.handle_connection]
 
-// The exchange's notices leave it by one way, so none is dropped inside it.
+// A call is placed, answered, spoken in and timed only by way of the functions that have the
+// claims.
+claim never uses relay.Relay.dial except [commands.run]
+claim never uses relay.Relay.answer except [commands.run]
+claim never uses relay.Relay.say except [commands.run]
+claim never uses exchange.Exchange.dial except [relay.Relay.dial]
+claim never uses exchange.Exchange.tick except [relay.Relay.tick]
+
+// Notices and bills leave the exchange by one way, so none is dropped before it's passed on.
 claim never uses announcer.Announcer.take_messages except [exchange.Exchange.take_output]
+claim never uses exchange.Exchange.take_output except [relay.Relay.commit]
 
 data Options is cli.Cli {
   listen: net.Address,  // where phones and the treasurer connect
