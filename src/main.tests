@@ -1,4 +1,5 @@
 // These tests run the real main on a simulated network, disk and clock.
+import net
 import tasks
 import time
 import server/scenarios {
@@ -471,6 +472,77 @@ test "a phone that's flooded loses speech, but keeps its line and gets its warni
 
     expect receive("ana", 30s) == "WARNING 10 pot"
     expect receive("5201").ends_with("x\nWARNING 10 pot")
+  })
+}
+
+// ## A slow link
+//
+// The simulated network holds 32 KB at each end of a connection that isn't being read.
+
+// A client that reads only when it's told to.
+type Handset { socket: net.Conn, heard: List<u8> = [] }
+
+fn Handset.new(name: Str) -> Handset {
+  close(name)
+  handset = Handset { socket: net.connect("127.0.0.1", 8090) }
+  handset.send("HELLO {token_of(name)}\n")
+  wait(100ms)
+  handset
+}
+
+fn Handset.send(self, lines: Str) { expect Net.write(@socket, lines) is :sent }
+
+fn Handset.read(edit self, max_bytes: Int) {
+  goal = @heard.size + max_bytes
+  while Net.read_some(@socket, edit @heard, goal - @heard.size) is :ok(count) and count > 0 {}
+}
+
+fn Handset.has_heard(self, notice: Str) -> Bool { @heard.contains("\n{notice}") }
+
+type End = member | phone
+
+// One end says `speech` ten times a second, and the other reads `pace` bytes as often.
+type SlowCall { talker: Handset, hearer: Handset, speech: Text, pace: Int }
+
+// The pot pays for 15 seconds.
+fn SlowCall.new(slow_end: End, speech: Str, pace: Int) -> SlowCall {
+  open_with("0.15", "3")
+  (member, phone) = (Handset("ana"), Handset("5201"))
+  member.send("DIAL 5201\n")
+  wait(100ms)
+  phone.send("ANSWER\n")
+  wait(100ms)
+  match slow_end {
+    :member => SlowCall { talker: phone, hearer: member, speech, pace }
+    :phone => SlowCall { talker: member, hearer: phone, speech, pace }
+  }
+}
+
+fn SlowCall.pass_a_tenth(edit self) {
+  @talker.send(@speech)
+  wait(100ms)
+  @talker.read(9_999)
+  @hearer.read(@pace)
+}
+
+fn frames(count: Int, size: Int) -> Text { "SAY {"x".repeat(size)}\n".repeat(count) }
+
+test "a caller on a slow link hears the warning before the cutoff" {
+  with_server(() => {
+    var call = SlowCall(:member, frames(2, 2_000), pace: 600)
+    while not call.talker.has_heard("ENDED out_of_credit") { call.pass_a_tenth() }
+    expect call.hearer.has_heard("WARNING 10 pot")
+  })
+}
+
+test "a caller who has stopped listening can hang up, and pays no further" {
+  with_server(() => {
+    var call = SlowCall(:member, frames(2, 2_000), pace: 0)
+    for _ in 0..34 { call.pass_a_tenth() }
+    call.hearer.send("HANGUP\n")
+    wait(20s)
+    _ = receive("rosa")
+    expect calls_listed() == ["by=ana billed=4 charge=0.04 ended=hung_up"]
   })
 }
 
