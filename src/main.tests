@@ -546,6 +546,26 @@ test "a caller who has stopped listening can hang up, and pays no further" {
   })
 }
 
+// At 6 KB a second, a link can clear the network and the relay's backlog within the warning time.
+test "whatever is said to a slow end, it's warned in time, and its hang-up stops the meter" {
+  set_time_limit(120s)
+  with_server(() => {
+    speech = each(frames(1, 1), frames(1, 1_100), frames(20, 150), frames(6, 2_000))
+    pace = each(0, 600, 2_000)
+    hangs_up_in = each(none, some(2), some(13))
+    var call = SlowCall(each(End.all), speech, pace)
+    if hangs_up_in is some(second) {
+      for _ in 0..second * 10 - 8 { call.pass_a_tenth() }
+      call.hearer.send("HANGUP\n")
+    }
+
+    while not call.talker.has_heard("ENDED") { call.pass_a_tenth() }
+    if hangs_up_in is none and pace >= 600 { expect call.hearer.has_heard("WARNING 10 pot") }
+    _ = receive("rosa")
+    expect calls_listed()[0].contains(" billed={hangs_up_in else 15} ")
+  })
+}
+
 // ## The statement
 
 test "the statement itemizes an answered call at the rate that it was quoted" {
