@@ -25,8 +25,8 @@
 - A member is shown the pot and their own family's allowance, and no other (but see the first open question). A village phone sees no amounts.
 - A forecast is an estimate, and counts ringing calls as answered. It's sent again when it moves by more than a slice. A call may end about a slice sooner, or go on longer if dearer calls end first.
 - If a little more credit comes during a warning, the warning is sent again with the longer time.
-- Warning time is measured at the relay, so a phone on a slow link hears it late.
-- Speech for a phone that isn't keeping up is dropped, and can't hold control characters.
+- Speech is dropped while 16 KB is on its way to the other end, and can't hold control characters.
+- Warning time is measured at the relay, so a phone on a slow link hears it late, by the time that backlog takes. Speech that a tunnel or the phone itself has taken in comes on top of that.
 - Signing in again replaces the earlier connection, and ends its call.
 - Unanswered calls aren't on the statement. An answered one is listed under the local day on which it ended.
 - Stopping the relay ends all calls at once, without a warning, and charges them for the time talked.

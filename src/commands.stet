@@ -1,5 +1,6 @@
 // Carries out the requests of a client that has signed in.
 import clock
+import net
 import shared_state { Tx }
 import ./association { Association, Role }
 import ./bookkeeper
@@ -74,7 +75,8 @@ pub fn run(association: Association, name: Str, role: Role, request: Request) ->
       "OK"
     }
     :say(speech) => {
-      shared_state.change(Live, (live, tx) => live.say(edit tx, name, speech))
+      in_transit = Net.unacked_bytes(shared_state.read(Live, live => live.hearer_socket(name)))
+      shared_state.change(Live, (live, tx) => live.say(edit tx, name, speech, in_transit))
       "OK"
     }
     :hang_up => {

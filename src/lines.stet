@@ -1,11 +1,13 @@
 // Who is signed in, and what each has yet to be sent. Only a connection's own task writes to its
 // socket, so a slow phone delays nobody else.
+import net
 import shared_state { Table, Tx, Visitor }
 import tasks
 
 const max_outbox_size = 256 << 10  // A client that falls further behind is disconnected.
 
-// Speech is dropped long before that, so that one end can't disconnect the other by flooding it.
+// Speech is dropped long before that, counting what's still in the socket. So it can't bury a
+// warning, disconnect the other end, or leave its task stuck in a write with a HANGUP unread.
 const max_speech_backlog = 16 << 10
 
 const line_changed = tasks.Notify.new()
@@ -16,7 +18,7 @@ pub data Session { name: Text, id: Int }
 // If `is_last` is set, the connection ends after this text.
 pub data Outbox { text: Text = "", is_last: Bool = false }
 
-data Line { session_id: Int, outbox: Outbox = Outbox {} }
+data Line { session_id: Int, socket: net.ConnId, outbox: Outbox = Outbox {} }
 
 pub type Lines { by_name: Table<Text, Line> = Table(), session_count: Int = 0 }
 
@@ -28,9 +30,9 @@ pub fn Lines.visit_tables(edit self, edit visitor: Visitor) { @by_name.visit(edi
 pub fn news_for(name: Str) -> tasks.Notify { line_changed.derive_from_text(name) }
 
 // This replaces any earlier session, since a phone that lost its signal can't close its own.
-pub fn Lines.open(edit self, edit tx: Tx, name: Str) -> Session {
+pub fn Lines.open(edit self, edit tx: Tx, name: Str, socket: net.ConnId) -> Session {
   @session_count += 1
-  @by_name.put(name, Line { session_id: @session_count })
+  @by_name.put(name, Line { session_id: @session_count, socket })
   tx.wake_all(news_for(name))
   Session { name, id: @session_count }
 }
@@ -52,8 +54,11 @@ pub fn Lines.tell(edit self, edit tx: Tx, name: Str, notice: Str) {
   tx.wake_all(news_for(name))
 }
 
-pub fn Lines.has_room_for_speech(self, name: Str) -> Bool {
-  @by_name.at(name).outbox.text.size < max_speech_backlog
+pub fn Lines.socket_of(self, name: Str) -> net.ConnId { @by_name.at(name).socket }
+
+// `in_transit` is the bytes that have left the outbox, but haven't reached the client.
+pub fn Lines.has_room_for_speech(self, name: Str, in_transit: Int) -> Bool {
+  @by_name.at(name).outbox.text.size + in_transit < max_speech_backlog
 }
 
 pub fn Lines.has_news(self, session: Session) -> Bool {

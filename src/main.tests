@@ -561,6 +561,7 @@ test "whatever is said to a slow end, it's warned in time, and its hang-up stops
 
     while not call.talker.has_heard("ENDED") { call.pass_a_tenth() }
     if hangs_up_in is none and pace >= 600 { expect call.hearer.has_heard("WARNING 10 pot") }
+    if speech.size < pace { expect not call.talker.has_heard("ERR congested") }
     _ = receive("rosa")
     expect calls_listed()[0].contains(" billed={hangs_up_in else 15} ")
   })

@@ -1,5 +1,6 @@
 // The state that all connections share. A change runs on a draft, so if it fails or panics, the
 // state stays as it was and the other connections carry on.
+import net
 import shared_state { SharedState, Table, Tx, Visitor }
 import tasks
 import ./books { Batch, Books, Checkpoint }
@@ -102,11 +103,11 @@ pub fn keep_time() {
 
 // ## Lines and calls
 
-pub fn Relay.sign_in(edit self, edit tx: Tx, name: Str) -> Session {
+pub fn Relay.sign_in(edit self, edit tx: Tx, name: Str, socket: net.ConnId) -> Session {
   claim result.name == name
 
   _ = @hang_up(edit tx, name, :dropped)  // An earlier connection may still be in a call.
-  @lines.open(edit tx, name)
+  @lines.open(edit tx, name, socket)
 }
 
 pub fn Relay.sign_out(edit self, edit tx: Tx, session: Session, ending: Parting) {
@@ -128,11 +129,15 @@ pub fn Relay.answer(edit self, edit tx: Tx, phone: Str) {
   @operate(edit tx, edited => edited.answer(phone))
 }
 
-pub fn Relay.say(edit self, edit tx: Tx, party: Str, speech: Str) {
+pub fn Relay.hearer_socket(self, party: Str) -> net.ConnId {
+  @lines.socket_of(@exchange.other_end(party) else fail Refusal.no_call)
+}
+
+pub fn Relay.say(edit self, edit tx: Tx, party: Str, speech: Str, in_transit: Int) {
   claim before Lines.tell(_, _, to, _) { (old @exchange).other_end(party) == to }
 
   hearer = @exchange.other_end(party) else fail Refusal.no_call
-  if not @lines.has_room_for_speech(hearer) { fail Refusal.congested }
+  if not @lines.has_room_for_speech(hearer, in_transit) { fail Refusal.congested }
   @lines.tell(edit tx, hearer, replies.notice(:hear(speech)))
 }
 

@@ -56,7 +56,10 @@ pub fn handle_connection(
   role = association.role_of(name) else panic("main checks that every token's name is listed")
   relay.catch_up()
   signed_in = SignedIn {
-    session: shared_state.change(Live, (live, tx) => live.sign_in(edit tx, name)),
+    session: shared_state.change(
+      Live,
+      (live, tx) => live.sign_in(edit tx, name, connection.socket),
+    ),
   }
 
   connection.send("OK {name} {replies.role(role)}\n")
@@ -111,6 +114,7 @@ fn send_notices(edit connection: listener.Connection, session: Session) -> Bool 
   if not shared_state.read(Live, live => live.lines.has_news(session)) { return true }
   outbox = shared_state.change(Live, (live, _) => live.lines.take_outbox(session))
   connection.send(outbox.text)
+  connection.flush()  // Speech that was held back would count in neither the outbox nor the socket.
   not outbox.is_last
 }
 
