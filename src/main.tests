@@ -589,6 +589,16 @@ test "the statement itemizes an answered call at the rate that it was quoted" {
   })
 }
 
+test "the statement lists a call that has only just ended" {
+  with_server(() => {
+    open_with("5", "3")
+    connect("ana", "5201")
+    set_disk_fault(:slow(1s))
+    expect send("ana", "HANGUP") == "ENDED hung_up\nOK"
+    expect calls_listed() == ["by=ana billed=1 charge=0.01 ended=hung_up"]
+  })
+}
+
 // ## Restarts and a bad disk
 
 fn reconnect_treasurer() {
