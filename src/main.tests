@@ -599,6 +599,36 @@ test "the statement lists a call that has only just ended" {
   })
 }
 
+test "whatever the disk does, a statement is complete or else refused, and an old one is given" {
+  with_server(() => {
+    set_clock("2027-01-09T12:00:00-06:00")
+    open_with("5", "3")
+    set_clock("2027-01-10T12:00:00-06:00")
+    connect("ana", "5201")
+    fault = each(scenarios.DiskFault.ok, :slow(1s), :slow(60s), :full, :error)
+    set_disk_fault(fault)
+
+    // This doesn't wait for the reply, and the treasurer then asks on a new connection.
+    (name, request, kind) = each(
+      ("ana", "HANGUP", "CALL"),
+      ("rosa", "DEPOSIT 1 dance", "DEPOSIT"),
+      ("rosa", "WITHDRAW 1 fee", "WITHDRAWAL"),
+      ("rosa", "ALLOW vega 1", "ALLOWANCE"),
+    )
+    _ = converse(name, "{request}\n", 100ms)
+    reconnect_treasurer()
+
+    expect send("rosa", "STATEMENT 2027-01-09 2027-01-09").ends_with("\nCLOSING pot=5.00")
+    listed = send("rosa", "STATEMENT 2027-01-10 2027-01-10").lines()
+    if fault == :ok or fault == :slow(1s) {
+      expect listed[2].starts_with("{kind} 4 ")
+      expect pot().starts_with(listed[listed.size - 1].replace("CLOSING pot", "POT balance"))
+    } else {
+      expect listed == ["ERR unsaved"]
+    }
+  })
+}
+
 // ## Restarts and a bad disk
 
 fn reconnect_treasurer() {
