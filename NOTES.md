@@ -29,6 +29,7 @@
 - Warning time is measured at the relay, so a phone on a slow link hears it late, by the time that backlog takes. Speech that a tunnel or the phone itself has taken in comes on top of that.
 - Signing in again replaces the earlier connection, and ends its call.
 - Unanswered calls aren't on the statement. An answered one is listed under the local day on which it ended.
+- A statement waits for its days' entries to be saved. If they can't be in five seconds, it gets `ERR unsaved`. Earlier days can still be read.
 - Stopping the relay ends all calls at once, without a warning, and charges them for the time talked.
 - After a crash, an open call is charged up to its last checkpoint. That's saved every two seconds, so the rest is free.
 - If the relay itself is frozen, at most one second of that is charged or counted against a warning.

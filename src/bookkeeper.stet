@@ -40,7 +40,15 @@ pub fn save() {
 
 // Waits until all that has happened so far is on disk.
 pub fn wait_until_saved() {
-  number = shared_state.read(Live, live => live.journal.last_number)
+  wait_for_entry(shared_state.read(Live, live => live.journal.last_number))
+}
+
+// The same, for just the entries that are dated before `end`.
+pub fn wait_until_saved_before(end: Moment) {
+  wait_for_entry(shared_state.read(Live, live => live.journal.last_unsaved_before(end)) else return)
+}
+
+fn wait_for_entry(number: Int) {
   is_saved = journal.changed.wait_until(journal.max_save_time, () => {
     shared_state.read(Live, live => live.journal.has_saved(number))
   })

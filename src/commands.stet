@@ -95,7 +95,11 @@ pub fn run(association: Association, name: Str, role: Role, request: Request) ->
       bookkeeper.wait_until_saved()
       "OK"
     }
-    :statement(first, last) => return :statement(Period.of_days(first, last, association.zone))
+    :statement(first, last) => {
+      period = Period.of_days(first, last, association.zone)
+      bookkeeper.wait_until_saved_before(period.end)  // A statement is read from the saved books.
+      return :statement(period)
+    }
   }
 
   :text(text)

@@ -29,6 +29,13 @@ pub fn Journal.needs_saving(self) -> Bool { not @unsaved.is_empty() or @saving_s
 
 pub fn Journal.has_saved(self, number: Int) -> Bool { number <= @last_number - @unsaved.size() }
 
+// The number of the last unsaved entry that's dated before `end`.
+pub fn Journal.last_unsaved_before(self, end: Moment) -> Int? {
+  var found: Int? = none
+  @unsaved.each(entry => if entry.at < end { found = entry.number })
+  found
+}
+
 pub fn Journal.is_stalled(self, now: MonotonicTime) -> Bool {
   @saving_since is some(start) and now - start >= max_save_time
 }

@@ -18,4 +18,4 @@ pub type Refusal =
   | offline             // The phone isn't signed in.
   | congested           // The other end isn't keeping up, so this speech was dropped.
   | down                // The books can't be saved at present, so nothing was done.
-  | unsaved             // The change is in effect, but isn't on disk yet.
+  | unsaved             // A change is in effect, but isn't on disk yet.
