@@ -742,6 +742,23 @@ test "a shutdown ends each call, and charges it exactly" {
   })
 }
 
+// It asks for more than the network can hold and reads none of it, which holds up a shutdown.
+fn Handset.jam(self) { @send("?\n".repeat(9_000)) }
+
+test "a shutdown ends a call at once, though someone else's connection is stuck" {
+  with_server(() => {
+    open_with("5", "3")
+    stuck = Handset("eva")
+    stuck.jam()
+    connect("ana", "5201")
+    wait(1.3s)
+    send_sigterm()
+    start([])
+    reconnect_treasurer()
+    expect calls_listed() == ["by=ana billed=2 charge=0.02 ended=interrupted"]
+  })
+}
+
 test "time in which the relay was frozen isn't charged, and can't skip a warning" {
   with_server(() => {
     open_with("0.20", "3")
