@@ -759,6 +759,25 @@ test "a shutdown ends a call at once, though someone else's connection is stuck"
   })
 }
 
+test "whoever is stuck, no call is metered for more than a tick after a shutdown begins" {
+  with_server(() => {
+    open_with("5", "3")
+    handsets = ["ana", "5201", "eva", "5202", "luis"].map(name => Handset(name))
+    for (i, request) in [(0, "DIAL 5201"), (2, "DIAL 5202"), (1, "ANSWER"), (3, "ANSWER")] {
+      handsets[i].send("{request}\n")
+      wait(10ms)
+    }
+
+    for i in each(List<Int>(), [4], [0], [3], [0, 1], [0, 1, 2, 3, 4]) { handsets[i].jam() }
+    wait(each(1.1s, 1.7s))
+    send_sigterm()
+    start([])
+    reconnect_treasurer()
+    expect calls_listed().sorted()
+      == ["ana", "eva"].map(name => "by={name} billed=2 charge=0.02 ended=interrupted")
+  })
+}
+
 test "time in which the relay was frozen isn't charged, and can't skip a warning" {
   with_server(() => {
     open_with("0.20", "3")
