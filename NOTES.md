@@ -30,7 +30,7 @@
 - Signing in again replaces the earlier connection, and ends its call.
 - Unanswered calls aren't on the statement. An answered one is listed under the local day on which it ended.
 - A statement waits for its days' entries to be saved. If they can't be in five seconds, it gets `ERR unsaved`. Earlier days can still be read.
-- Stopping the relay ends all calls at once, without a warning, and charges them for the time talked.
+- Stopping the relay ends all calls within a fifth of a second, without a warning, and charges them for the time talked.
 - After a crash, an open call is charged up to its last checkpoint. That's saved every two seconds, so the rest is free.
 - If the relay itself is frozen, at most one second of that is charged or counted against a warning.
 - While the books can't be saved, calls go on and are warned as usual. After five seconds, new calls and the treasurer's changes are refused. A change that got `ERR unsaved` is in effect, but a crash before the disk recovers loses it, along with the talk since the last save.

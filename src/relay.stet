@@ -3,6 +3,7 @@
 import net
 import shared_state { SharedState, Table, Tx, Visitor }
 import tasks
+import server/listener
 import ./books { Batch, Books, Checkpoint }
 import ./calls { Tick, Ticket }
 import ./entries { Amount, Parting, Payment }
@@ -98,6 +99,11 @@ pub fn keep_time() {
   while call_began.wait_until(forever, () => shared_state.read(Live, live => live.has_calls())) {
     if tasks.sleep(tick_interval) is not :woke { return }
     catch_up()
+
+    // One busy connection keeps all the others open for some seconds of a shutdown.
+    if listener.is_stopping() {
+      shared_state.change(Live, (live, tx) => live.interrupt_calls(edit tx))
+    }
   }
 }
 
@@ -147,6 +153,10 @@ pub fn Relay.hang_up(edit self, edit tx: Tx, party: Str, ending: Parting) -> Boo
   if not edited.hang_up(party, ending) { return false }
   @commit(edit tx, edited)
   true
+}
+
+fn Relay.interrupt_calls(edit self, edit tx: Tx) {
+  for member in @exchange.meter.calls.keys() { _ = @hang_up(edit tx, member, :interrupted) }
 }
 
 // ## The treasurer's changes
