@@ -462,6 +462,19 @@ test "only the other end hears, and only while the call is connected" {
   })
 }
 
+test "speech is passed on only if its HEAR fits in a line" {
+  with_server(() => {
+    open_with("5", "3")
+    connect("ana", "5201")
+    expect send("ana", "SAY {"x".repeat(2_043)}") == "OK"
+    expect receive("5201").size == 2_048
+
+    reply = send("ana", "SAY {"x".repeat(2_044)}")
+    expect receive("5201").size <= 2_048
+    expect reply == "ERR bad"
+  })
+}
+
 test "a phone that's flooded loses speech, but keeps its line and gets its warning" {
   with_server(() => {
     open_with("0.20", "3")
