@@ -22,6 +22,8 @@ pub fn price(given: Price) -> Text {
 pub fn money(cents: Int) -> Money { Money.units(cents) }
 
 pub fn notice(given: Notice) -> Text {
+  claim result.size <= 2_048  // README.md gives clients this limit.
+
   match given {
     :ring(member) => "RING {member}"
     :connected => "CONNECTED"
