@@ -41,7 +41,7 @@ It's lines of UTF-8 over TCP, of up to 2,048 bytes. Each request gets `OK …` o
 | `QUOTE number` | member, treasurer | The rate per minute and the billing steps, as of now. |
 | `DIAL number` | member | Ring a village phone. The reply has the price. |
 | `ANSWER` | phone | Connect the call, and start the meter. |
-| `SAY speech` | member, phone | Pass text, or audio in base64, to the other end. |
+| `SAY speech` | member, phone | Pass up to 2,043 bytes of text, or audio in base64, to the other end. |
 | `HANGUP` | member, phone | End, cancel or decline the call. |
 | `STATUS` | member, treasurer | List the pot and the allowances. `lasts` is the predicted seconds until each runs dry. |
 | `DEPOSIT amount reference`, `WITHDRAW amount reference` | treasurer | Move money. Repeating one with the same reference does nothing, so a retry is safe. |

@@ -6,10 +6,13 @@ import ./pricing { Millis }
 // Which fund is running out.
 pub type Shortage = pot | allowance
 
+// With "HEAR " before it, this fits in a line.
+pub type Speech = Text where 1 <= it.size <= 2_043
+
 pub type Notice =
   | ring(member: Name)
   | connected
-  | hear(speech: Text)
+  | hear(Speech)
   | forecast(time_left: Millis?)  // For the member: how long the money is expected to last.
   | warning(time_left: Millis, shortage: Shortage)
   | reprieve  // More credit has come, and the warning is lifted.

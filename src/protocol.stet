@@ -2,6 +2,7 @@
 import time { Date }
 import ./entries { Amount, Direction, Payment }
 import ./names { Name, Number, Reference }
+import ./notices { Speech }
 import ./pricing { Money }
 import ./refusal { Refusal }
 
@@ -12,7 +13,7 @@ pub type Request =
   | quote(Number)
   | dial(Number)
   | answer
-  | say(speech: Text)
+  | say(Speech)
   | hang_up
   | status
   | pay(Payment)
@@ -46,9 +47,9 @@ pub fn parse(line: [u8]) -> Request {
 }
 
 // With a control character, such as CR, speech could pass for a line from the relay.
-fn parse_speech(text: Str) -> Text {
-  if text.is_empty() or text.char_list().any(c => c.is_unsafe_to_print()) { fail Refusal.bad }
-  text
+fn parse_speech(text: Str) -> Speech {
+  if text.char_list().any(c => c.is_unsafe_to_print()) { fail Refusal.bad }
+  Speech.of(text) else fail Refusal.bad
 }
 
 fn parse_payment(direction: Direction, amount: Str, reference: Str) -> Payment {

@@ -11,6 +11,7 @@ import ./exchange { Exchange, Policy }
 import ./journal { Journal }
 import ./lines { Lines, Session }
 import ./names { Name, Reference }
+import ./notices { Speech }
 import ./refusal { Refusal }
 import ./replies
 
@@ -139,7 +140,7 @@ pub fn Relay.hearer_socket(self, party: Str) -> net.ConnId {
   @lines.socket_of(@exchange.other_end(party) else fail Refusal.no_call)
 }
 
-pub fn Relay.say(edit self, edit tx: Tx, party: Str, speech: Str, in_transit: Int) {
+pub fn Relay.say(edit self, edit tx: Tx, party: Str, speech: Speech, in_transit: Int) {
   claim before Lines.tell(_, _, to, _) { (old @exchange).other_end(party) == to }
 
   hearer = @exchange.other_end(party) else fail Refusal.no_call

@@ -42,6 +42,8 @@ pub fn notice(given: Notice) -> Text {
 }
 
 pub fn charge(bill: Bill) -> Text {
+  claim result.size <= 200  // This leaves a receipt plenty of room in its line.
+
   talked = "{bill.talked / 1_000}.{(bill.talked % 1_000).zero_pad(3)}"
   seconds = "talked={talked} billed={bill.ticket.price.billed_seconds(bill.talked)}"
   "{seconds} charge={money(bill.charge)} returned={money(bill.reserved - bill.charge)}"

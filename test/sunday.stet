@@ -61,7 +61,7 @@ type Client { socket: net.Conn, line: Connection }
 // Skips other lines until one begins with the prefix.
 fn Client.read_until(edit self, prefix: Str) -> Text {
   loop {
-    text = @line.read_line(4_096).utf8_lossy()
+    text = @line.read_line(2_048).utf8_lossy()
     if text.starts_with(prefix) { return text }
     if text.starts_with("ERR") or text.starts_with("ENDED") {
       panic("got {text}, and not {prefix}")
@@ -98,7 +98,7 @@ fn dial(port: net.Port, i: Int) -> Call {
 
 // Talks until the money runs out, and keeps the charge on the receipt.
 fn Call.talk(edit self, i: Int) {
-  speech = "{i}".pad_end(2_044, '.')  // This makes the longest line that's allowed.
+  speech = "{i}".pad_end(2_043, '.')  // This is the longest that's allowed.
   @village.ask("ANSWER")
   @caller.line.send("SAY {speech}\n")
   if @village.read_until("HEAR") != "HEAR {speech}" { panic("the lines are crossed") }
