@@ -361,6 +361,17 @@ test "a family that runs dry is warned alone, and a larger allowance lifts the w
   })
 }
 
+test "credit that comes back goes to a warned call, and not to a quick redial" {
+  with_server(() => {
+    open_with("0.25", "3")
+    dial("eva", "5202")
+    connect("ana", "5201")
+    expect receive("ana", 30s) == "WARNING 10 pot"
+    expect send("eva", "HANGUP\nDIAL 5202") == "ENDED hung_up\nOK\nERR pot_promised"
+    expect receive("ana") == "REPRIEVE"
+  })
+}
+
 test "when several dial at once, only those whose warning time is paid for get through" {
   with_server(() => {
     set_clock("2027-01-10T21:00:00-06:00")  // All three calls then need ten cents.
