@@ -244,6 +244,37 @@ test "callers get their warning and pay for what they used" (
   }
 }
 
+type Windfall = deposit | allowance | hang_up | no_answer
+
+test "however credit comes, a new call only gets what a warned call can't use" (
+  windfall: Windfall,
+  amount: Small,
+  caller: Member,
+  phone: Phone,
+) {
+  // Ana is warned, since Luis's ringing call holds the rest of the pot and of their allowance.
+  var exchange = new_exchange(if windfall is :allowance { 500 } else { 9 }, 9, promised)
+  exchange.allow("vega", 500)
+  if windfall is :deposit { exchange.allow("cruz", 500) }
+  exchange.dial(ticket(:ana, :shop))
+  exchange.dial(Ticket { ..ticket(:luis, :church), price: cent_a_second })
+  exchange.answer("1")
+  for _ in 0..4 { exchange.tick(1_000) }
+  match windfall {
+    :deposit => exchange.pay(Payment { direction: :deposit, reference: "raffle", amount })
+    :allowance => exchange.allow("cruz", 9 + amount)
+    :hang_up => _ = exchange.hang_up("luis", :hung_up)
+    :no_answer => exchange.tick(1_000)
+  }
+
+  // Ana ends up with as much time as if nobody had dialed.
+  var undisturbed = copy exchange
+  undisturbed.tick(0)
+  exchange.dial(ticket(caller, phone)) catch _ {}
+  exchange.tick(0)
+  expect exchange.meter.calls["ana"] == undisturbed.meter.calls["ana"]
+}
+
 type Funds = Int where 0 <= it <= 300
 
 test "if nothing changes, the money runs out when it was forecast to" (
