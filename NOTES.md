@@ -24,6 +24,7 @@
 - One payment or allowance is at most 1,000,000,000.00, and a rate at most 100 a minute.
 - A member is shown the pot and their own family's allowance, and no other (but see the first open question). A village phone sees no amounts.
 - A forecast is an estimate, and counts ringing calls as answered. It's sent again when it moves by more than a slice. A call may end about a slice sooner, or go on longer if dearer calls end first.
+- Credit that comes goes to the calls that are under warning before any new call.
 - If a little more credit comes during a warning, the warning is sent again with the longer time.
 - Speech is dropped while 16 KB is on its way to the other end, and can't hold control characters.
 - Warning time is measured at the relay, so a phone on a slow link hears it late, by the time that backlog takes. Speech that a tunnel or the phone itself has taken in comes on top of that.

@@ -105,7 +105,7 @@ pub fn run(association: Association, name: Str, role: Role, request: Request) ->
   :text(text)
 }
 
-// The calls under way are metered first, so they get any credit that they need before a new call.
+// The calls under way are metered first, so the action finds them as they are now.
 fn change(
   action: pure fn(edit Relay, edit Tx) fails Refusal uses nothing allowing clock.Rerunnable,
 ) {

@@ -162,6 +162,7 @@ pub fn Exchange.open_bills(self) -> List<Bill> {
 pub fn Exchange.dial(edit self, ticket: Ticket) {
   if @meter.calls.has(ticket.member) { fail Refusal.in_call }
   if @caller_of.has(ticket.phone) { fail Refusal.busy }
+  @tick(0)  // Credit that has come since the last tick goes to the warned calls first.
   @meter.admit(ticket, @policy.terms)
   @caller_of[ticket.phone] = ticket.member
   @announcer.tell(ticket.phone, :ring(ticket.member))

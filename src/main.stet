@@ -34,7 +34,7 @@ claim never uses relay.Relay.dial except [commands.run]
 claim never uses relay.Relay.answer except [commands.run]
 claim never uses relay.Relay.say except [commands.run]
 claim never uses exchange.Exchange.dial except [relay.Relay.dial]
-claim never uses exchange.Exchange.tick except [relay.Relay.tick]
+claim never uses exchange.Exchange.tick except [relay.Relay.tick, exchange.Exchange.dial]
 
 // Notices and bills leave the exchange by one way, so none is dropped before it's passed on.
 claim never uses announcer.Announcer.take_messages except [exchange.Exchange.take_output]
