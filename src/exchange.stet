@@ -160,6 +160,8 @@ pub fn Exchange.open_bills(self) -> List<Bill> {
 // ## Requests
 
 pub fn Exchange.dial(edit self, ticket: Ticket) {
+  claim if succeeds { @meter.calls.get(ticket.member)?.ticket == ticket }
+
   if @meter.calls.has(ticket.member) { fail Refusal.in_call }
   if @caller_of.has(ticket.phone) { fail Refusal.busy }
   @tick(0)  // Credit that has come since the last tick goes to the warned calls first.

@@ -28,12 +28,14 @@ claim never uses exchange.Exchange.allow except [relay.Relay.allow]
 claim never uses commands.run except [talk.handle_connection]
 claim never uses statement.write except [talk.handle_connection]
 
-// A call is placed, answered, spoken in and timed only by way of the functions that have the
-// claims.
+// A call is placed, answered, spoken in, timed and hung up only by way of the functions that have
+// the claims.
 claim never uses relay.Relay.dial except [commands.run]
 claim never uses relay.Relay.answer except [commands.run]
 claim never uses relay.Relay.say except [commands.run]
 claim never uses exchange.Exchange.dial except [relay.Relay.dial]
+claim never uses exchange.Exchange.answer except [relay.Relay.answer]
+claim never uses exchange.Exchange.hang_up except [relay.Relay.hang_up]
 claim never uses exchange.Exchange.tick except [relay.Relay.tick, exchange.Exchange.dial]
 
 // Notices and bills leave the exchange by one way, so none is dropped before it's passed on.

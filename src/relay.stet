@@ -80,6 +80,13 @@ pub fn catch_up() {
 fn Relay.tick(edit self, edit tx: Tx, now: MonotonicTime) {
   // The calls' clocks never run ahead of the real one, so a warning lasts as long as it says.
   claim before Exchange.tick(_, counted) { counted <= (now - old @metered_until).ms() }
+
+  // Nor do they fall behind it, unless the relay was frozen.
+  spec passed = (now - old @metered_until).ms()
+  claim if passed > 0 and not (old @exchange).meter.calls.is_empty() {
+    Exchange.tick(elapsed: Tick(min(passed, 1_000))) called
+  }
+
   claim @metered_until == old @metered_until + Duration.from_ms((now - old @metered_until).ms())
 
   elapsed = (now - @metered_until).ms()
@@ -112,19 +119,22 @@ pub fn keep_time() {
 
 pub fn Relay.sign_in(edit self, edit tx: Tx, name: Str, socket: net.ConnId) -> Session {
   claim result.name == name
+  claim before Relay.hang_up(party: who) { who == name }
 
   _ = @hang_up(edit tx, name, :dropped)  // An earlier connection may still be in a call.
   @lines.open(edit tx, name, socket)
 }
 
 pub fn Relay.sign_out(edit self, edit tx: Tx, session: Session, ending: Parting) {
+  claim before Relay.hang_up(party: who) { who == session.name }
+
   if not @lines.is_current(session) { return }
   @lines.close(session.name)
   _ = @hang_up(edit tx, session.name, ending)
 }
 
 pub fn Relay.dial(edit self, edit tx: Tx, ticket: Ticket) {
-  claim before Exchange.dial(_, _) { Relay.check_books_are_up returned _ }
+  claim before Exchange.dial(_, dialed) { dialed == ticket and Relay.check_books_are_up returned _ }
 
   @check_books_are_up()
   if not @lines.is_open(ticket.phone) { fail Refusal.offline }
@@ -133,6 +143,8 @@ pub fn Relay.dial(edit self, edit tx: Tx, ticket: Ticket) {
 }
 
 pub fn Relay.answer(edit self, edit tx: Tx, phone: Str) {
+  claim before Exchange.answer(_, who) { who == phone }
+
   @operate(edit tx, edited => edited.answer(phone))
 }
 
@@ -142,6 +154,7 @@ pub fn Relay.hearer_socket(self, party: Str) -> net.ConnId {
 
 pub fn Relay.say(edit self, edit tx: Tx, party: Str, speech: Speech, in_transit: Int) {
   claim before Lines.tell(_, _, to, _) { (old @exchange).other_end(party) == to }
+  claim if succeeds { Lines.tell(notice: replies.notice(:hear(speech))) called }
 
   hearer = @exchange.other_end(party) else fail Refusal.no_call
   if not @lines.has_room_for_speech(hearer, in_transit) { fail Refusal.congested }
@@ -150,6 +163,8 @@ pub fn Relay.say(edit self, edit tx: Tx, party: Str, speech: Speech, in_transit:
 
 // Returns false if the party isn't in a call.
 pub fn Relay.hang_up(edit self, edit tx: Tx, party: Str, ending: Parting) -> Bool {
+  claim before Exchange.hang_up(_, who, _) { who == party }
+
   var edited = @exchange.value
   if not edited.hang_up(party, ending) { return false }
   @commit(edit tx, edited)
@@ -165,6 +180,9 @@ fn Relay.interrupt_calls(edit self, edit tx: Tx) {
 // A payment that has been made already isn't made again.
 pub fn Relay.pay(edit self, edit tx: Tx, treasurer: Name, payment: Payment) {
   claim before Relay.operate(_, _, _) { Relay.check_books_are_up returned _ }
+  claim after Relay.operate(_, _, _) returned _ {
+    Journal.add(item: :payment(treasurer, payment)) called
+  }
 
   if @payments.get(payment.reference) is some(earlier) {
     if earlier != payment { fail Refusal.reference_used }
@@ -179,6 +197,9 @@ pub fn Relay.pay(edit self, edit tx: Tx, treasurer: Name, payment: Payment) {
 
 pub fn Relay.allow(edit self, edit tx: Tx, treasurer: Name, family: Name, amount: Amount) {
   claim before Relay.operate(_, _, _) { Relay.check_books_are_up returned _ }
+  claim if succeeds {
+    Journal.add(item: :allowance(treasurer, family, amount)) called
+  }
 
   @check_books_are_up()
   @operate(edit tx, edited => edited.allow(family, amount))
