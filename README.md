@@ -68,25 +68,27 @@ Notices can arrive at any time, except inside a listing:
 - What the calls hold never exceeds the pot, or their family's allowance, and no call is charged more than it holds.
 - Ending a call takes exactly its charge from the pot and the allowance, and frees the rest of its reservation. With no calls, nothing is held.
 - An unanswered call costs nothing. An answered one costs its rate for the steps that it began, rounded up by less than a cent. It keeps the price and the warning time that it was admitted with.
-- A member who isn't in a call is admitted exactly when the new call's warning time can be paid from money that no call holds. Neither that nor the treasurer's changes touch another call's reservation.
+- The meter admits a member who isn't in a call exactly when the new call's warning time can be paid from money that no call holds. Neither that nor the treasurer's changes take from another call's reservation.
 - A call holds no more than its warning time, a slice, a second and one billing step beyond what it has talked.
 
-The longest matching prefix is proved to win. Finding the rate for the time of day, and that the reply to `DIAL` shows the price that's charged, are only tested.
+The longest matching prefix is proved to win. Finding the rate for the time of day, that the reply to `DIAL` shows the price that's charged, and that warned calls get new credit before a new call does, are only tested.
 
 **The warnings** (src/exchange.stet and announcer.stet)
 - Neither end is given `ENDED out_of_credit` until it has been under a `WARNING` for the whole warning time, with no `REPRIEVE` since, and the time that it was last given has come. Time alone ends an answered call in no other way.
 - Both ends of an answered call are given `CONNECTED`, the warning, its `REPRIEVE` and `ENDED`. A call is only warned if its next step can't be paid for.
-- Each tick moves every connected call's clock by the same time, or ends the call, and a tick is never longer than the time that really passed.
+- Each tick moves every connected call's clock by the same time, or ends the call. A tick is as long as the time that really passed, up to a second.
+- No notice is longer than a line may be.
 
-These stop where a notice is handed to its party's line. Its wording, its way through the outbox to the socket, and that the ticks keep coming are only tested.
+These stop where a notice is handed to its party's line. Its wording, its way through the outbox to the socket, that speech doesn't hold it up, and that the ticks keep coming are only tested.
 
 **The bills and the books** (src/exchange.stet, relay.stet and books.stet)
 - An answered call yields exactly one bill when it ends, and an unanswered one none. The bills add up to just what the pot and each allowance paid, and each is handed to the journal. Only the exchange can write a bill, short of decoding one from bytes.
+- A payment or allowance that takes effect is handed to the journal as it was given, under the treasurer's name.
 - In the books, no entry is changed or removed, the pot is the sum of the entries, and a new allowance replaces what was left.
 - A relay starts from exactly the pot and the allowances in the books, with nothing held. The list of payments that it starts from has every deposit and withdrawal.
 - A new call, payment or allowance first passes the test that the books are up, and the treasurer's `OK` follows a wait for the disk.
 
-That this test and this wait are right is only tested. So are the journal's way to the disk, recognizing a retry, charging the calls that a crash cut off, and the statement.
+That this test and this wait are right is only tested. So are the journal's way to the disk, recognizing a retry, charging the calls that a crash or a shutdown cut off, and the statement, including its wait for unsaved entries.
 
 **Who may do and see what** (src/commands.stet, talk.stet, exchange.stet and secrecy.stet)
 - A client acts under the name that its token belongs to. Only a treasurer moves money or gets the statement, a member calls on their own family's allowance, and no request answers, speaks or hangs up for someone else.
@@ -100,4 +102,4 @@ Reading the roles from the config, that a permitted request is accepted, that a 
 Every save compares the pot and each allowance in the books with the meter's, and saves nothing if they differ.
 
 ## What's only tested
-Besides what's named above, that's the forecasts and reading the protocol. src/main.tests runs the whole relay through races, crashes and disk faults, and against a paper ledger. test/sunday.stet runs 400 calls at once through the built relay.
+Besides what's named above, that's the forecasts and reading the protocol. src/main.tests runs the whole relay through races, crashes, slow links and disk faults, and against a paper ledger. test/sunday.stet runs 400 calls at once through the built relay.
