@@ -80,6 +80,7 @@ pub fn catch_up() {
 fn Relay.tick(edit self, edit tx: Tx, now: MonotonicTime) {
   // The calls' clocks never run ahead of the real one, so a warning lasts as long as it says.
   claim before Exchange.tick(_, counted) { counted <= (now - old @metered_until).ms() }
+  claim Exchange.tick.calls.size <= 1
 
   // Nor do they fall behind it, unless the relay was frozen.
   spec passed = (now - old @metered_until).ms()
