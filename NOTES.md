@@ -1,14 +1,7 @@
 # Notes
 
 ## Open questions about the spec
-- **May the pot's forecast give away another family's allowance?** Here it may. A member is never shown one, but the pot's `lasts` and `FORECAST` allow for the families that will run dry first. With 5.00 in the pot and two calls at a cent a second, `lasts=400` tells one caller that the other's family has 1.00 left. Leaving that out would make members' forecasts too short, and the pot's `held` would still show when a family runs dry.
-- **Should dialing be rationed?** Here it isn't, and ringing is free. A member can keep a village phone busy, or ring it so often that a slow one is disconnected. A ringing call also holds its warning time's credit, so another call can be cut off for want of money that's then never spent. A limit would also slow an honest redial.
 - **When the pot and the allowance are both too low, should both be named?** Here `WARNING` and `LOW` name only the one with less free. If the treasurer tops up that one, nobody is told of the other, and the call is cut off at the time that was given. `STATUS` shows both.
-- **Should stopping give up on a disk that hangs?** Here it waits for as long as the last save takes. Killing it is then a crash, which loses the talk since the save before.
-- **Does a call change price when it crosses into another time of day?** Here it doesn't. It keeps the rate that its caller was quoted on dialing.
-- **Can a village phone place a call?** Here it can't. It dials in to the relay and waits to be rung, since the pot is for members' calls.
-- **When is an allowance renewed?** Here only when the treasurer sets it again. It's a cap on the family's use of the pot, so allowances may add up to more than the pot holds.
-- **How long is the promised warning?** The association chooses, and it's 30 seconds by default. Only that time is promised. A new call may still bring the other calls' warnings closer.
 
 ## Rules that must always hold
 1. Calls never cost more than the pot holds, or more than their family's allowance.
@@ -20,12 +13,18 @@
 7. Only the treasurer moves money or reads the statement, and only the other end hears my call.
 
 ## Other rules that a user would notice
+- Only members dial. A village phone signs in and waits to be rung.
+- Dialing isn't rationed, and ringing is free. A ringing call holds its warning time's credit, so another call can be cut off for want of money that's then never spent.
+- The association chooses the warning time, which is 30 seconds by default. Only that time is promised, so a new call may bring the other calls' warnings closer.
+- A call keeps the rate that its caller was quoted on dialing, even if it crosses into another time of day.
 - Answering begins the first billing step, however short the call.
+- An allowance is renewed only when a treasurer sets it again. It's a cap on the family's use of the pot, so allowances may add up to more than the pot holds.
 - A family can't call until it has been given an allowance, unless the rate is zero.
 - A balance falls when a call ends. Until then, the talk so far is part of `held`.
 - The treasurer can't withdraw money that calls hold, or set an allowance below what the family's calls hold.
 - One payment or allowance is at most 1,000,000,000.00, and a rate at most 100 a minute.
-- A member is shown the pot and their own family's allowance, and no other (but see the first open question). A village phone sees no amounts.
+- A member is shown the pot and their own family's allowance, and no other. A village phone sees no amounts.
+- The pot's `lasts` and `FORECAST` allow for the families that will run dry first, so they may give away the allowance of another family that's in a call.
 - A forecast is an estimate, and counts ringing calls as answered. It's sent again when it moves by more than a slice. A call may end about a slice sooner, or go on longer if dearer calls end first. The pot's forecast supposes that a family can spend its last cent, so it's short by any remainder that can't buy a step.
 - Credit that comes goes to the calls that are under warning before any new call.
 - If a little more credit comes during a warning, the warning is sent again with the longer time.
