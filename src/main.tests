@@ -29,8 +29,10 @@ const everyone = ["rosa", "ana", "luis", "eva", "5201", "5202", "5301"]
 
 fn token_of(name: Str) -> Text { "secret-token-of-{name}" }
 
-fn with_server(scenario: fn()) {
-  tokens = "TOKENS={everyone.map(name => "{name}:{token_of(name)}").join(",")}"
+fn with_server(scenario: fn()) { with_association(association_json, everyone, scenario) }
+
+fn with_association(given_config: Str, names: [Str], scenario: fn()) {
+  tokens = "TOKENS={names.map(name => "{name}:{token_of(name)}").join(",")}"
   scenarios.run(
     main,
     settings: [
@@ -42,7 +44,7 @@ fn with_server(scenario: fn()) {
       "data",
       tokens,
     ],
-    files: [("association.json", association_json)],
+    files: [("association.json", given_config)],
     scenario,
   )
 }
@@ -419,6 +421,108 @@ test "a connection that's being replaced can't start a call for the one that rep
     })
 
     expect send("new", "HANGUP") == "ERR no_call"
+  })
+}
+
+// ## Which funds a warning names
+
+const both_ends = ["ana", "5201"]
+const treasurers = ["rosa", "tito"]
+
+// The warning time is five seconds, and both treasurers are signed in. The scenario begins with Ana
+// in a call, and is given the time of the answer.
+fn with_ana_calling(pot_amount: Str, allowance: Str, scenario: fn(MonotonicTime)) {
+  given_config = association_json
+    .replace(`"warning_seconds": 10`, `"warning_seconds": 5`)
+    .replace(`["rosa"]`, `["rosa", "tito"]`)
+  with_association(given_config, everyone + ["tito"], () => {
+    open_with(pot_amount, "5")
+    sign_in(["tito"])
+    expect send("rosa", "ALLOW cruz {allowance}") == "OK"
+    connect("ana", "5201")
+    scenario(Clock.monotonic() - 200ms)  // Connecting took two tenths.
+  })
+}
+
+fn wait_until(due: MonotonicTime) {
+  expect Clock.monotonic() <= due
+  wait(due - Clock.monotonic())
+}
+
+// Returns what has arrived, which has to be the same for each of them.
+fn heard_by(names: [Str]) -> Text {
+  heard = tasks.map(names, name => receive(name))
+  for text in heard { expect text == heard[0] }
+  heard[0]
+}
+
+// No other notice comes first.
+fn expect_cutoff_after_ten_seconds(answered: MonotonicTime) {
+  wait_until(answered + 9.8s)
+  expect heard_by(both_ends) == ""
+  wait_until(answered + 10.3s)
+  expect receive("ana").lines()
+    == ["ENDED out_of_credit", "CHARGED 5201 talked=10.000 billed=10 charge=0.10 returned=0.00"]
+  expect receive("5201") == "ENDED out_of_credit"
+  expect heard_by(treasurers) == ""
+}
+
+test "funds that run out together are both named, and topping up one changes nothing" {
+  with_ana_calling("0.10", "0.10", answered => {
+    wait_until(answered + 4.3s)
+    expect heard_by(both_ends) == "WARNING 5 both"
+    expect heard_by(treasurers) == "LOW both cruz ana"
+    expect send("rosa", each("DEPOSIT 5 more", "ALLOW cruz 5")) == "OK"
+    expect_cutoff_after_ten_seconds(answered)
+  })
+}
+
+test "topping up both of the funds that were named lifts the warning" {
+  with_ana_calling("0.10", "0.10", answered => {
+    wait_until(answered + 4.3s)
+    expect heard_by(both_ends) == "WARNING 5 both"
+    expect heard_by(treasurers) == "LOW both cruz ana"
+    expect send("rosa", "DEPOSIT 5 more") == "OK"
+    wait_until(answered + 6s)
+    expect send("rosa", "ALLOW cruz 5") == "OK"
+    wait_until(answered + 15s)
+    expect heard_by(both_ends) == "REPRIEVE"
+    expect heard_by(treasurers) == ""
+    expect send("ana", "SAY still here") == "OK"
+  })
+}
+
+test "a fund that becomes short during a warning is named, and the cutoff stays" {
+  (pot_amount, allowance, first, request) =
+    each(("5", "0.10", "allowance", "WITHDRAW 4.90 out"), ("0.10", "5", "pot", "ALLOW cruz 0.10"))
+  with_ana_calling(pot_amount, allowance, answered => {
+    wait_until(answered + 4.3s)
+    expect heard_by(both_ends) == "WARNING 5 {first}"
+    expect heard_by(treasurers) == "LOW {first} cruz ana"
+    wait_until(answered + 5.5s)
+    expect send("rosa", request) == "LOW both cruz ana\nOK"
+    expect receive("tito") == "LOW both cruz ana"
+    expect heard_by(both_ends) == "WARNING 4 both"
+    expect_cutoff_after_ten_seconds(answered)
+  })
+}
+
+test "a fund that a ringing call makes short is named once, however often that happens" {
+  with_ana_calling("0.15", "0.10", answered => {
+    wait_until(answered + 4.3s)
+    expect heard_by(both_ends) == "WARNING 5 allowance"
+    expect heard_by(treasurers) == "LOW allowance cruz ana"
+    wait_until(answered + 5.05s)
+    dial("eva", "5202")
+    expect heard_by(both_ends) == "WARNING 4 both"
+    expect heard_by(treasurers) == "LOW both cruz ana"
+
+    wait_until(answered + 6.5s)
+    expect send("eva", "HANGUP") == "ENDED hung_up\nOK"
+    expect receive("5202") == "ENDED hung_up"
+    wait_until(answered + 8s)
+    dial("eva", "5202")
+    expect_cutoff_after_ten_seconds(answered)
   })
 }
 
