@@ -108,7 +108,13 @@ type Step =
   | allow(Member, Small)
 
 // What a member with a stopwatch knows of their call.
-data Watch { price: Price, answered_at: Int? = none, warned_at: Int? = none, cutoff: Int = 0 }
+data Watch {
+  price: Price,
+  answered_at: Int? = none,
+  warned_at: Int? = none,
+  cutoff: Int = 0,
+  named: Set<Text> = Set(),  // The funds that the warning in force has named.
+}
 
 // Books that are kept from the notices alone.
 data Witness {
@@ -142,7 +148,7 @@ fn Witness.hear(edit self, output: Output) {
     expect shared_notices(output, phone) == shared_notices(output, member)
   }
 
-  var owed = List<(Text, Int)>()
+  var owed = List<(Text, Int)>(), lows = List<Notice>()
   for message in output.messages {
     if message.to == "rosa" {
       expect message.notice is :low(_, _, _)
@@ -159,9 +165,20 @@ fn Witness.hear(edit self, output: Output) {
     match message.notice {
       :connected => watch.answered_at = @now
       :forecast(_) => expect watch.answered_at is not none and watch.warned_at is none
-      :reprieve => watch.warned_at = none
-      :warning(time_left, _) => {
+      :reprieve => {
+        watch.warned_at = none
+        watch.named = Set()
+      }
+      :warning(time_left, short) => {
         expect @now + time_left >= watch.cutoff
+        funds = Set.of(funds_in(short.name))
+        if watch.named.has_all(funds) {
+          expect @now + time_left > watch.cutoff
+        } else {
+          lows.push(:low(short, member.name, member.family))
+        }
+
+        watch.named.add_all(funds)
         watch.warned_at = watch.warned_at else @now
         watch.cutoff = @now + time_left
       }
@@ -187,6 +204,27 @@ fn Witness.hear(edit self, output: Output) {
     (phone, _) => not shared_notices(output, phone).any(notice => notice is :ended(_))
   )
   expect output.bills.map(bill => (Text(bill.ticket.member), Int(bill.charge))) == owed
+
+  // A treasurer hears of just those warnings that name a fund for the first time.
+  expect shared_notices(output, "rosa") == lows
+}
+
+fn funds_in(word: Str) -> List<Text> {
+  if word == "both" { ["pot", "allowance"] } else { [word] }
+}
+
+// Hears what the exchange has to say. After that, no warned call may be short of a fund that
+// nobody was told to top up.
+fn Witness.listen(edit self, edit exchange: Exchange) {
+  @hear(exchange.take_output())
+  for member, call in exchange.meter.calls {
+    watch = @watches[member]
+    if watch.warned_at is none { continue }
+    next_step = plain_cost(watch.price, call.funded + 1) - call.held
+    allowance = exchange.meter.allowance(call.ticket.family)
+    expect exchange.meter.pot.free() >= next_step or watch.named.has("pot")
+    expect allowance.free() >= next_step or watch.named.has("allowance")
+  }
 }
 
 fn take_step(edit exchange: Exchange, edit witness: Witness, step: Step) {
@@ -203,7 +241,7 @@ fn take_step(edit exchange: Exchange, edit witness: Witness, step: Step) {
     :pass(count, elapsed) => for _ in 0..count {
       exchange.tick(elapsed)
       witness.now += elapsed
-      witness.hear(exchange.take_output())
+      witness.listen(edit exchange)
     }
     :deposit(amount) => {
       exchange.pay(Payment { direction: :deposit, reference: "raffle", amount })
@@ -229,7 +267,7 @@ test "callers get their warning and pay for what they used" (
   var witness = Witness { pot, allowances: Map.of_pairs([("cruz", Int(cap)), ("vega", Int(cap))]) }
   for step in steps {
     take_step(edit exchange, edit witness, step) catch Refusal(_) {}
-    witness.hear(exchange.take_output())
+    witness.listen(edit exchange)
   }
 
   // Nobody hangs up, so the money has to end the calls that are left.
