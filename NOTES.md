@@ -1,16 +1,17 @@
 # Notes
 
 ## Open questions about the spec
-- **When the pot and the allowance are both too low, should both be named?** Here `WARNING` and `LOW` name only the one with less free. If the treasurer tops up that one, nobody is told of the other, and the call is cut off at the time that was given. `STATUS` shows both.
+None.
 
 ## Rules that must always hold
 1. Calls never cost more than the pot holds, or more than their family's allowance.
 2. What was reserved for my call and not used goes back, to the cent.
-3. My call isn't cut off for money until I've had the whole warning time, whoever else calls.
+3. My call isn't cut off for money before the whole warning time, or before the time that I was last given, whoever else calls.
 4. A call that nobody answers costs nothing.
 5. I pay the price that I was quoted, for the billing steps that I began.
 6. The statement accounts for every cent, once, and a crash loses nothing that was confirmed.
 7. Only the treasurer moves money or reads the statement, and only the other end hears my call.
+8. Each fund that's short for a warned call is named within a second, to both ends and to every treasurer who's signed in then.
 
 ## Other rules that a user would notice
 - Only members dial. A village phone signs in and waits to be rung.
@@ -27,13 +28,14 @@
 - The pot's `lasts` and `FORECAST` allow for the families that will run dry first, so they may give away the allowance of another family that's in a call.
 - A forecast is an estimate, and counts ringing calls as answered. It's sent again when it moves by more than a slice. A call may end about a slice sooner, or go on longer if dearer calls end first. The pot's forecast supposes that a family can spend its last cent, so it's short by any remainder that can't buy a step.
 - Credit that comes goes to the calls that are under warning before any new call.
-- If a little more credit comes during a warning, the warning is sent again with the longer time.
+- If a little more credit comes during a warning, the warning is sent again with the longer time, and names what's short then. The treasurers only hear of it if that includes a fund that it hadn't named.
+- A treasurer who signs in during a warning isn't sent the `LOW` that they missed. `STATUS` shows the funds.
 - Speech is dropped while 16 KB is on its way to the other end, and can't hold control characters.
 - Warning time is measured at the relay, so a phone on a slow link hears it late, by the time that backlog takes. Speech that a tunnel or the phone itself has taken in comes on top of that.
 - Signing in again replaces the earlier connection, and ends its call.
 - Unanswered calls aren't on the statement. An answered one is listed under the local day on which it ended.
 - A statement waits for its days' entries to be saved. If they can't be in five seconds, it gets `ERR unsaved`. Earlier days can still be read.
-- Stopping the relay ends all calls within a fifth of a second, without a warning, and charges them for the time talked.
+- Stopping the relay ends all calls within a fifth of a second, without a warning, and charges them for the time talked. It then waits for the disk, however long that takes. Killing it meanwhile is a crash.
 - After a crash, an open call is charged up to its last checkpoint. That's saved every two seconds, so the rest is free.
 - If the relay itself is frozen, at most one second of that is charged or counted against a warning.
 - While the books can't be saved, calls go on and are warned as usual. After five seconds, new calls and the treasurer's changes are refused. A change that got `ERR unsaved` is in effect, but a crash or a stop before the disk recovers loses it, along with the talk since the last save.

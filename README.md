@@ -56,12 +56,14 @@ Notices can arrive at any time, except inside a listing:
 | `CONNECTED` | both ends | The call was answered. |
 | `HEAR speech` | either end | The other end spoke. |
 | `FORECAST seconds` | member | How long the money should last if nobody hangs up, or `ample` if it's over a week. |
-| `WARNING seconds fund` | both ends | The call will be cut off then, since the `pot` or the `allowance` is running out. |
+| `WARNING seconds fund` | both ends | The call will be cut off then, since the `pot`, the `allowance` or `both` are short. |
 | `REPRIEVE` | both ends | More credit came, and the warning is lifted. |
-| `LOW fund family member` | treasurer | A call was warned. |
+| `LOW fund family member` | every treasurer | A call was warned that the `pot`, the `allowance` or `both` are short. |
 | `ENDED why` | both ends | `hung_up`, `no_answer`, `out_of_credit`, `dropped` or `interrupted`. |
 | `CHARGED number …` | member | The receipt, once it's on disk. |
 | `BYE why` | all | The connection is closing: `replaced`, `idle`, `slow`, `too_long`, `full` or `shutdown`. |
+
+A fund is short for a call when its money that no call holds can't pay for the first billing step that the call hasn't reserved. `WARNING` and `LOW` name what's short at that moment. If a fund that the warning hasn't named yet becomes short, both are sent again, and the cutoff stays where it was. A fund that has been named causes no further notice, until a `REPRIEVE` starts things afresh.
 
 ## What's proved
 **The money** (src/pricing.stet, calls.stet and meter.stet, whose fields no other code can write)

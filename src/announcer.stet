@@ -1,7 +1,7 @@
 // Queues the exchange's notices. For the proofs alone, it also follows what each party would
 // believe from the notices given to it, so that the rule about warnings covers every one.
 import ./calls { Ticket }
-import ./notices { Message, Notice }
+import ./notices { Message, Notice, Shortage }
 import ./pricing { Millis }
 
 // Times are in milliseconds, on the exchange's clock.
@@ -9,7 +9,11 @@ pub spec type Belief = not_connected | talking | warned(since: Int, cutoff: Int)
 
 spec data Hearsay { warning_time: Int, now: Int, beliefs: SpecMap<Text, Belief> }
 
-pub type Announcer { pub readonly messages: List<Message> = [], hearsay: ProofOnly<Hearsay> }
+pub type Announcer {
+  pub readonly messages: List<Message> = [],
+  named: Map<Text, Shortage> = Map(),  // All the funds that each party's warning has named so far.
+  hearsay: ProofOnly<Hearsay>,
+}
 
 pub spec fn Announcer.warning_time(self) -> Int { @hearsay.warning_time }
 
@@ -38,6 +42,18 @@ pub fn Announcer.tell(edit self, to: Str, notice: Notice) {
     Hearsay { ..@hearsay, beliefs: @hearsay.beliefs.with_entry(to, @belief_after(to, notice)) }
   )
   @messages.push(Message { to, notice })
+  match notice {
+    :warning(_, short) => {
+      has_named_another = @named.get(to) is some(earlier) and earlier != short
+      @named[to] = if has_named_another { :both } else { short }
+    }
+    :reprieve | :ended(_) => _ = @named.swap_remove(to)
+    else => {}
+  }
+}
+
+pub fn Announcer.has_named(self, party: Str, short: Shortage) -> Bool {
+  @named.get(party) is some(named) and (named == short or named is :both)
 }
 
 pub fn Announcer.tell_both(edit self, ticket: Ticket, notice: Notice) {

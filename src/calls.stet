@@ -120,6 +120,9 @@ fn extend(price: Price, funded: Millis, goal: Millis, budget: Cents) -> Millis {
 
 pub fn Call.time_left(self) -> Millis { @funded - @talked }
 
+// The cost of the first billing step that the call hasn't reserved.
+pub fn Call.next_step_cost(self) -> Int { @ticket.price.cost(@funded + 1) - @held }
+
 pub fn Call.is_out_of_credit(self) -> Bool {
   // **Warnings.** Nobody is cut off until they've had the whole warning time.
   claim if result {

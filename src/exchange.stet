@@ -291,12 +291,14 @@ fn Exchange.talk(edit self, member: Name, elapsed: Tick) {
   if call.is_out_of_credit() { return @end(member, :out_of_credit) }
   match (was_warned, call.warned_at is not none) {
     (false, false) => {}
-    (false, true) => {
-      @announcer.tell_both(call.ticket, warning(@meter, call))
-      @report_low(call)
-    }
-    (true, true) => if call.funded != was_funded {
-      @announcer.tell_both(call.ticket, warning(@meter, call))
+    (_, true) => {
+      short = shortage(@meter, call) else panic("a call is only warned if a fund is short")
+      is_news = not @announcer.has_named(member, short)
+      if is_news or call.funded != was_funded {
+        @announcer.tell_both(call.ticket, :warning(call.time_left(), short))
+      }
+
+      if is_news { @report_low(call, short) }
     }
     (true, false) => {
       @announcer.tell_both(call.ticket, :reprieve)
@@ -308,13 +310,23 @@ fn Exchange.talk(edit self, member: Name, elapsed: Tick) {
   prove leaves_others(old self, self, member)
 }
 
-fn warning(meter: Meter, call: Call) -> Notice { :warning(call.time_left(), shortage(meter, call)) }
+// A treasurer or another call can leave a warned call short of a second fund. Do this after each
+// change, and the warning is repeated with that fund's name.
+pub fn Exchange.name_new_shortages(edit self) {
+  for call in @meter.calls.values() {
+    if call.warned_at is none { continue }
+    short = shortage(@meter, call) else continue
+    if @announcer.has_named(call.ticket.member, short) { continue }
+    @announcer.tell_both(call.ticket, :warning(call.time_left(), short))
+    @report_low(call, short)
+  }
+}
 
-fn Exchange.report_low(edit self, call: Call) {
+fn Exchange.report_low(edit self, call: Call, short: Shortage) {
   claim identical(@meter, old @meter) and identical(@bills, old @bills)
   claim every party: Text { @announcer.belief(party) == (old @announcer).belief(party) }
 
-  notice = Notice.low(shortage(@meter, call), call.ticket.member, call.ticket.family)
+  notice = Notice.low(short, call.ticket.member, call.ticket.family)
   for treasurer in @policy.treasurers {
     invariant @announcer.sounds_like(old @announcer)
 
@@ -322,8 +334,14 @@ fn Exchange.report_low(edit self, call: Call) {
   }
 }
 
-fn shortage(meter: Meter, call: Call) -> Shortage {
-  if meter.pot.free() <= meter.allowance(call.ticket.family).free() { :pot } else { :allowance }
+fn shortage(meter: Meter, call: Call) -> Shortage? {
+  needed = call.next_step_cost()
+  match (meter.pot.free() < needed, meter.allowance(call.ticket.family).free() < needed) {
+    (false, false) => none
+    (true, false) => :pot
+    (false, true) => :allowance
+    (true, true) => :both
+  }
 }
 
 fn Exchange.end(edit self, member: Name, ending: Ending) {

@@ -79,6 +79,45 @@ test "a little more credit repeats the warning at both ends, with the longer tim
   expect exchange.told(each("ana", "1")) == [:warning(2_000, :pot)]
 }
 
+test "a longer warning names what's short by then, and the treasurer hears of each fund once" {
+  var exchange = new_exchange(3, 4, 3_000)
+  exchange.dial(ticket(:ana, :shop))
+  exchange.answer("1")
+  exchange.pay(Payment { direction: :deposit, reference: "raffle", amount: 2 })
+  exchange.tick(1_000)
+  exchange.allow("cruz", 500)
+  exchange.tick(1_000)
+
+  output = exchange.take_output()
+  expect shared_notices(output, each("ana", "1"))
+    == [:connected, :warning(3_000, :pot), :warning(3_000, :allowance), :warning(3_000, :pot)]
+  expect shared_notices(output, "rosa")
+    == [:low(:pot, "ana", "cruz"), :low(:allowance, "ana", "cruz")]
+}
+
+test "a warning starts afresh after a reprieve, and in a new call" {
+  var exchange = new_exchange(3, 3, 3_000)
+  exchange.dial(ticket(:ana, :shop))
+  exchange.answer("1")
+  expect exchange.told("rosa") == [:low(:both, "ana", "cruz")]
+
+  exchange.pay(Payment { direction: :deposit, reference: "raffle", amount: 1 })
+  exchange.allow("cruz", 500)
+  if each(true, false) {
+    exchange.tick(0)
+    expect exchange.told("ana") == [:reprieve]
+    exchange.tick(1_000)
+  } else {
+    expect exchange.hang_up("ana", :hung_up)
+    exchange.dial(ticket(:ana, :shop))
+    exchange.answer("1")
+  }
+
+  exchange.allow("cruz", exchange.meter.calls["ana"].held)
+  exchange.name_new_shortages()
+  expect exchange.told("rosa") == [:low(:pot, "ana", "cruz"), :low(:both, "ana", "cruz")]
+}
+
 test "a caller who was told that the money is ample hears when it no longer is" {
   var exchange = new_exchange(9_000_000, 9_000_000, 3_000)
   exchange.dial(ticket(:ana, :shop))
@@ -216,6 +255,7 @@ fn funds_in(word: Str) -> List<Text> {
 // Hears what the exchange has to say. After that, no warned call may be short of a fund that
 // nobody was told to top up.
 fn Witness.listen(edit self, edit exchange: Exchange) {
+  exchange.name_new_shortages()
   @hear(exchange.take_output())
   for member, call in exchange.meter.calls {
     watch = @watches[member]

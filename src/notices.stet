@@ -3,8 +3,8 @@ import ./entries { Bill, Ending }
 import ./names { Name }
 import ./pricing { Millis }
 
-// Which fund is running out.
-pub type Shortage = pot | allowance
+// Which funds can't pay for more of a call.
+pub type Shortage = pot | allowance | both
 
 // With "HEAR " before it, this fits in a line.
 pub type Speech = Text where 1 <= it.size <= 2_043

@@ -62,6 +62,7 @@ fn Relay.commit(edit self, edit tx: Tx, take edited: Exchange) {
       message => Lines.tell(name: message.to, notice: replies.notice(message.notice)) called
     )
 
+  edited.name_new_shortages()
   output = edited.take_output()
   @exchange = Frozen.of(edited)
   for bill in output.bills { @journal.add(edit tx, Clock.now(), :call(bill)) }
