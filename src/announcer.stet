@@ -5,7 +5,7 @@ import ./notices { Message, Notice, Shortage }
 import ./pricing { Millis }
 
 // Times are in milliseconds, on the exchange's clock.
-pub spec type Belief = not_connected | talking | warned(since: Int, cutoff: Int)
+pub spec type Belief = not_connected | talking | warned(since: Int, cutoff: Int, named: Shortage)
 
 spec data Hearsay { warning_time: Int, now: Int, beliefs: SpecMap<Text, Belief> }
 
@@ -14,6 +14,9 @@ pub type Announcer {
   named: Map<Text, Shortage> = Map(),  // All the funds that each party's warning has named so far.
   hearsay: ProofOnly<Hearsay>,
 }
+  claim every party: Text {
+    @named.get(party) == if @belief(party) is :warned(_, _, named) { some(named) } else { none }
+  }
 
 pub spec fn Announcer.warning_time(self) -> Int { @hearsay.warning_time }
 
@@ -82,12 +85,12 @@ pub spec fn Announcer.may_tell(self, to: Str, notice: Notice) -> Bool {
   match notice {
     // **Nobody is cut off for money** unless they've been under warning for the whole warning time,
     // and the time that they were last given has come.
-    :ended(:out_of_credit) => @belief(to) is :warned(since, cutoff)
+    :ended(:out_of_credit) => @belief(to) is :warned(since, cutoff, _)
       and @now() - since >= @warning_time()
       and @now() >= cutoff
     :connected | :ended(:no_answer) => @belief(to) is :not_connected
     :warning(_, _) => @belief(to) is not :not_connected
-    :reprieve => @belief(to) is :warned(_, _)
+    :reprieve => @belief(to) is :warned(_, _, _)
     else => true
   }
 }
@@ -95,9 +98,10 @@ pub spec fn Announcer.may_tell(self, to: Str, notice: Notice) -> Bool {
 pub spec fn Announcer.belief_after(self, to: Str, notice: Notice) -> Belief {
   match notice {
     :connected | :reprieve => :talking
-    :warning(time_left, _) => {
-      since = if @belief(to) is :warned(first, _) { first } else { @now() }
-      :warned(since, @now() + time_left)
+    :warning(time_left, short) => if @belief(to) is :warned(since, _, named) {
+      :warned(since, @now() + time_left, if named == short { named } else { :both })
+    } else {
+      :warned(@now(), @now() + time_left, short)
     }
     :ended(_) => :not_connected
     else => @belief(to)

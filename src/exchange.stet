@@ -4,10 +4,10 @@ import ./announcer { Announcer, Belief }
 import ./calls { Call, Terms, Tick, Ticket }
 import ./entries { Amount, Bill, Ending, Parting, Payment }
 import ./forecast { Forecast }
-import ./meter { Meter }
+import ./meter { Fund, Meter }
 import ./names { no_name_is_a_number, Name, Number }
 import ./notices { Message, Notice, Shortage }
-import ./pricing { Millis }
+import ./pricing { exact_cost, Millis }
 import ./refusal { Refusal }
 
 const forecast_interval = 1_000
@@ -89,7 +89,7 @@ spec fn bills_each_family(before: Exchange, after: Exchange) -> Bool {
 
 spec fn both_know(told: Announcer, call: Call, now: Int) -> Bool {
   fits(told.belief(call.ticket.member), call, now)
-    and fits(told.belief(call.ticket.phone), call, now)
+    and told.belief(call.ticket.phone) == told.belief(call.ticket.member)
 }
 
 // A warning was given no later than the call counts it from, and promised no more than is paid for.
@@ -97,7 +97,7 @@ spec fn fits(belief: Belief, call: Call, now: Int) -> Bool {
   match belief {
     :not_connected => not call.is_answered
     :talking => call.is_answered and call.warned_at is none
-    :warned(since, cutoff) => call.warned_at is some(start)
+    :warned(since, cutoff, _) => call.warned_at is some(start)
       and now - since >= call.talked - start
       and cutoff - now <= call.funded - call.talked
   }
@@ -313,13 +313,47 @@ fn Exchange.talk(edit self, member: Name, elapsed: Tick) {
 // A treasurer or another call can leave a warned call short of a second fund. Do this after each
 // change, and the warning is repeated with that fund's name.
 pub fn Exchange.name_new_shortages(edit self) {
-  for call in @meter.calls.values() {
-    if call.warned_at is none { continue }
-    short = shortage(@meter, call) else continue
-    if @announcer.has_named(call.ticket.member, short) { continue }
-    @announcer.tell_both(call.ticket, :warning(call.time_left(), short))
-    @report_low(call, short)
+  claim @has_named_every_shortage()
+  claim identical(@meter, old @meter) and identical(@bills, old @bills)
+
+  members = @meter.calls.keys()
+  for done, member in members {
+    invariant identical(@meter, old @meter) and identical(@bills, old @bills)
+    invariant @announcer.now() == (old @announcer).now()
+    invariant every other: Name { members[done..].has(other) or @knows_what_is_short(other) }
+
+    @name_new_shortage(member)
   }
+}
+
+fn Exchange.name_new_shortage(edit self, member: Name) {
+  proved require @meter.calls.has(member)
+  claim @knows_what_is_short(member) and leaves_others(old self, self, member)
+  claim identical(@meter, old @meter) and identical(@bills, old @bills)
+
+  proof no_other_call_shares_an_end(self, member)
+  call = @meter.calls[member]
+  if call.warned_at is none { return }
+  short = shortage(@meter, call) else return
+  if @announcer.has_named(member, short) { return }
+  @announcer.tell_both(call.ticket, :warning(call.time_left(), short))
+  @report_low(call, short)
+}
+
+pub spec fn Exchange.has_named_every_shortage(self) -> Bool {
+  every member: Name { @knows_what_is_short(member) }
+}
+
+// The phone believes just what the member does.
+spec fn Exchange.knows_what_is_short(self, member: Name) -> Bool {
+  if @meter.calls.get(member) is some(call) and @announcer.belief(member) is :warned(_, _, named) {
+    (named is :pot | :both or not is_short(@meter.pot, call))
+      and (named is :allowance | :both or not is_short(@meter.allowance(call.ticket.family), call))
+  }
+}
+
+spec fn is_short(fund: Fund, call: Call) -> Bool {
+  exact_cost(call.ticket.price, call.funded + 1) > call.held + fund.balance - fund.held
 }
 
 fn Exchange.report_low(edit self, call: Call, short: Shortage) {
@@ -335,6 +369,9 @@ fn Exchange.report_low(edit self, call: Call, short: Shortage) {
 }
 
 fn shortage(meter: Meter, call: Call) -> Shortage? {
+  claim (result is some(:pot | :both)) == is_short(meter.pot, call)
+  claim (result is some(:allowance | :both)) == is_short(meter.allowance(call.ticket.family), call)
+
   needed = call.next_step_cost()
   match (meter.pot.free() < needed, meter.allowance(call.ticket.family).free() < needed) {
     (false, false) => none

@@ -28,6 +28,8 @@ pub type Relay {
   metered_until: MonotonicTime,
   payments: Table<Reference, Payment> = Table(),
 }
+  // **Each fund that's short** for a warned call has been named to both ends.
+  claim @exchange.has_named_every_shortage()
 
 fn Relay.visit_tables(edit self, edit visitor: Visitor) {
   @lines.visit_tables(edit visitor)
