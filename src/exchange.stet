@@ -357,6 +357,11 @@ spec fn is_short(fund: Fund, call: Call) -> Bool {
 }
 
 fn Exchange.report_low(edit self, call: Call, short: Shortage) {
+  // **Every treasurer** is told, once, and nobody else is.
+  spec low = Notice.low(short, call.ticket.member, call.ticket.family)
+  claim @announcer.messages
+    == old @announcer.messages + @policy.treasurers.map(to => Message { to, notice: low })
+
   claim identical(@meter, old @meter) and identical(@bills, old @bills)
   claim every party: Text { @announcer.belief(party) == (old @announcer).belief(party) }
 

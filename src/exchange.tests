@@ -1,6 +1,8 @@
 import ./pricing { Cents, Price }
 import ./samples { cent_a_second, dime_a_minute }
 
+const treasurers: List<Name> = ["rosa", "tito", "uri"]
+
 fn new_exchange(pot: Cents, allowance: Cents, warning: Millis) -> Exchange {
   var meter = Meter()
   meter.deposit(pot)
@@ -9,7 +11,7 @@ fn new_exchange(pot: Cents, allowance: Cents, warning: Millis) -> Exchange {
   }
 
   terms = Terms { warning, slice: 2_000 }
-  Exchange(meter, Policy { terms, ring_time: 5_000, treasurers: ["rosa"] })
+  Exchange(meter, Policy { terms, ring_time: 5_000, treasurers })
 }
 
 table Member | family: Name {
@@ -189,7 +191,7 @@ fn Witness.hear(edit self, output: Output) {
 
   var owed = List<(Text, Int)>(), lows = List<Notice>()
   for message in output.messages {
-    if message.to == "rosa" {
+    if treasurers.any(name => name == message.to) {
       expect message.notice is :low(_, _, _)
       continue
     }
@@ -244,8 +246,8 @@ fn Witness.hear(edit self, output: Output) {
   )
   expect output.bills.map(bill => (Text(bill.ticket.member), Int(bill.charge))) == owed
 
-  // A treasurer hears of just those warnings that name a fund for the first time.
-  expect shared_notices(output, "rosa") == lows
+  // Each treasurer hears of just those warnings that name a fund for the first time.
+  for name in treasurers { expect shared_notices(output, name) == lows }
 }
 
 fn funds_in(word: Str) -> List<Text> {

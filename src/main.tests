@@ -507,6 +507,16 @@ test "a fund that becomes short during a warning is named, and the cutoff stays"
   })
 }
 
+test "a fund that can pay for one more step isn't named, and each treasurer is told once" {
+  (pot_amount, allowance, fund) = each(("0.10", "0.11", "pot"), ("0.11", "0.10", "allowance"))
+  with_ana_calling(pot_amount, allowance, answered => {
+    wait_until(answered + 4.3s)
+    expect heard_by(both_ends) == "WARNING 5 {fund}"
+    expect heard_by(treasurers) == "LOW {fund} cruz ana"
+    expect_cutoff_after_ten_seconds(answered)
+  })
+}
+
 test "a fund that a ringing call makes short is named once, however often that happens" {
   with_ana_calling("0.15", "0.10", answered => {
     wait_until(answered + 4.3s)
