@@ -536,6 +536,16 @@ test "a fund that a ringing call makes short is named once, however often that h
   })
 }
 
+test "a treasurer hears that her withdrawal left a call short, while it's still being saved" {
+  with_ana_calling("5", "0.10", answered => {
+    wait_until(answered + 5.5s)
+    expect receive("rosa") == "LOW allowance cruz ana"
+    set_disk_fault(:slow(4s))
+    expect converse("rosa", "WITHDRAW 4.90 out\n", 1s) == "LOW both cruz ana"
+    expect receive("rosa", 5s) == "OK"
+  })
+}
+
 // ## Who sees which amounts
 
 test "a member's whole call goes the same way, whatever another family's allowance is" {
