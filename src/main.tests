@@ -546,6 +546,26 @@ test "a treasurer hears that her withdrawal left a call short, while it's still 
   })
 }
 
+test "whatever a treasurer has asked, and whatever the disk does, she's told within a second" {
+  with_ana_calling("5", "0.10", answered => {
+    wait_until(answered + 3s)
+    set_disk_fault(each(scenarios.DiskFault.slow(3s), :slow(60s), :full, :error))
+    _ = converse("tito", "DEPOSIT 1 dance\n", 100ms)  // Now a statement has to wait as well.
+    request = each(
+      "PING",
+      "QUOTE 5201",
+      "STATUS",
+      "DEPOSIT 1 gift",
+      "WITHDRAW 1 fee",
+      "ALLOW vega 1",
+      "STATEMENT 2000-01-01 2999-12-31",
+    )
+    _ = converse("rosa", "{request}\n", 100ms)
+    wait_until(answered + 4.8s)
+    expect heard_by(treasurers) == "LOW allowance cruz ana"
+  })
+}
+
 // ## Who sees which amounts
 
 test "a member's whole call goes the same way, whatever another family's allowance is" {
