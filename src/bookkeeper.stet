@@ -10,6 +10,9 @@ import ./relay { Live }
 const checkpoint_interval = 2s  // A crash forgets about this much of each call, which is then free.
 const retry_interval = 1s
 
+// A treasurer's notices wait this long, and are due within a second.
+const meanwhile_interval = 200ms
+
 // Do this before the relay starts.
 pub fn recover() {
   database.change(rules.no_caller(), (saved, _) => saved.close_open_calls())
@@ -38,20 +41,27 @@ pub fn save() {
   shared_state.change(Live, (live, tx) => live.finish_save(edit tx, batch.last_number))
 }
 
-// Waits until all that has happened so far is on disk.
-pub fn wait_until_saved() {
-  wait_for_entry(shared_state.read(Live, live => live.journal.last_number))
+// Waits until all that has happened so far is on disk, and calls `meanwhile` every so often.
+pub fn wait_until_saved<E>(meanwhile: fn() fails E) {
+  wait_for_entry(shared_state.read(Live, live => live.journal.last_number), meanwhile)
 }
 
 // The same, for just the entries that are dated before `end`.
-pub fn wait_until_saved_before(end: Moment) {
-  wait_for_entry(shared_state.read(Live, live => live.journal.last_unsaved_before(end)) else return)
+pub fn wait_until_saved_before<E>(end: Moment, meanwhile: fn() fails E) {
+  number = shared_state.read(Live, live => live.journal.last_unsaved_before(end)) else return
+  wait_for_entry(number, meanwhile)
 }
 
-fn wait_for_entry(number: Int) {
-  is_saved = journal.changed.wait_until(journal.max_save_time, () => {
-    shared_state.read(Live, live => live.journal.has_saved(number))
-  })
+fn wait_for_entry<E>(number: Int, meanwhile: fn() fails E) {
+  deadline = Clock.monotonic() + journal.max_save_time
+  loop {
+    timeout = min(meanwhile_interval, deadline - Clock.monotonic())
+    is_saved = journal.changed.wait_until(timeout, () => {
+      shared_state.read(Live, live => live.journal.has_saved(number))
+    })
 
-  if not is_saved { fail Refusal.unsaved }
+    if is_saved { return }
+    if tasks.is_canceled() or Clock.monotonic() >= deadline { fail Refusal.unsaved }
+    meanwhile()
+  }
 }

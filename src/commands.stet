@@ -2,6 +2,7 @@
 import clock
 import net
 import shared_state { Tx }
+import server/listener
 import ./association { Association, Role }
 import ./bookkeeper
 import ./calls { Ticket }
@@ -26,7 +27,14 @@ table may_send(role: Role, request: Request) -> Bool {
 // A statement may be too long to hold as one text.
 pub type Reply = text(Text) | statement(Period)
 
-pub fn run(association: Association, name: Str, role: Role, request: Request) -> Reply {
+// If the request has to wait for the disk, `meanwhile` is called every so often.
+pub fn run(
+  association: Association,
+  name: Str,
+  role: Role,
+  request: Request,
+  meanwhile: fn() fails listener.EndReason,
+) -> Reply {
   // **Only a treasurer** moves money or gets the statement.
   claim before Relay.pay(treasurer: who) { role is :treasurer and who == name }
   claim before Relay.allow(treasurer: who) { role is :treasurer and who == name }
@@ -86,18 +94,20 @@ pub fn run(association: Association, name: Str, role: Role, request: Request) ->
     :status => status(association.families_seen_by(role))
     :pay(payment) => {
       change((live, tx) => live.pay(edit tx, Name(name), payment))
-      bookkeeper.wait_until_saved()
+      bookkeeper.wait_until_saved(meanwhile)
       "OK"
     }
     :allow(family, amount) => {
       if not association.families.has(family) { fail Refusal.no_such_family }
       change((live, tx) => live.allow(edit tx, Name(name), family, amount))
-      bookkeeper.wait_until_saved()
+      bookkeeper.wait_until_saved(meanwhile)
       "OK"
     }
     :statement(first, last) => {
       period = Period.of_days(first, last, association.zone)
-      bookkeeper.wait_until_saved_before(period.end)  // A statement is read from the saved books.
+
+      // A statement is read from the saved books.
+      bookkeeper.wait_until_saved_before(period.end, meanwhile)
       return :statement(period)
     }
   }

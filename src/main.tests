@@ -566,6 +566,20 @@ test "whatever a treasurer has asked, and whatever the disk does, she's told wit
   })
 }
 
+test "a treasurer's connection ends if it's replaced while it waits for the disk" {
+  with_server(() => {
+    open_with("5", "3")
+    set_disk_fault(:slow(3s))
+    _ = converse("rosa", "DEPOSIT 1 dance\nDEPOSIT 1 gift\n", 100ms)
+    _ = send("again", "HELLO {token_of("rosa")}")
+    wait(5s)
+    reply = write_bytes("rosa", "", 1s)
+    expect reply.bytes() == "BYE replaced\n"
+    expect reply.is_closed()
+    expect send("again", "STATUS").lines()[1] == "POT balance=6.00 held=0.00"
+  })
+}
+
 // ## Who sees which amounts
 
 test "a member's whole call goes the same way, whatever another family's allowance is" {

@@ -39,7 +39,7 @@ pub fn handle_connection(
   tokens: config.Tokens,
 ) {
   // A client acts under the name that its token belongs to, in the role that the config gives it.
-  claim before commands.run(_, name, role, _) {
+  claim before commands.run(_, name, role, _, _) {
     identify returned name and association.role_of(name) == role
   }
 
@@ -93,12 +93,16 @@ fn serve(
 
     // A connection that was replaced during that wait mustn't act for the one that replaced it.
     if not shared_state.read(Live, live => live.lines.is_current(session)) { continue }
-    reply = commands.run(association, session.name, role, protocol.parse(line)) catch reason {
+
+    var stays_open = true
+    reply = commands.run(association, session.name, role, protocol.parse(line), () => {
+      stays_open = stays_open and send_notices(edit connection, session)
+    }) catch Refusal(reason) {
       Reply.text("ERR {reason.name}")
     }
 
     // The notices that came before a request, or that it caused, go out ahead of its reply.
-    if not send_notices(edit connection, session) { return }
+    if not (stays_open and send_notices(edit connection, session)) { return }
     match reply {
       :text(text) => connection.send("{text}\n")
       :statement(period) => statement.write(database.state(), period, association.zone, page => {
