@@ -174,6 +174,27 @@ test "the treasurer fills the pot and sets allowances, and a member sees only th
   })
 }
 
+test "an amount that isn't written plainly moves no money" {
+  with_server(() => {
+    sign_in(["rosa"])
+    before = send("rosa", "STATUS")
+    for amount in ["1.000", "25.500", "1e3", "1e-2", "+5", ".5", "5."] {
+      expect send("rosa", "DEPOSIT {amount} a") == "ERR bad"
+    }
+
+    for request in ["WITHDRAW 1e1 w", "ALLOW cruz 2.000", "ALLOW cruz -0"] {
+      expect send("rosa", request) == "ERR bad"
+    }
+
+    expect send("rosa", "STATUS") == before
+    for request in ["DEPOSIT 1000 a", "DEPOSIT 0.5 b", "DEPOSIT 007.25 c", "ALLOW cruz 0"] {
+      expect send("rosa", request) == "OK"
+    }
+
+    expect pot() == "POT balance=1007.75 held=0.00"
+  })
+}
+
 test "a payment that's sent twice counts once" {
   with_server(() => {
     sign_in(["rosa"])
