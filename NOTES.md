@@ -12,6 +12,7 @@ None.
 6. The statement accounts for every cent, once, and a crash loses nothing that was confirmed.
 7. Only the treasurer moves money or reads the statement, and only the other end hears my call.
 8. Each fund that's short for a warned call is named within a second, to both ends and to every treasurer who's signed in then.
+9. Money moves only by an amount that was written plainly.
 
 ## Other rules that a user would notice
 - Only members dial. A village phone signs in and waits to be rung.

@@ -48,6 +48,8 @@ It's lines of UTF-8 over TCP, of up to 2,048 bytes. Each request gets `OK …` o
 | `ALLOW family amount` | treasurer | Set what the family has left to spend. |
 | `STATEMENT yyyy-mm-dd yyyy-mm-dd` | treasurer | List every payment, allowance and answered call on those days, with a running balance and each family's total. |
 
+An amount is one or more digits, and then optionally a point and one or two digits. Anything else, such as `1.000` or `1e3`, gets `ERR bad`.
+
 Notices can arrive at any time, except inside a listing:
 
 | Notice | To | Meaning |

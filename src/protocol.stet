@@ -59,8 +59,22 @@ fn parse_payment(direction: Direction, amount: Str, reference: Str) -> Payment {
 }
 
 fn parse_amount(text: Str) -> Amount {
+  // **An amount** has only digits, but for a point that follows one and has one or two after it.
+  claim if succeeds {
+    text.size > 0 and every i in 0..text.size {
+      text[i].is_digit()
+        or (text[i] == '.' and i > 0 and text[i - 1].is_digit() and 1 <= text.size - 1 - i <= 2)
+    }
+  }
+
+  // By itself, Money.read would also take 1.000, 1e3 and +5.
+  (whole, fraction) = text.cut('.')
+  if not is_digits(whole) { fail Refusal.bad }
+  if fraction is some(cents) and not (is_digits(cents) and cents.size <= 2) { fail Refusal.bad }
   money = Money.read(text) else fail Refusal.bad
   Amount.of(money.units) else fail Refusal.bad
 }
+
+fn is_digits(text: Str) -> Bool { not text.is_empty() and text.bytes.all(c => c.is_digit()) }
 
 fn parse_date(text: Str) -> Date { Date.parse(text) else fail Refusal.bad }

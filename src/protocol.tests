@@ -2,6 +2,7 @@ test "an amount is exact, and in range" {
   expect ["7", "7.5", "0.07", "1000000000"].map(text => parse_amount(text))
     == [700, 750, 7, 100_000_000_000]
   expect parse_amount(each("", "-1", "0.005", "1,50", "1000000000.01", "9".repeat(30))) fails :bad
+  expect parse_amount("0".repeat(2_000) + "1000000000.00") == 100_000_000_000
   expect parse("DEPOSIT 0 nothing") fails :bad
 }
 
