@@ -792,6 +792,22 @@ test "the statement itemizes an answered call at the rate that it was quoted" {
   })
 }
 
+test "the calendar's last day can end a statement, or begin one" {
+  with_server(() => {
+    sign_in(["rosa"])
+    set_clock("2027-01-10T12:00:00-06:00")
+    expect send("rosa", "DEPOSIT 5 a") == "OK"
+    expect send("rosa", "STATEMENT 2000-01-01 9999-12-31").lines() == [
+      "OK 3",
+      "OPENING pot=0.00",
+      "DEPOSIT 1 2027-01-10T12:00:00-06:00 by=rosa amount=5.00 reference=a pot=5.00",
+      "CLOSING pot=5.00",
+    ]
+    expect send("rosa", "STATEMENT 9999-12-31 9999-12-31").lines()
+      == ["OK 2", "OPENING pot=5.00", "CLOSING pot=5.00"]
+  })
+}
+
 test "the statement lists a call that has only just ended" {
   with_server(() => {
     open_with("5", "3")
