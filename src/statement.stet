@@ -14,6 +14,8 @@ pub data Period { start: Moment, end: Moment }
 
 // Both days are included.
 pub fn Period.of_days(first: Date, last: Date, local: Zone) -> Period {
+  claim succeeds == (first <= last)
+
   if last < first { fail Refusal.bad }
   day_after = last.plus_days(1) else fail Refusal.bad
   Period { start: local.start_of_day(first), end: local.start_of_day(day_after) }

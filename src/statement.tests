@@ -74,6 +74,20 @@ test "a statement has the local days asked for, even if the clock was set back" 
   expect statement_of(saved, "2027-01-11", "2027-01-10") fails :bad
 }
 
+test "in every time zone, the calendar's first and last days are whole days like their neighbors" {
+  (earlier, later) = each(
+    (Date { year: 0, month: 1, day: 1 }, Date { year: 0, month: 1, day: 2 }),
+    (Date { year: 9999, month: 12, day: 30 }, Date { year: 9999, month: 12, day: 31 }),
+  )
+  for name in tzdata.names() {
+    local = tzdata.load(name) else panic("that's a zone")
+    midnight = local.start_of_day(later)
+    expect Period.of_days(earlier, earlier, local)
+      == Period { start: midnight - 24h, end: midnight }
+    expect Period.of_days(later, later, local) == Period { start: midnight, end: midnight + 24h }
+  }
+}
+
 test "no entry is lost or repeated between pages, though they share one moment" {
   count = each(199, 200, 201, 401)
   saved = books_of(List.filled(count, (at("2027-01-10T12:00:00Z"), deposit(1))))
