@@ -17,8 +17,11 @@ pub fn Period.of_days(first: Date, last: Date, local: Zone) -> Period {
   claim succeeds == (first <= last)
 
   if last < first { fail Refusal.bad }
-  day_after = last.plus_days(1) else fail Refusal.bad
-  Period { start: local.start_of_day(first), end: local.start_of_day(day_after) }
+
+  // No Date follows 9999-12-31, but no zone changes its clocks on that day.
+  end = last.plus_days(1).map(next => local.start_of_day(next))
+    else (local.start_of_day(last) + 24h)
+  Period { start: local.start_of_day(first), end }
 }
 
 data FamilyTotal { calls: Int = 0, charged: Int = 0 }
