@@ -818,6 +818,32 @@ test "the statement lists a call that has only just ended" {
   })
 }
 
+test "the statement lists two calls that have just ended, though they're saved one by one" {
+  with_server(() => {
+    open_with("50", "50")
+    connect("ana", "5201")
+    connect("eva", "5202")
+    set_disk_fault(:slow(each(50ms, 300ms, 1s, 2s)))
+    for name in ["ana", "eva"] { expect send(name, "HANGUP").starts_with("ENDED hung_up\nOK") }
+    expect calls_listed()
+      == ["ana", "eva"].map(name => "by={name} billed=1 charge=0.01 ended=hung_up")
+  })
+}
+
+test "the statement lists both calls, though the first one's save takes nearly five seconds" {
+  with_server(() => {
+    open_with("50", "50")
+    connect("ana", "5201")
+    connect("eva", "5202")
+    set_disk_fault(:slow(4.8s))
+    expect send("ana", "HANGUP") == "ENDED hung_up\nOK"
+    set_disk_fault(:slow(100ms))
+    expect send("eva", "HANGUP") == "ENDED hung_up\nOK"
+    expect calls_listed()
+      == ["ana", "eva"].map(name => "by={name} billed=1 charge=0.01 ended=hung_up")
+  })
+}
+
 test "whatever the disk does, a statement is complete or else refused, and an old one is given" {
   with_server(() => {
     set_clock("2027-01-09T12:00:00-06:00")
