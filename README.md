@@ -65,7 +65,7 @@ Notices can arrive at any time, except inside a listing:
 | `CHARGED number …` | member | The receipt, once it's on disk. |
 | `BYE why` | all | The connection is closing: `replaced`, `idle`, `slow`, `too_long`, `full` or `shutdown`. |
 
-A fund is short for a call when its money that no call holds can't pay for the first billing step that the call hasn't reserved. `WARNING` and `LOW` name what's short at that moment. If a fund that the warning hasn't named yet becomes short, both are sent again, and the cutoff stays where it was. A fund that has been named causes no further notice, until a `REPRIEVE` starts things afresh.
+A fund is short for a call when its money that no call holds can't pay for the first billing step that the call hasn't reserved. `WARNING` and `LOW` name what's short at that moment. If a fund that the warning hasn't named yet becomes short, the two notices are sent again, and the cutoff stays where it was. A fund that has been named causes no further notice, until a `REPRIEVE` starts things afresh.
 
 ## What's proved
 **The money** (src/pricing.stet, calls.stet and meter.stet, whose fields no other code can write)
@@ -77,22 +77,25 @@ A fund is short for a call when its money that no call holds can't pay for the f
 
 The longest matching prefix is proved to win. Finding the rate for the time of day, that the reply to `DIAL` shows the price that's charged, and that warned calls get new credit before a new call does, are only tested.
 
-**The warnings** (src/exchange.stet and announcer.stet)
+**The warnings** (src/exchange.stet, announcer.stet and relay.stet)
 - Neither end is given `ENDED out_of_credit` until it has been under a `WARNING` for the whole warning time, with no `REPRIEVE` since, and the time that it was last given has come. Time alone ends an answered call in no other way.
 - Both ends of an answered call are given `CONNECTED`, the warning, its `REPRIEVE` and `ENDED`. A call is only warned if its next step can't be paid for.
+- After every tick and every request, each fund that's short for a warned call has been named to both ends since their warning began.
+- When the exchange reports a `LOW`, every treasurer is given it once.
 - Each tick moves every connected call's clock by the same time, or ends the call. A tick is as long as the time that really passed, up to a second.
 - No notice is longer than a line may be.
 
-These stop where a notice is handed to its party's line. Its wording, its way through the outbox to the socket, that speech doesn't hold it up, and that the ticks keep coming are only tested.
+These stop where a notice is handed to its party's line. Its wording, its way through the outbox to the socket, that speech doesn't hold it up, and that the ticks keep coming are only tested. So is it that a `LOW` goes with each newly named fund and doesn't wait for the disk, that a notice names no fund that isn't short, and that none is repeated without cause.
 
 **The bills and the books** (src/exchange.stet, relay.stet and books.stet)
 - An answered call yields exactly one bill when it ends, and an unanswered one none. The bills add up to just what the pot and each allowance paid, and each is handed to the journal. Only the exchange can write a bill, short of decoding one from bytes.
+- An amount is only read if it's written plainly (protocol.stet), and a statement's two days are only refused if they're out of order (statement.stet).
 - A payment or allowance that takes effect is handed to the journal as it was given, under the treasurer's name.
 - In the books, no entry is changed or removed, the pot is the sum of the entries, and a new allowance replaces what was left.
 - A relay starts from exactly the pot and the allowances in the books, with nothing held. The list of payments that it starts from has every deposit and withdrawal.
 - A new call, payment or allowance first passes the test that the books are up, and the treasurer's `OK` follows a wait for the disk.
 
-That this test and this wait are right is only tested. So are the journal's way to the disk, recognizing a retry, charging the calls that a crash or a shutdown cut off, and the statement, including its wait for unsaved entries.
+That this test and this wait are right is only tested. So are reading every plain amount at its value, the journal's way to the disk, recognizing a retry, charging the calls that a crash or a shutdown cut off, and the statement, including its wait for unsaved entries.
 
 **Who may do and see what** (src/commands.stet, talk.stet, exchange.stet and secrecy.stet)
 - A client acts under the name that its token belongs to. Only a treasurer moves money or gets the statement, a member calls on their own family's allowance, and no request answers, speaks or hangs up for someone else.
@@ -106,4 +109,4 @@ Reading the roles from the config, that a permitted request is accepted, that a 
 Every save compares the pot and each allowance in the books with the meter's, and saves nothing if they differ.
 
 ## What's only tested
-Besides what's named above, that's the forecasts and reading the protocol. src/main.tests runs the whole relay through races, crashes, slow links and disk faults, and against a paper ledger. test/sunday.stet runs 400 calls at once through the built relay.
+Besides what's named above, that's the forecasts and the rest of reading the protocol. src/main.tests runs the whole relay through races, crashes, slow links and disk faults, and against a paper ledger. test/sunday.stet runs 400 calls at once through the built relay.

@@ -1,5 +1,6 @@
-// Queues the exchange's notices. For the proofs alone, it also follows what each party would
-// believe from the notices given to it, so that the rule about warnings covers every one.
+// Queues the exchange's notices, and remembers which funds each warning has named. For the proofs
+// alone, it also follows what each party would believe from the notices given to it, so that the
+// rule about warnings covers every one.
 import ./calls { Ticket }
 import ./notices { Message, Notice, Shortage }
 import ./pricing { Millis }
