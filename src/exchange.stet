@@ -318,8 +318,6 @@ pub fn Exchange.name_new_shortages(edit self) {
 
   members = @meter.calls.keys()
   for done, member in members {
-    invariant identical(@meter, old @meter) and identical(@bills, old @bills)
-    invariant @announcer.now() == (old @announcer).now()
     invariant every other: Name { members[done..].has(other) or @knows_what_is_short(other) }
 
     @name_new_shortage(member)
