@@ -1,7 +1,7 @@
 # Notes
 
 ## Open questions about the spec
-None.
+- **May `LOW` interrupt a statement?** Here it doesn't, since the protocol allows no notice inside a listing. So a treasurer who is receiving a long statement on a slow link gets it afterwards, which can be later than rule 8's second.
 
 ## Rules that must always hold
 1. Calls never cost more than the pot holds, or more than their family's allowance.
@@ -30,7 +30,7 @@ None.
 - A forecast is an estimate, and counts ringing calls as answered. It's sent again when it moves by more than a slice. A call may end about a slice sooner, or go on longer if dearer calls end first. The pot's forecast supposes that a family can spend its last cent, so it's short by any remainder that can't buy a step.
 - Credit that comes goes to the calls that are under warning before any new call.
 - If a little more credit comes during a warning, the warning is sent again with the longer time, and names what's short then. The treasurers only hear of it if that includes a fund that it hadn't named.
-- A treasurer gets `LOW` even while their request waits for the disk. If a listing is being sent to them, it comes at the end of that.
+- A treasurer gets `LOW` even while their request waits for the disk.
 - A treasurer who signs in during a warning isn't sent the `LOW` that they missed. `STATUS` shows the funds.
 - Speech is dropped while 16 KB is on its way to the other end, and can't hold control characters.
 - Warning time is measured at the relay, so a phone on a slow link hears it late, by the time that backlog takes. Speech that a tunnel or the phone itself has taken in comes on top of that.
