@@ -1,7 +1,7 @@
 # Notes
 
 ## Open questions about the spec
-- **May `LOW` interrupt a statement?** Here it doesn't, since the protocol allows no notice inside a listing. So a treasurer who is receiving a long statement on a slow link gets it afterwards, which can be later than rule 8's second.
+- **Should a member be told when their turn ends early?** Usually they get `SKIPPED`. But if someone ahead of them has become ready and takes the next turn, they haven't been passed over, and the ticket gives no notice for that. Here they get none, and their `DIAL` is refused.
 
 ## Rules that must always hold
 1. Calls never cost more than the pot holds, or more than their family's allowance.
@@ -11,8 +11,10 @@
 5. I pay the price that I was quoted, for the billing steps that I began.
 6. The statement accounts for every cent, once, and a crash loses nothing that was confirmed.
 7. Only the treasurer moves money or reads the statement, and only the other end hears my call.
-8. Each fund that's short for a warned call is named within a second, to both ends and to every treasurer who's signed in then.
+8. Each fund that's short for a warned call is named within a second, to both ends and to every treasurer who's signed in then. No notice interrupts a listing, and time spent sending one doesn't count against the second.
 9. Money moves only by an amount that was written plainly.
+10. While I'm in line and ready, that phone never goes to someone who joined after me, or never joined, unless their turn had already begun.
+11. Waiting costs nothing, holds no money, and takes no time from anyone's call.
 
 ## Other rules that a user would notice
 - Only members dial. A village phone signs in and waits to be rung.
@@ -28,7 +30,7 @@
 - A member is shown the pot and their own family's allowance, and no other. A village phone sees no amounts.
 - The pot's `lasts` and `FORECAST` allow for the families that will run dry first, so they may give away the allowance of another family that's in a call.
 - A forecast is an estimate, and counts ringing calls as answered. It's sent again when it moves by more than a slice. A call may end about a slice sooner, or go on longer if dearer calls end first. The pot's forecast supposes that a family can spend its last cent, so it's short by any remainder that can't buy a step.
-- Credit that comes goes to the calls that are under warning before any new call.
+- Credit that comes goes to the calls that are under warning before any new call. A member in line is only ready if what they leave is enough.
 - If a little more credit comes during a warning, the warning is sent again with the longer time, and names what's short then. The treasurers only hear of it if that includes a fund that it hadn't named.
 - A treasurer gets `LOW` even while their request waits for the disk.
 - A treasurer who signs in during a warning isn't sent the `LOW` that they missed. `STATUS` shows the funds.
@@ -39,5 +41,14 @@
 - A statement waits for its days' entries to be saved. If they can't be in five seconds, it gets `ERR unsaved`. Earlier days can still be read.
 - Stopping the relay ends all calls within a fifth of a second, without a warning, and charges them for the time talked. It then waits for the disk, however long that takes. Killing it meanwhile is a crash.
 - After a crash, an open call is charged up to its last checkpoint. That's saved every two seconds, so the rest is free.
-- If the relay itself is frozen, at most one second of that is charged or counted against a warning.
+- If the relay itself is frozen, at most one second of that is charged, or counted against a warning, a turn or the time away.
 - While the books can't be saved, calls go on and are warned as usual. After five seconds, new calls and the treasurer's changes are refused. A change that got `ERR unsaved` is in effect, but a crash or a stop before the disk recovers loses it, along with the talk since the last save.
+- A turn holds no money, so two members may have turns that the pot can only pay one of. The second turn ends when the first member dials.
+- A turn makes the phone `busy` just as a call does, so `down` and `in_call` are given ahead of that word, and the words about money after it.
+- A member may join the line of the phone that they're talking to. Dialing a different phone keeps their place.
+- Nobody is skipped while the phone has a call or a turn. A member who's away is passed over without a word.
+- A `TURN` or `SKIPPED` that `WAIT` causes comes ahead of its `OK`, as any request's notices do.
+- A change of `PLACE` or `WAITING` is sent at once, but those in the next fifth of a second share one notice, or none if they cancel out. So joining and leaving can't flood a call. A member's `PLACE` is always up to date before their `TURN`.
+- A village phone that asks for any `LINE` but its own gets `ERR forbidden`, even if there's no such number.
+- Each notice about a line comes within a second of its cause, apart from time spent sending a listing.
+- Being passed over may reveal that a family is short, but never an amount.
