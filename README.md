@@ -43,6 +43,9 @@ It's lines of UTF-8 over TCP, of up to 2,048 bytes. Each request gets `OK …` o
 | `ANSWER` | phone | Connect the call, and start the meter. |
 | `SAY speech` | member, phone | Pass up to 2,043 bytes of text, or audio in base64, to the other end. |
 | `HANGUP` | member, phone | End, cancel or decline the call. |
+| `WAIT number` | member | Join the back of that phone's line. The reply is `OK place=n`, counting from 1, and repeating it gives the present place. A member stands in one line at most. |
+| `LEAVE` | member | Give up the place, and any turn. `HANGUP` does neither. |
+| `LINE number` | treasurer, that phone | List `place member` for each who's waiting, in order. |
 | `STATUS` | member, treasurer | List the pot and the allowances. `lasts` is the predicted seconds until each runs dry. |
 | `DEPOSIT amount reference`, `WITHDRAW amount reference` | treasurer | Move money. Repeating one with the same reference does nothing, so a retry is safe. |
 | `ALLOW family amount` | treasurer | Set what the family has left to spend. |

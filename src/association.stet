@@ -91,6 +91,8 @@ pub fn Association.families_seen_by(self, role: Role) -> List<Name> {
   }
 }
 
+pub fn Association.has_phone(self, number: Number) -> Bool { @tariff_of_phone.has(number) }
+
 // Returns none if the village has no such phone.
 pub fn Association.price_of(self, number: Number, now: Moment) -> Price? {
   (try @tariff_of_phone.get(number)).price_at(@zone.to_local(now).time)

@@ -19,13 +19,15 @@ table may_send(role: Role, request: Request) -> Bool {
   :treasurer               | :pay(_) or :allow(_, _) => true
   :treasurer               | :statement(_, _)        => true
   :member(_)               | :dial(_)                => true
+  :member(_)               | :wait(_) or :leave      => true
+  :treasurer or :phone     | :line(_)                => true
   :phone                   | :answer                 => true
   :member(_) or :phone     | :say(_) or :hang_up     => true
   _                        | _                       => false
 }
 
 // A statement may be too long to hold as one text.
-pub type Reply = text(Text) | statement(Period)
+pub type Reply = text(Text) | line(List<Name>) | statement(Period)
 
 // If the request has to wait for the disk, `meanwhile` is called every so often.
 pub fn run(
@@ -50,7 +52,14 @@ pub fn run(
   }
 
   // **A village phone** gets no reply that could hold an amount.
-  claim if succeeds and role is :phone { result is :text(text) and text == "OK" }
+  claim if succeeds and role is :phone {
+    result is :line(_) or (result is :text(text) and text == "OK")
+  }
+
+  // **A line** is only shown to a treasurer, or to the phone that it's for.
+  claim if succeeds and result is :line(_) {
+    request is :line(number) and (role is :treasurer or (role is :phone and number == name))
+  }
 
   // **A member** calls on their own family's allowance, and is shown no other.
   claim before Relay.dial(ticket: ticket) {
@@ -61,10 +70,12 @@ pub fn run(
     role is :treasurer or (role is :member(family) and families == [family])
   }
 
-  // Nobody answers, speaks or hangs up for someone else.
+  // Nobody answers, speaks, hangs up, joins or leaves for someone else.
   claim before Relay.answer(phone: who) { who == name }
   claim before Relay.say(party: who) { who == name }
   claim before Relay.hang_up(party: who) { who == name }
+  claim before Relay.join(member: who, family: family) { who == name and role == :member(family) }
+  claim before Relay.leave(member: who) { who == name }
 
   if not may_send(role, request) { fail Refusal.forbidden }
   text = match request {
@@ -91,6 +102,20 @@ pub fn run(
       change((live, tx) => if not live.hang_up(edit tx, name, :hung_up) { fail Refusal.no_call })
       "OK"
     }
+    :wait(number) => {
+      :member(family) = role else panic("only a member may wait")
+      if not association.has_phone(number) { fail Refusal.no_such_phone }
+      "OK place={change((live, _) => live.join(number, Name(name), family))}"
+    }
+    :leave => {
+      change((live, _) => live.leave(name))
+      "OK"
+    }
+    :line(number) => {
+      if role is :phone and number != name { fail Refusal.forbidden }
+      if not association.has_phone(number) { fail Refusal.no_such_phone }
+      return :line(shared_state.read(Live, live => live.waitlists.members(number)))
+    }
     :status => status(association.families_seen_by(role))
     :pay(payment) => {
       change((live, tx) => live.pay(edit tx, Name(name), payment))
@@ -116,9 +141,9 @@ pub fn run(
 }
 
 // The calls under way are metered first, so the action finds them as they are now.
-fn change(
-  action: pure fn(edit Relay, edit Tx) fails Refusal uses nothing allowing clock.Rerunnable,
-) {
+fn change<R: Owned>(
+  action: pure fn(edit Relay, edit Tx) -> R fails Refusal uses nothing allowing clock.Rerunnable,
+) -> R {
   relay.catch_up()
   shared_state.change(Live, (live, tx) => action(edit live, edit tx))
 }

@@ -38,6 +38,10 @@ claim never uses exchange.Exchange.answer except [relay.Relay.answer]
 claim never uses exchange.Exchange.hang_up except [relay.Relay.hang_up]
 claim never uses exchange.Exchange.tick except [relay.Relay.tick, exchange.Exchange.dial]
 
+// A line is joined or left only where the member's name is checked.
+claim never uses relay.Relay.join except [commands.run]
+claim never uses relay.Relay.leave except [commands.run]
+
 // Notices and bills leave the exchange by one way, so none is dropped before it's passed on.
 claim never uses announcer.Announcer.take_messages except [exchange.Exchange.take_output]
 claim never uses exchange.Exchange.take_output except [relay.Relay.commit]

@@ -232,6 +232,11 @@ test "each request is refused to just those whom README.md doesn't list for it" 
       ("ANSWER", "5201"),
       ("SAY hola", "ana 5201"),
       ("HANGUP", "ana 5201"),
+      ("WAIT 911", "ana"),
+      ("LEAVE", "ana"),
+      ("LINE 5201", "rosa 5201"),
+      ("LINE 5202", "rosa"),
+      ("LINE 911", "rosa"),
       ("STATUS", "rosa ana"),
       ("DEPOSIT 5 raffle", "rosa"),
       ("WITHDRAW 1 fee", "rosa"),
@@ -1234,5 +1239,68 @@ test "the balances and the statement agree with a paper ledger, across restarts"
       .filter(line => line.contains(" pot="))
       .map(line => "{line.cut(' ').0} {line.words().last() else ""}")
     expect listed == ledger.lines + ["CLOSING pot={money(ledger.pot)}"]
+  })
+}
+
+// ## Waiting for a phone
+
+// The warning time is five seconds, so a new call to 5201 or 5202 needs five cents.
+fn with_short_times(pot_amount: Str, scenario: fn()) {
+  times = `"warning_seconds": 5`
+  with_association(association_json.replace(`"warning_seconds": 10`, times), everyone, () => {
+    open_with(pot_amount, "10")
+    scenario()
+  })
+}
+
+// Ana is talking to 5201. Eva is waiting for it, and Luis is behind her.
+fn with_two_waiting(scenario: fn()) {
+  with_short_times("50", () => {
+    connect("ana", "5201")
+    expect send("eva", "WAIT 5201") == "OK place=1"
+    expect send("luis", "WAIT 5201") == "OK place=2"
+    scenario()
+  })
+}
+
+fn line_for(phone: Str) -> Text { send("rosa", "LINE {phone}") }
+
+test "a member stands in one line, for nothing, and the treasurer and that phone can see it" {
+  with_two_waiting(() => {
+    expect send("eva", "WAIT 5201") == "OK place=1"
+    expect send("eva", "WAIT 5202") == "ERR waiting"
+    expect send("eva", "STATUS").lines()[2] == "FAMILY vega balance=10.00 held=0.00"
+    for name in ["rosa", "5201"] { expect send(name, "LINE 5201") == "OK 2\n1 eva\n2 luis" }
+    for name in ["eva", "5202"] { expect send(name, "LINE 5201") == "ERR forbidden" }
+    expect line_for("5202") == "OK 0"
+  })
+}
+
+test "LEAVE gives up a place, and HANGUP doesn't" {
+  with_two_waiting(() => {
+    expect send("eva", "HANGUP") == "ERR no_call"
+    expect line_for("5201") == "OK 2\n1 eva\n2 luis"
+    expect send("eva", "LEAVE\nLEAVE\nWAIT 5201") == "OK\nERR not_waiting\nOK place=2"
+    expect line_for("5201") == "OK 2\n1 luis\n2 eva"
+  })
+}
+
+test "a request about a line that can't be met says why" {
+  with_two_waiting(() => {
+    for name in ["ana", "eva"] { expect send(name, "WAIT 1") == "ERR no_such_phone" }
+    expect line_for("1") == "ERR no_such_phone"
+    for request in ["WAIT", "WAIT shop", "WAIT 5201 5202", "LEAVE 5201", "LINE", "LINE shop"] {
+      expect send("eva", request) == "ERR bad"
+    }
+
+    for name in ["rosa", "5202"] { expect send(name, "WAIT 5201") == "ERR forbidden" }
+  })
+}
+
+test "a restart empties the lines" {
+  with_two_waiting(() => {
+    restart(each(Stop.all))
+    expect line_for("5201") == "OK 0"
+    expect send("eva", "LEAVE") == "ERR not_waiting"
   })
 }

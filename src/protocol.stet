@@ -15,6 +15,9 @@ pub type Request =
   | answer
   | say(Speech)
   | hang_up
+  | wait(Number)
+  | leave
+  | line(Number)
   | status
   | pay(Payment)
   | allow(family: Name, amount: Amount)
@@ -35,12 +38,16 @@ pub fn parse(line: [u8]) -> Request {
     ["DIAL", number] => :dial(Number.of(number) else fail Refusal.bad)
     ["ANSWER"] => :answer
     ["HANGUP"] => :hang_up
+    ["WAIT", number] => :wait(Number.of(number) else fail Refusal.bad)
+    ["LEAVE"] => :leave
+    ["LINE", number] => :line(Number.of(number) else fail Refusal.bad)
     ["STATUS"] => :status
     ["DEPOSIT", amount, reference] => :pay(parse_payment(:deposit, amount, reference))
     ["WITHDRAW", amount, reference] => :pay(parse_payment(:withdrawal, amount, reference))
     ["ALLOW", family, amount] => :allow(Name.of(family) else fail Refusal.bad, parse_amount(amount))
     ["STATEMENT", first, last] => :statement(parse_date(first), parse_date(last))
     ["PING" | "QUOTE" | "DIAL" | "ANSWER" | "SAY" | "HANGUP", ..] => fail Refusal.bad
+    ["WAIT" | "LEAVE" | "LINE", ..] => fail Refusal.bad
     ["STATUS" | "DEPOSIT" | "WITHDRAW" | "ALLOW" | "STATEMENT", ..] => fail Refusal.bad
     else => fail Refusal.unknown
   }

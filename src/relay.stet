@@ -10,10 +10,11 @@ import ./entries { Amount, Parting, Payment }
 import ./exchange { Exchange, Policy }
 import ./journal { Journal }
 import ./lines { Lines, Session }
-import ./names { Name, Reference }
+import ./names { Name, Number, Reference }
 import ./notices { Speech }
 import ./refusal { Refusal }
 import ./replies
+import ./waitlists { Waitlists }
 
 const tick_interval = 200ms
 const call_began = tasks.Notify.new()
@@ -21,8 +22,10 @@ const call_began = tasks.Notify.new()
 pub shared port Live = SharedState<Relay>
 
 pub type Relay {
-  // This is frozen so that a change that only touches the lines doesn't copy every call.
+  // These two are frozen so that a change that only touches the lines doesn't copy every call, or
+  // everyone who's waiting.
   pub readonly exchange: Frozen<Exchange>,
+  pub readonly waitlists: Frozen<Waitlists>,
   pub lines: Lines = Lines(),
   pub readonly journal: Journal,
   metered_until: MonotonicTime,
@@ -40,6 +43,7 @@ fn Relay.visit_tables(edit self, edit visitor: Visitor) {
 pub fn new(saved: Books, policy: Policy) -> SharedState<Relay> {
   var start = Relay {
     exchange: Frozen.of(Exchange(saved.meter(), policy)),
+    waitlists: Frozen.of(Waitlists()),
     journal: Journal(saved.last_number),
     metered_until: Clock.monotonic(),
   }
@@ -178,6 +182,15 @@ pub fn Relay.hang_up(edit self, edit tx: Tx, party: Str, ending: Parting) -> Boo
 fn Relay.interrupt_calls(edit self, edit tx: Tx) {
   for member in @exchange.meter.calls.keys() { _ = @hang_up(edit tx, member, :interrupted) }
 }
+
+// ## Waiting for a phone
+
+// Returns the member's place.
+pub fn Relay.join(edit self, phone: Number, member: Name, family: Name) -> Int {
+  @waitlists.edit_value(lists => lists.join(phone, member, family))
+}
+
+pub fn Relay.leave(edit self, member: Str) { @waitlists.edit_value(lists => lists.leave(member)) }
 
 // ## The treasurer's changes
 

@@ -49,6 +49,12 @@ pub fn charge(bill: Bill) -> Text {
   "{seconds} charge={money(bill.charge)} returned={money(bill.reserved - bill.charge)}"
 }
 
+pub fn line(members: [Name]) -> Text {
+  var text = "OK {members.size}"
+  for at, member in members { text.add("\n{at + 1} {member}") }
+  text
+}
+
 pub fn status(meter: Meter, families: [Name]) -> Text {
   outlook = Forecast.of(meter)
   shown = families.map(family => (family, meter.allowance(family), outlook.allowances.get(family)))

@@ -105,6 +105,7 @@ fn serve(
     if not (stays_open and send_notices(edit connection, session)) { return }
     match reply {
       :text(text) => connection.send("{text}\n")
+      :line(members) => connection.send("{replies.line(members)}\n")
       :statement(period) => statement.write(database.state(), period, association.zone, page => {
         connection.send(page)
         _ = tasks.yield_now()  // Calls are still metered during a long statement.
