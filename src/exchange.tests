@@ -324,6 +324,33 @@ test "callers get their warning and pay for what they used" (
   }
 }
 
+fn outcome_of_dialing(exchange: Exchange, given: Ticket) -> Refusal? {
+  var trial = copy exchange
+  trial.dial(given) catch reason { return reason }
+  none
+}
+
+test "the meter can tell beforehand how a call to a free phone would be refused" (
+  pot: Small,
+  cap: Small,
+  steps: List<Step>,
+) {
+  var exchange = new_exchange(pot, cap, promised)
+  var witness = Witness { pot, allowances: Map.of_pairs([("cruz", Int(cap)), ("vega", Int(cap))]) }
+  for step in steps {
+    take_step(edit exchange, edit witness, step) catch Refusal(_) {}
+    witness.listen(edit exchange)
+    meter = exchange.meter.after_top_ups()
+    for phone in Phone.all {
+      if exchange.call_of(phone.number) is not none { continue }
+      for member in Member.all {
+        given = ticket(member, phone)
+        expect meter.refusal(given, exchange.policy.terms) == outcome_of_dialing(exchange, given)
+      }
+    }
+  }
+}
+
 type Windfall = deposit | allowance | hang_up | no_answer
 
 test "however credit comes, a new call only gets what a warned call can't use" (
@@ -350,6 +377,7 @@ test "however credit comes, a new call only gets what a warned call can't use" (
   // Ana ends up with as much time as if nobody had dialed.
   var undisturbed = copy exchange
   undisturbed.tick(0)
+  expect exchange.meter.after_top_ups().pot == undisturbed.meter.pot
   exchange.dial(ticket(caller, phone)) catch _ {}
   exchange.tick(0)
   expect exchange.meter.calls["ana"] == undisturbed.meter.calls["ana"]

@@ -82,6 +82,29 @@ pub fn Meter.set_allowance(edit self, family: Name, amount: Cents) {
 
 // ## Calls
 
+// Why the call wouldn't be admitted now.
+pub fn Meter.refusal(self, ticket: Ticket, terms: Terms) -> Refusal? {
+  if @calls.has(ticket.member) { return :in_call }
+  needed = ticket.price.cost(terms.warning)
+  allowance = @allowance(ticket.family)
+  if needed > @pot.balance { return :pot_low }
+  if needed > allowance.balance { return :allowance_low }
+  if needed > @pot.free() { return :pot_promised }
+  if needed > allowance.free() { return :allowance_promised }
+  none
+}
+
+// A copy in which the warned calls have taken the credit that came since they last moved. That's
+// how a new call would find the meter.
+pub fn Meter.after_top_ups(self) -> Meter {
+  var trial = copy self
+  for member, call in @calls {
+    if call.warned_at is not none { trial.talk(member, 0) }
+  }
+
+  trial
+}
+
 pub fn Meter.admit(edit self, ticket: Ticket, terms: Terms) {
   spec needed = exact_cost(ticket.price, terms.warning)
 
@@ -101,14 +124,9 @@ pub fn Meter.admit(edit self, ticket: Ticket, terms: Terms) {
   claim if fails { identical(self, old self) }
   claim leaves_other_calls(old self, self, ticket.member) and keeps_balances(old self, self)
 
-  if @calls.has(ticket.member) { fail Refusal.in_call }
+  if @refusal(ticket, terms) is some(reason) { fail reason }
   call = Call(ticket, terms)
   allowance = @allowance(ticket.family)
-  if call.held > @pot.balance { fail Refusal.pot_low }
-  if call.held > allowance.balance { fail Refusal.allowance_low }
-  if call.held > @pot.free() { fail Refusal.pot_promised }
-  if call.held > allowance.free() { fail Refusal.allowance_promised }
-
   @pot.held += call.held
   @allowances[ticket.family] = Fund { ..allowance, held: allowance.held + call.held }
   @calls[ticket.member] = call
