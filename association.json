@@ -3,6 +3,7 @@
   "warning_seconds": 30,
   "slice_seconds": 10,
   "ring_seconds": 45,
+  "away_seconds": 120,
   "treasurers": ["rosa"],
   "families": {"cruz": ["ana", "luis"], "vega": ["eva"]},
   "phones": ["529515550101", "529515550102", "529535550177"],

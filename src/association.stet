@@ -7,6 +7,7 @@ import ./exchange { Policy }
 import ./names { Name, Number }
 import ./pricing { Price }
 import ./tariffs { Tariff }
+import ./waitlist { Patience }
 
 type Seconds = Int where 1 <= it <= 3_600
 
@@ -19,6 +20,7 @@ pub data Config is Json {
   warning_seconds: Seconds = 30,
   slice_seconds: Seconds = 10,
   ring_seconds: Seconds = 45,
+  away_seconds: Seconds = 120,
 }
 
 pub type Role = treasurer | member(family: Name) | phone
@@ -27,6 +29,7 @@ pub type Association {
   pub readonly zone: Zone,
   pub readonly families: List<Name>,
   pub readonly policy: Policy,
+  pub readonly patience: Patience,
   roles: Map<Text, Role> = Map(),
   tariff_of_phone: Map<Number, Tariff> = Map(),
 }
@@ -56,7 +59,14 @@ pub fn Association.new(config: Config) -> Association {
     treasurers: config.treasurers,
   }
 
-  var association = Association { zone: local_zone, families: config.families.keys(), policy }
+  patience = Patience { away: config.away_seconds * 1_000 }
+  var association = Association {
+    zone: local_zone,
+    families: config.families.keys(),
+    policy,
+    patience,
+  }
+
   for name in config.treasurers { association.enroll(name, :treasurer) }
   for family, members in config.families {
     for name in members { association.enroll(name, :member(family)) }

@@ -1,7 +1,6 @@
 // Carries out the requests of a client that has signed in.
-import clock
 import net
-import shared_state { Tx }
+import shared_state
 import server/listener
 import ./association { Association, Role }
 import ./bookkeeper
@@ -9,7 +8,7 @@ import ./calls { Ticket }
 import ./names { Name, Number }
 import ./protocol { Request }
 import ./refusal { Refusal }
-import ./relay { Live, Relay }
+import ./relay { change, Live, Relay }
 import ./replies
 import ./statement { Period }
 
@@ -105,7 +104,7 @@ pub fn run(
     :wait(number) => {
       :member(family) = role else panic("only a member may wait")
       if not association.has_phone(number) { fail Refusal.no_such_phone }
-      "OK place={change((live, _) => live.join(number, Name(name), family))}"
+      "OK place={change((live, tx) => live.join(edit tx, number, Name(name), family))}"
     }
     :leave => {
       change((live, _) => live.leave(name))
@@ -114,6 +113,7 @@ pub fn run(
     :line(number) => {
       if role is :phone and number != name { fail Refusal.forbidden }
       if not association.has_phone(number) { fail Refusal.no_such_phone }
+      relay.catch_up()
       return :line(shared_state.read(Live, live => live.waitlists.members(number)))
     }
     :status => status(association.families_seen_by(role))
@@ -138,14 +138,6 @@ pub fn run(
   }
 
   :text(text)
-}
-
-// The calls under way are metered first, so the action finds them as they are now.
-fn change<R: Owned>(
-  action: pure fn(edit Relay, edit Tx) -> R fails Refusal uses nothing allowing clock.Rerunnable,
-) -> R {
-  relay.catch_up()
-  shared_state.change(Live, (live, tx) => action(edit live, edit tx))
 }
 
 fn ticket_for(association: Association, name: Str, role: Role, phone: Number) -> Ticket {

@@ -66,7 +66,7 @@ fn main() {
 
 fn run_relay(address: net.Address, association: Association, tokens: config.Tokens) {
   bookkeeper.recover()
-  with Live = relay.new(database.state(), association.policy) {
+  with Live = relay.new(database.state(), association) {
     has_listened = listener.serve(
       address.host,
       address.port,

@@ -125,6 +125,8 @@ test "the relay doesn't start on a config that it can't follow" {
       (`"prefix": "53"`, `"prefix": "52"`, "two tariffs have the prefix"),
       ("20:00", "08:00", "in order of time"),
       ("0.60", "-0.60", "per_minute"),
+      (`"ring_seconds": 20`, `"away_seconds": 0`, "away_seconds"),
+      (`"ring_seconds": 20`, `"away_seconds": 3601`, "away_seconds"),
       ("Mexico_City", "Atlantis", "time zone"),
     )
     send_sigterm()
@@ -1244,9 +1246,10 @@ test "the balances and the statement agree with a paper ledger, across restarts"
 
 // ## Waiting for a phone
 
-// The warning time is five seconds, so a new call to 5201 or 5202 needs five cents.
+// The warning time is five seconds, so a new call to 5201 or 5202 needs five cents. A member may be
+// away for four seconds.
 fn with_short_times(pot_amount: Str, scenario: fn()) {
-  times = `"warning_seconds": 5`
+  times = `"warning_seconds": 5, "away_seconds": 4`
   with_association(association_json.replace(`"warning_seconds": 10`, times), everyone, () => {
     open_with(pot_amount, "10")
     scenario()
@@ -1302,5 +1305,46 @@ test "a restart empties the lines" {
     restart(each(Stop.all))
     expect line_for("5201") == "OK 0"
     expect send("eva", "LEAVE") == "ERR not_waiting"
+  })
+}
+
+// ## A lost signal, in line
+
+fn sign_in_again(connection: Str, name: Str) -> Text { send(connection, "HELLO {token_of(name)}") }
+
+test "a member who's signed out keeps their place for the time away, counted afresh each time" {
+  with_two_waiting(() => {
+    close("eva")
+    wait(2s)
+    expect sign_in_again("eva", "eva") == "OK eva member vega\nPLACE 5201 1"
+    close("eva")
+    closed = Clock.monotonic()
+    wait_until(closed + 3.8s)
+    expect line_for("5201") == "OK 2\n1 eva\n2 luis"
+    wait_until(closed + 4.3s)
+    expect line_for("5201") == "OK 1\n1 luis"
+    expect sign_in_again("eva", "eva") == "OK eva member vega"
+  })
+}
+
+test "a member whose connection is replaced was never away" {
+  with_two_waiting(() => {
+    expect sign_in_again("again", "luis") == "OK luis member cruz\nPLACE 5201 2"
+    close("luis")
+    wait(10s)
+    expect line_for("5201") == "OK 2\n1 eva\n2 luis"
+  })
+}
+
+test "the time away is two minutes unless the config says otherwise, and runs with no call up" {
+  with_server(() => {
+    sign_in(["eva"])
+    expect send("eva", "WAIT 5201").ends_with("OK place=1")
+    close("eva")
+    wait(119s)
+    sign_in(["rosa"])
+    expect line_for("5201") == "OK 1\n1 eva"
+    wait(1s)
+    expect line_for("5201") == "OK 0"
   })
 }

@@ -1,6 +1,6 @@
 // What the relay tells a client without being asked.
 import ./entries { Bill, Ending }
-import ./names { Name }
+import ./names { Name, Number }
 import ./pricing { Millis }
 
 // Which funds can't pay for more of a call.
@@ -19,5 +19,6 @@ pub type Notice =
   | ended(Ending)
   | charged(Bill)                                        // For the member: the bill is on disk.
   | low(shortage: Shortage, member: Name, family: Name)  // For the treasurer: a call was warned.
+  | place(phone: Number, place: Int)
 
 pub data Message { to: Text, notice: Notice }

@@ -1,13 +1,15 @@
 // The state that all connections share. A change runs on a draft, so if it fails or panics, the
 // state stays as it was and the other connections carry on.
+import clock
 import net
 import shared_state { SharedState, Table, Tx, Visitor }
 import tasks
 import server/listener
+import ./association { Association }
 import ./books { Batch, Books, Checkpoint }
 import ./calls { Tick, Ticket }
 import ./entries { Amount, Parting, Payment }
-import ./exchange { Exchange, Policy }
+import ./exchange { Exchange }
 import ./journal { Journal }
 import ./lines { Lines, Session }
 import ./names { Name, Number, Reference }
@@ -17,7 +19,7 @@ import ./replies
 import ./waitlists { Waitlists }
 
 const tick_interval = 200ms
-const call_began = tasks.Notify.new()
+const clock_needed = tasks.Notify.new()
 
 pub shared port Live = SharedState<Relay>
 
@@ -40,16 +42,29 @@ fn Relay.visit_tables(edit self, edit visitor: Visitor) {
   @payments.visit(edit visitor)
 }
 
-pub fn new(saved: Books, policy: Policy) -> SharedState<Relay> {
+pub fn new(saved: Books, association: Association) -> SharedState<Relay> {
   var start = Relay {
-    exchange: Frozen.of(Exchange(saved.meter(), policy)),
-    waitlists: Frozen.of(Waitlists()),
+    exchange: Frozen.of(Exchange(saved.meter(), association.policy)),
+    waitlists: Frozen.of(Waitlists(association.patience)),
     journal: Journal(saved.last_number),
     metered_until: Clock.monotonic(),
   }
 
   for payment in saved.payments() { start.payments.put(payment.reference, payment) }
   shared_state.new(start, Relay.visit_tables)
+}
+
+// Makes a change that may bear on a call, the money or who is ready for a phone. The action finds
+// the clocks at the present, and the waiting lines have moved before anyone else can act.
+pub fn change<R: Owned, E>(
+  action: pure fn(edit Relay, edit Tx) -> R fails E uses nothing allowing clock.Rerunnable,
+) -> R fails E {
+  catch_up()
+  shared_state.change(Live, (live, tx) => {
+    outcome = action(edit live, edit tx)
+    live.advance_waitlists(edit tx)
+    outcome
+  })
 }
 
 // Edits the exchange, and passes on what it has to say.
@@ -79,14 +94,14 @@ fn Relay.commit(edit self, edit tx: Tx, take edited: Exchange) {
 
 // ## Time
 
-// Brings the calls' clocks up to the present. Do this before each change to a call or to the money.
+// Brings the calls and the waiting lines up to the present.
 pub fn catch_up() {
   shared_state.change(Live, (live, tx) => live.tick(edit tx, Clock.monotonic()))
 }
 
 fn Relay.tick(edit self, edit tx: Tx, now: MonotonicTime) {
   // The calls' clocks never run ahead of the real one, so a warning lasts as long as it says.
-  claim before Exchange.tick(_, counted) { counted <= (now - old @metered_until).ms() }
+  claim before Exchange.tick(_, ticked) { ticked <= (now - old @metered_until).ms() }
   claim Exchange.tick.calls.size <= 1
 
   // Nor do they fall behind it, unless the relay was frozen.
@@ -99,20 +114,30 @@ fn Relay.tick(edit self, edit tx: Tx, now: MonotonicTime) {
 
   elapsed = (now - @metered_until).ms()
   @metered_until += Duration.from_ms(elapsed)
-  if elapsed == 0 or not @has_calls() { return }
+  if elapsed == 0 { return }
 
   // A longer gap means that the relay itself was frozen. Nobody could talk in that time, so it
-  // isn't charged, and doesn't use up a warning.
-  var edited = @exchange.value
-  edited.tick(Tick(min(elapsed, calls.max_tick)))
-  @commit(edit tx, edited)
+  // isn't charged, and doesn't use up a warning or anyone's time in line.
+  counted = Tick(min(elapsed, calls.max_tick))
+  if @has_calls() {
+    var edited = @exchange.value
+    edited.tick(counted)
+    @commit(edit tx, edited)
+  }
+
+  @advance_waitlists(edit tx, counted)
 }
 
 pub fn Relay.has_calls(self) -> Bool { not @exchange.meter.calls.is_empty() }
 
+fn Relay.needs_clock(self) -> Bool { @has_calls() or not @waitlists.is_empty() }
+
 // Runs until it's canceled.
 pub fn keep_time() {
-  while call_began.wait_until(forever, () => shared_state.read(Live, live => live.has_calls())) {
+  while clock_needed.wait_until(
+    forever,
+    () => shared_state.read(Live, live => live.needs_clock()),
+  ) {
     if tasks.sleep(tick_interval) is not :woke { return }
     catch_up()
 
@@ -130,6 +155,7 @@ pub fn Relay.sign_in(edit self, edit tx: Tx, name: Str, socket: net.ConnId) -> S
   claim before Relay.hang_up(party: who) { who == name }
 
   _ = @hang_up(edit tx, name, :dropped)  // An earlier connection may still be in a call.
+  @waitlists.edit_value(lists => lists.sign_in(name))
   @lines.open(edit tx, name, socket)
 }
 
@@ -138,6 +164,7 @@ pub fn Relay.sign_out(edit self, edit tx: Tx, session: Session, ending: Parting)
 
   if not @lines.is_current(session) { return }
   @lines.close(session.name)
+  @waitlists.edit_value(lists => lists.sign_out(session.name))
   _ = @hang_up(edit tx, session.name, ending)
 }
 
@@ -147,7 +174,7 @@ pub fn Relay.dial(edit self, edit tx: Tx, ticket: Ticket) {
   @check_books_are_up()
   if not @lines.is_open(ticket.phone) { fail Refusal.offline }
   @operate(edit tx, edited => edited.dial(ticket))
-  tx.wake_all(call_began)
+  tx.wake_all(clock_needed)
 }
 
 pub fn Relay.answer(edit self, edit tx: Tx, phone: Str) {
@@ -186,11 +213,20 @@ fn Relay.interrupt_calls(edit self, edit tx: Tx) {
 // ## Waiting for a phone
 
 // Returns the member's place.
-pub fn Relay.join(edit self, phone: Number, member: Name, family: Name) -> Int {
+pub fn Relay.join(edit self, edit tx: Tx, phone: Number, member: Name, family: Name) -> Int {
+  tx.wake_all(clock_needed)
   @waitlists.edit_value(lists => lists.join(phone, member, family))
 }
 
 pub fn Relay.leave(edit self, member: Str) { @waitlists.edit_value(lists => lists.leave(member)) }
+
+fn Relay.advance_waitlists(edit self, edit tx: Tx, elapsed: Tick = 0) {
+  if @waitlists.is_empty() { return }
+  messages = @waitlists.edit_value(lists => lists.advance(elapsed))
+  for message in messages {
+    @lines.tell(edit tx, message.to, replies.notice(message.notice))
+  }
+}
 
 // ## The treasurer's changes
 

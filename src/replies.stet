@@ -38,6 +38,7 @@ pub fn notice(given: Notice) -> Text {
     :ended(ending) => "ENDED {ending.name}"
     :charged(bill) => "CHARGED {bill.ticket.phone} {charge(bill)}"
     :low(shortage, member, family) => "LOW {shortage.name} {family} {member}"
+    :place(phone, place) => "PLACE {phone} {place}"
   }
 }
 

@@ -29,8 +29,7 @@ unique type SignedIn { session: Session } cleanup sign_out(session)
 
 fn sign_out(session: Session) {
   ending: Parting = if listener.is_stopping() { :interrupted } else { :dropped }
-  relay.catch_up()
-  shared_state.change(Live, (live, tx) => live.sign_out(edit tx, session, ending))
+  relay.change((live, tx) => live.sign_out(edit tx, session, ending))
 }
 
 pub fn handle_connection(
@@ -54,12 +53,8 @@ pub fn handle_connection(
   }
 
   role = association.role_of(name) else panic("main checks that every token's name is listed")
-  relay.catch_up()
   signed_in = SignedIn {
-    session: shared_state.change(
-      Live,
-      (live, tx) => live.sign_in(edit tx, name, connection.socket),
-    ),
+    session: relay.change((live, tx) => live.sign_in(edit tx, name, connection.socket)),
   }
 
   connection.send("OK {name} {replies.role(role)}\n")

@@ -1,11 +1,20 @@
 // The waiting lines of all the phones. Nothing here uses a port, or can change a call or the money.
 import ./names { Name, Number }
+import ./notices { Message }
+import ./pricing { Millis }
 import ./refusal { Refusal }
-import ./waitlist { Waitlist }
+import ./waitlist { Patience, Waitlist }
 
-pub type Waitlists { pub readonly by_phone: Map<Number, Waitlist> = Map() }
+pub type Waitlists {
+  pub readonly by_phone: Map<Number, Waitlist> = Map(),  // `advance` drops the empty ones.
+  patience: Patience,
+  now: Millis = 0,
+  messages: List<Message> = [],
+}
 
-pub fn Waitlists.new() -> Waitlists { Waitlists {} }
+pub fn Waitlists.new(patience: Patience) -> Waitlists { Waitlists { patience } }
+
+pub fn Waitlists.is_empty(self) -> Bool { @by_phone.is_empty() }
 
 pub fn Waitlists.members(self, phone: Number) -> List<Name> {
   @by_phone.get(phone)?.members() else []
@@ -23,10 +32,26 @@ pub fn Waitlists.phone_of(self, member: Str) -> Number? {
 // Returns the member's place.
 pub fn Waitlists.join(edit self, phone: Number, member: Name, family: Name) -> Int {
   if @phone_of(member) is some(chosen) and chosen != phone { fail Refusal.waiting }
-  @by_phone.get_or_insert(phone, Waitlist(phone)).join(member, family)
+  @by_phone.get_or_insert(phone, Waitlist(phone, @patience)).join(member, family)
 }
 
 pub fn Waitlists.leave(edit self, member: Str) {
   phone = @phone_of(member) else fail Refusal.not_waiting
   @by_phone[phone].leave(member)
+}
+
+pub fn Waitlists.sign_out(edit self, party: Str) {
+  if @phone_of(party) is some(phone) { @by_phone[phone].sign_out(party, @now) }
+}
+
+pub fn Waitlists.sign_in(edit self, party: Str) {
+  if @phone_of(party) is some(phone) { @by_phone[phone].sign_in(party, edit @messages) }
+}
+
+// Brings every line up to date, and returns all that has to be said since the last time.
+pub fn Waitlists.advance(edit self, elapsed: Millis) -> List<Message> {
+  @now += elapsed
+  for _, edit list in @by_phone { list.advance(@now) }
+  @by_phone.retain((_, list) => not list.waiters.is_empty())
+  replace(edit @messages, [])
 }
