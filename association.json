@@ -3,6 +3,7 @@
   "warning_seconds": 30,
   "slice_seconds": 10,
   "ring_seconds": 45,
+  "turn_seconds": 20,
   "away_seconds": 120,
   "treasurers": ["rosa"],
   "families": {"cruz": ["ana", "luis"], "vega": ["eva"]},

@@ -20,6 +20,7 @@ pub data Config is Json {
   warning_seconds: Seconds = 30,
   slice_seconds: Seconds = 10,
   ring_seconds: Seconds = 45,
+  turn_seconds: Seconds = 20,
   away_seconds: Seconds = 120,
 }
 
@@ -59,7 +60,7 @@ pub fn Association.new(config: Config) -> Association {
     treasurers: config.treasurers,
   }
 
-  patience = Patience { away: config.away_seconds * 1_000 }
+  patience = Patience { turn: config.turn_seconds * 1_000, away: config.away_seconds * 1_000 }
   var association = Association {
     zone: local_zone,
     families: config.families.keys(),

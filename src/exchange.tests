@@ -236,8 +236,7 @@ fn Witness.hear(edit self, output: Output) {
         @pot -= charge
         @allowances[member.family] -= charge
       }
-      :ring(_) | :low(_, _, _) | :hear(_) | :charged(_) | :place(_, _) =>
-        panic("the exchange doesn't tell a member that")
+      else => panic("the exchange doesn't tell a member that")
     }
   }
 

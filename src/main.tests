@@ -127,6 +127,8 @@ test "the relay doesn't start on a config that it can't follow" {
       ("0.60", "-0.60", "per_minute"),
       (`"ring_seconds": 20`, `"away_seconds": 0`, "away_seconds"),
       (`"ring_seconds": 20`, `"away_seconds": 3601`, "away_seconds"),
+      (`"ring_seconds": 20`, `"turn_seconds": 0`, "turn_seconds"),
+      (`"ring_seconds": 20`, `"turn_seconds": 3601`, "turn_seconds"),
       ("Mexico_City", "Atlantis", "time zone"),
     )
     send_sigterm()
@@ -1246,10 +1248,10 @@ test "the balances and the statement agree with a paper ledger, across restarts"
 
 // ## Waiting for a phone
 
-// The warning time is five seconds, so a new call to 5201 or 5202 needs five cents. A member may be
-// away for four seconds.
+// The warning time is five seconds, so a new call to 5201 or 5202 needs five cents. A turn is three
+// seconds, and the time away four.
 fn with_short_times(pot_amount: Str, scenario: fn()) {
-  times = `"warning_seconds": 5, "away_seconds": 4`
+  times = `"warning_seconds": 5, "turn_seconds": 3, "away_seconds": 4`
   with_association(association_json.replace(`"warning_seconds": 10`, times), everyone, () => {
     open_with(pot_amount, "10")
     scenario()
@@ -1308,6 +1310,95 @@ test "a restart empties the lines" {
   })
 }
 
+// ## Turns
+
+// Ana's call ends, and whatever she and 5201 were told is put aside.
+fn end_first_call() {
+  expect send("ana", "HANGUP").contains("ENDED hung_up\nOK")
+  expect receive("5201").ends_with("ENDED hung_up")
+  _ = receive("ana")
+}
+
+test "the first in line gets the phone, however fast another redials" {
+  with_two_waiting(() => {
+    expect send("ana", "HANGUP\nDIAL 5201").lines().has("ERR busy")
+    expect send("luis", "DIAL 5201") == "ERR busy"
+    expect receive("eva") == "TURN 5201 3"
+    expect send("eva", "DIAL 5201") == "OK rate=0.6000 steps=1/1"
+    expect receive("5201").ends_with("ENDED hung_up\nRING eva")
+    expect line_for("5201") == "OK 1\n1 luis"
+  })
+}
+
+test "a member who lets their turn run out is out of the line, and nothing is dialed for them" {
+  with_two_waiting(() => {
+    began = Clock.monotonic()
+    end_first_call()
+    expect receive("eva") == "TURN 5201 3"
+    wait_until(began + 2.8s)
+    expect heard_by(["eva", "luis"]) == ""
+    expect receive("eva", 500ms) == "MISSED 5201"
+    expect receive("luis") == "TURN 5201 3"
+    expect receive("5201") == ""
+    expect send("eva", "LEAVE") == "ERR not_waiting"
+    expect send("luis", "LEAVE") == "OK"
+    expect calls_listed() == ["by=ana billed=1 charge=0.01 ended=hung_up"]
+    dial("ana", "5201")
+  })
+}
+
+test "a turn goes to the next in line if its member leaves, signs out or calls another phone" {
+  with_two_waiting(() => {
+    end_first_call()
+    expect send("eva", "HANGUP") == "TURN 5201 3\nERR no_call"
+    way = each("LEAVE", "DIAL 5202", "close")
+    if way == "close" { close("eva") } else { _ = send("eva", way) }
+    expect receive("luis").ends_with("TURN 5201 3")
+    expect line_for("5201") == if way == "LEAVE" { "OK 1\n1 luis" } else { "OK 2\n1 eva\n2 luis" }
+  })
+}
+
+test "a turn makes the phone busy just as a call does" {
+  with_two_waiting(() => {
+    end_first_call()
+    dial("ana", "5202")
+    expect send("ana", "DIAL 5201") == "ERR in_call"
+    expect send("rosa", "ALLOW cruz 0.05") == "OK"
+    expect send("luis", "DIAL 5201") == "ERR busy"
+  })
+}
+
+test "a turn is twenty seconds unless the config says otherwise" {
+  with_server(() => {
+    open_with("5", "3")
+    expect send("eva", "WAIT 5201") == "TURN 5201 20\nOK place=1"
+    expect receive("eva", 19.5s) == ""
+    expect receive("eva", 1s) == "MISSED 5201"
+  })
+}
+
+test "time in which the relay was frozen doesn't use up a turn" {
+  with_short_times("50", () => {
+    expect send("eva", "WAIT 5201") == "TURN 5201 3\nOK place=1"
+    scenarios.main_host().pause(40s)
+    wait(40s)
+    dial("eva", "5201")
+  })
+}
+
+test "when several dial at once, only the one whose turn it is gets through" {
+  with_two_waiting(() => {
+    end_first_call()
+    expect receive("eva") == "TURN 5201 3"
+    replies = simulate(only: [], () => {
+      tasks.map(["ana", "luis", "eva"], member => send(member, "DIAL 5201"))
+    })
+
+    expect replies == ["ERR busy", "ERR busy", "OK rate=0.6000 steps=1/1"]
+    expect receive("5201") == "RING eva"
+  })
+}
+
 // ## A lost signal, in line
 
 fn sign_in_again(connection: Str, name: Str) -> Text { send(connection, "HELLO {token_of(name)}") }
@@ -1346,5 +1437,31 @@ test "the time away is two minutes unless the config says otherwise, and runs wi
     expect line_for("5201") == "OK 1\n1 eva"
     wait(1s)
     expect line_for("5201") == "OK 0"
+  })
+}
+
+test "replacing a connection neither ends a turn nor lengthens it" {
+  with_two_waiting(() => {
+    began = Clock.monotonic()
+    end_first_call()
+    wait_until(began + 1.5s)
+    expect sign_in_again("again", "eva") == "OK eva member vega\nPLACE 5201 1\nTURN 5201 1"
+    expect sign_in_again("shop", "5201") == "OK 5201 phone"
+    expect send("luis", "DIAL 5201") == "ERR busy"
+    wait_until(began + 2.8s)
+    expect receive("again") == ""
+    expect receive("again", 500ms) == "MISSED 5201"
+  })
+}
+
+test "a member who lost their signal during a turn gets a whole new one" {
+  with_short_times("50", () => {
+    expect send("eva", "WAIT 5201") == "TURN 5201 3\nOK place=1"
+    wait(2s)
+    close("eva")
+    wait(2s)
+    expect sign_in_again("eva", "eva") == "OK eva member vega\nPLACE 5201 1\nTURN 5201 3"
+    wait(2.5s)
+    dial("eva", "5201")
   })
 }

@@ -20,5 +20,7 @@ pub type Notice =
   | charged(Bill)                                        // For the member: the bill is on disk.
   | low(shortage: Shortage, member: Name, family: Name)  // For the treasurer: a call was warned.
   | place(phone: Number, place: Int)
+  | turn(phone: Number, time_left: Millis)
+  | missed(phone: Number)
 
 pub data Message { to: Text, notice: Notice }

@@ -13,7 +13,7 @@ pub type Refusal =
   | forbidden           // The command isn't for this kind of client.
   | no_such_family      // The association has no family of that name.
   | reference_used      // A different payment already has that reference.
-  | busy                // The phone is in another call.
+  | busy                // The phone is in another call, or it's someone else's turn.
   | no_call             // There's no call to answer, end or speak in.
   | offline             // The phone isn't signed in.
   | congested           // The other end isn't keeping up, so this speech was dropped.

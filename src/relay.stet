@@ -12,10 +12,12 @@ import ./entries { Amount, Parting, Payment }
 import ./exchange { Exchange }
 import ./journal { Journal }
 import ./lines { Lines, Session }
+import ./meter { Meter }
 import ./names { Name, Number, Reference }
 import ./notices { Speech }
 import ./refusal { Refusal }
 import ./replies
+import ./waitlist { Waiter }
 import ./waitlists { Waitlists }
 
 const tick_interval = 200ms
@@ -24,10 +26,10 @@ const clock_needed = tasks.Notify.new()
 pub shared port Live = SharedState<Relay>
 
 pub type Relay {
-  // These two are frozen so that a change that only touches the lines doesn't copy every call, or
-  // everyone who's waiting.
+  // These three are frozen so that a change that only touches the outboxes doesn't copy them.
   pub readonly exchange: Frozen<Exchange>,
   pub readonly waitlists: Frozen<Waitlists>,
+  association: Frozen<Association>,
   pub lines: Lines = Lines(),
   pub readonly journal: Journal,
   metered_until: MonotonicTime,
@@ -46,6 +48,7 @@ pub fn new(saved: Books, association: Association) -> SharedState<Relay> {
   var start = Relay {
     exchange: Frozen.of(Exchange(saved.meter(), association.policy)),
     waitlists: Frozen.of(Waitlists(association.patience)),
+    association: Frozen.of(association),
     journal: Journal(saved.last_number),
     metered_until: Clock.monotonic(),
   }
@@ -173,7 +176,15 @@ pub fn Relay.dial(edit self, edit tx: Tx, ticket: Ticket) {
 
   @check_books_are_up()
   if not @lines.is_open(ticket.phone) { fail Refusal.offline }
+
+  // Someone may have become ready since the last change, as when the rate falls.
+  @advance_waitlists(edit tx)
+  if not @waitlists.lets_dial(ticket.phone, ticket.member) {
+    fail if @exchange.meter.calls.has(ticket.member) { Refusal.in_call } else { Refusal.busy }
+  }
+
   @operate(edit tx, edited => edited.dial(ticket))
+  @waitlists.edit_value(lists => lists.ring(ticket.phone, ticket.member))
   tx.wake_all(clock_needed)
 }
 
@@ -222,10 +233,32 @@ pub fn Relay.leave(edit self, member: Str) { @waitlists.edit_value(lists => list
 
 fn Relay.advance_waitlists(edit self, edit tx: Tx, elapsed: Tick = 0) {
   if @waitlists.is_empty() { return }
-  messages = @waitlists.edit_value(lists => lists.advance(elapsed))
+  prospect = Prospect {
+    now: Clock.now(),
+    are_books_down: @journal.is_stalled(Clock.monotonic()),
+    meter: @exchange.meter.after_top_ups(),
+  }
+
+  var edited = @waitlists.value
+  messages =
+    edited.advance(elapsed, @exchange.value, (phone, waiter) => @refusal(prospect, phone, waiter))
+  @waitlists = Frozen.of(edited)
   for message in messages {
     @lines.tell(edit tx, message.to, replies.notice(message.notice))
   }
+}
+
+// What any DIAL would meet at one moment.
+data Prospect { now: Moment, are_books_down: Bool, meter: Meter }
+
+// Why the member's DIAL would fail, if the phone had no call and no line.
+fn Relay.refusal(self, prospect: Prospect, phone: Number, waiter: Waiter) -> Refusal? {
+  if prospect.are_books_down { return :down }
+  if not @lines.is_open(phone) { return :offline }
+  now = prospect.now
+  price = @association.price_of(phone, now) else panic("only the village's phones have lines")
+  ticket = Ticket { member: waiter.member, family: waiter.family, phone, price, dialed_at: now }
+  prospect.meter.refusal(ticket, @association.policy.terms)
 }
 
 // ## The treasurer's changes

@@ -39,6 +39,8 @@ pub fn notice(given: Notice) -> Text {
     :charged(bill) => "CHARGED {bill.ticket.phone} {charge(bill)}"
     :low(shortage, member, family) => "LOW {shortage.name} {family} {member}"
     :place(phone, place) => "PLACE {phone} {place}"
+    :turn(phone, time_left) => "TURN {phone} {time_left / 1_000}"
+    :missed(phone) => "MISSED {phone}"
   }
 }
 

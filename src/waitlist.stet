@@ -1,10 +1,12 @@
 // One village phone's waiting line. Times are on the clock that Waitlists keeps.
+import ./calls { Call }
 import ./names { Name, Number }
 import ./notices { Message }
 import ./pricing { Millis }
+import ./refusal { Refusal }
 
-// How long a line waits for a member who's signed out.
-pub data Patience { away: Millis }
+// How long a line waits for a member whose turn it is, and for one who's signed out.
+pub data Patience { turn: Millis, away: Millis }
 
 pub data Waiter {
   member: Name,
@@ -12,10 +14,13 @@ pub data Waiter {
   away_until: Millis? = none,  // They're signed out, and lose their place then.
 }
 
+pub data Turn { member: Name, ends: Millis }
+
 pub type Waitlist {
   pub readonly phone: Number,
   patience: Patience,
   pub readonly waiters: List<Waiter> = [],  // In the order that they joined.
+  pub readonly turn: Turn? = none,
 }
 
 pub fn Waitlist.new(phone: Number, patience: Patience) -> Waitlist { Waitlist { phone, patience } }
@@ -35,24 +40,73 @@ pub fn Waitlist.join(edit self, member: Name, family: Name) -> Int {
   @waiters.size
 }
 
-pub fn Waitlist.leave(edit self, member: Str) { @waiters.retain(waiter => waiter.member != member) }
+pub fn Waitlist.leave(edit self, member: Str) {
+  @waiters.retain(waiter => waiter.member != member)
+  if @turn?.member == member { @turn = none }
+}
+
+// During a turn, the phone is busy to everyone else.
+pub fn Waitlist.lets_dial(self, member: Str) -> Bool { @turn is none or @turn?.member == member }
 
 // ## A lost signal
 
 pub fn Waitlist.sign_out(edit self, member: Str, now: Millis) {
   at = @position(member) else return
   @waiters[at].away_until = now + @patience.away
+  if @turn?.member == member { @turn = none }
 }
 
 // The new connection is told where the member stands.
-pub fn Waitlist.sign_in(edit self, member: Str, edit messages: List<Message>) {
+pub fn Waitlist.sign_in(edit self, member: Str, now: Millis, edit messages: List<Message>) {
   at = @position(member) else return
   @waiters[at].away_until = none
   messages.push(Message { to: member, notice: :place(@phone, at + 1) })
+  if @turn is some(turn) and turn.member == member {
+    messages.push(Message { to: member, notice: :turn(@phone, turn.ends - now) })
+  }
 }
 
 // ## Moving the line
 
-pub fn Waitlist.advance(edit self, now: Millis) {
+// `call` is the phone's. If it has none, `refusal` says why a member's DIAL would fail, apart from
+// the line.
+pub fn Waitlist.advance(
+  edit self,
+  now: Millis,
+  call: read Call?,
+  refusal: pure fn(Waiter) -> Refusal?,
+  edit messages: List<Message>,
+) {
+  @drop_overdue(now, edit messages)
+  if call is none { @offer_turn(now, refusal, edit messages) }
+}
+
+fn Waitlist.drop_overdue(edit self, now: Millis, edit messages: List<Message>) {
+  if @turn is some(turn) and now >= turn.ends {
+    messages.push(Message { to: turn.member, notice: :missed(@phone) })
+    @leave(turn.member)
+  }
+
   @waiters.retain(waiter => not (waiter.away_until is some(limit) and now >= limit))
+}
+
+fn Waitlist.offer_turn(
+  edit self,
+  now: Millis,
+  refusal: pure fn(Waiter) -> Refusal?,
+  edit messages: List<Message>,
+) {
+  if @turn is some(turn) {
+    if @waiters.any(waiter => waiter.member == turn.member and is_ready(waiter, refusal)) { return }
+    @turn = none
+  }
+
+  at = @waiters.find_where(waiter => is_ready(waiter, refusal)) else return
+  member = @waiters[at].member
+  @turn = Turn { member, ends: now + @patience.turn }
+  messages.push(Message { to: member, notice: :turn(@phone, @patience.turn) })
+}
+
+fn is_ready(waiter: Waiter, refusal: pure fn(Waiter) -> Refusal?) -> Bool {
+  waiter.away_until is none and refusal(waiter) is none
 }

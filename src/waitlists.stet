@@ -1,9 +1,10 @@
 // The waiting lines of all the phones. Nothing here uses a port, or can change a call or the money.
+import ./exchange { Exchange }
 import ./names { Name, Number }
 import ./notices { Message }
 import ./pricing { Millis }
 import ./refusal { Refusal }
-import ./waitlist { Patience, Waitlist }
+import ./waitlist { Patience, Waiter, Waitlist }
 
 pub type Waitlists {
   pub readonly by_phone: Map<Number, Waitlist> = Map(),  // `advance` drops the empty ones.
@@ -40,18 +41,35 @@ pub fn Waitlists.leave(edit self, member: Str) {
   @by_phone[phone].leave(member)
 }
 
+pub fn Waitlists.lets_dial(self, phone: Number, member: Str) -> Bool {
+  @by_phone.get(phone)?.lets_dial(member) else true
+}
+
+// A member is out of a phone's line once it rings for them.
+pub fn Waitlists.ring(edit self, phone: Number, member: Str) {
+  if edit @by_phone.get(phone) is some(list) { list.leave(member) }
+}
+
 pub fn Waitlists.sign_out(edit self, party: Str) {
   if @phone_of(party) is some(phone) { @by_phone[phone].sign_out(party, @now) }
 }
 
 pub fn Waitlists.sign_in(edit self, party: Str) {
-  if @phone_of(party) is some(phone) { @by_phone[phone].sign_in(party, edit @messages) }
+  if @phone_of(party) is some(phone) { @by_phone[phone].sign_in(party, @now, edit @messages) }
 }
 
 // Brings every line up to date, and returns all that has to be said since the last time.
-pub fn Waitlists.advance(edit self, elapsed: Millis) -> List<Message> {
+pub fn Waitlists.advance(
+  edit self,
+  elapsed: Millis,
+  exchange: Exchange,
+  refusal: pure fn(Number, Waiter) -> Refusal?,
+) -> List<Message> {
   @now += elapsed
-  for _, edit list in @by_phone { list.advance(@now) }
+  for phone, edit list in @by_phone {
+    list.advance(@now, exchange.call_of(phone), waiter => refusal(phone, waiter), edit @messages)
+  }
+
   @by_phone.retain((_, list) => not list.waiters.is_empty())
   replace(edit @messages, [])
 }
