@@ -1399,6 +1399,123 @@ test "when several dial at once, only the one whose turn it is gets through" {
   })
 }
 
+// ## Being passed over
+
+test "a member who's short is passed over, keeps their place, and can't take a turn that has begun" {
+  with_two_waiting(() => {
+    expect send("rosa", "ALLOW vega 0.04") == "OK"
+    expect receive("eva") == ""
+    end_first_call()
+    expect receive("eva") == "SKIPPED 5201 allowance_low"
+    expect receive("luis") == "TURN 5201 3"
+    expect send("rosa", "ALLOW vega 5") == "OK"
+    expect send("eva", "DIAL 5201") == "ERR busy"
+    dial("luis", "5201")
+    expect send("luis", "HANGUP") == "ENDED hung_up\nOK"
+    expect receive("eva") == "TURN 5201 3"
+    expect line_for("5201") == "OK 1\n1 eva"
+  })
+}
+
+test "a turn begins when the phone signs in, and ends without a MISSED when it's lost" {
+  with_short_times("50", () => {
+    close("5201")
+    expect send("eva", "WAIT 5201") == "SKIPPED 5201 offline\nOK place=1"
+    expect receive("eva", 2s) == ""
+    sign_in(["5201"])
+    expect receive("eva") == "TURN 5201 3"
+    wait(800ms)
+    close("5201")
+    expect receive("eva") == "SKIPPED 5201 offline"
+    expect receive("eva", 3s) == ""
+    sign_in(["5201"])
+    expect receive("eva") == "TURN 5201 3"
+  })
+}
+
+test "credit goes to a warned call before it makes anyone in line ready" {
+  with_short_times("0.10", () => {
+    connect("ana", "5202")
+    answered = Clock.monotonic() - 200ms
+    wait_until(answered + 4.3s)
+    expect receive("ana") == "WARNING 5 pot"
+    wait_until(answered + 5s)
+    expect send("eva", "WAIT 5201") == "SKIPPED 5201 pot_promised\nOK place=1"
+    wait_until(answered + 6s)
+    expect send("rosa", "DEPOSIT 0.05 a") == "LOW pot cruz ana\nOK"
+    expect receive("ana", 1s) == "REPRIEVE"
+    wait_until(answered + 7.4s)
+    expect receive("eva") == ""
+    expect send("rosa", "DEPOSIT 5.00 b") == "OK"
+    expect receive("eva") == "TURN 5201 3"
+  })
+}
+
+test "if nobody in line is ready, anybody may dial" {
+  with_short_times("50", () => {
+    connect("eva", "5202")
+    expect send("eva", "WAIT 5201") == "SKIPPED 5201 in_call\nOK place=1"
+    dial("luis", "5201")
+    expect send("eva", "HANGUP").starts_with("ENDED hung_up\nOK")
+    expect send("luis", "HANGUP") == "ENDED hung_up\nOK"
+    expect receive("eva") == "TURN 5201 3"
+  })
+}
+
+test "nobody can slip in after the change that makes a member ready" {
+  with_short_times("50", () => {
+    expect send("rosa", "ALLOW vega 0.04") == "OK"
+    expect send("eva", "WAIT 5201") == "SKIPPED 5201 allowance_low\nOK place=1"
+    var rosa = Handset("rosa")
+    rosa.send("ALLOW vega 5\n")
+    while not rosa.has_heard("OK") {
+      wait(1ms)
+      rosa.read(99)
+    }
+
+    expect send("ana", "DIAL 5201") == "ERR busy"
+    expect receive("eva") == "TURN 5201 3"
+  })
+}
+
+test "each word is given once, until the member joins afresh" {
+  with_short_times("50", () => {
+    expect send("rosa", "ALLOW vega 0") == "OK"
+    expect send("eva", "WAIT 5201") == "SKIPPED 5201 allowance_low\nOK place=1"
+    for _ in 0..2 {
+      close("5201")
+      wait(100ms)
+      sign_in(["5201"])
+    }
+
+    expect send("eva", "WAIT 5201") == "SKIPPED 5201 offline\nOK place=1"
+    expect send("eva", "LEAVE\nWAIT 5201") == "OK\nSKIPPED 5201 allowance_low\nOK place=1"
+  })
+}
+
+test "a member becomes ready when the rate falls, and nobody slips in before the next tick" {
+  with_short_times("50", () => {
+    set_clock("2027-01-10T19:00:00-06:00")
+    expect send("rosa", "ALLOW vega 0.10") == "OK"
+    expect send("eva", "WAIT 5301") == "SKIPPED 5301 allowance_low\nOK place=1"
+    set_clock("2027-01-10T20:00:00-06:00")
+    if each(true, false) { expect send("ana", "DIAL 5301") == "ERR busy" }
+    expect receive("eva", 1s) == "TURN 5301 3"
+  })
+}
+
+test "nobody has a turn while the books are down" {
+  with_short_times("50", () => {
+    set_disk_fault(:full)
+    expect send("rosa", "DEPOSIT 1 dance") == "ERR unsaved"
+    expect send("eva", "WAIT 5201") == "SKIPPED 5201 down\nOK place=1"
+    expect receive("eva", 10s) == ""
+    set_disk_fault(:ok)
+    expect receive("eva", 30s) == "TURN 5201 3"
+    dial("eva", "5201")
+  })
+}
+
 // ## A lost signal, in line
 
 fn sign_in_again(connection: Str, name: Str) -> Text { send(connection, "HELLO {token_of(name)}") }
@@ -1463,5 +1580,20 @@ test "a member who lost their signal during a turn gets a whole new one" {
     expect sign_in_again("eva", "eva") == "OK eva member vega\nPLACE 5201 1\nTURN 5201 3"
     wait(2.5s)
     dial("eva", "5201")
+  })
+}
+
+test "a word that a member missed, or that their new connection brings about, goes to that one" {
+  with_short_times("50", () => {
+    expect send("rosa", "ALLOW vega 0.05") == "OK"
+    dial("eva", "5202")
+    expect send("5202", "ANSWER") == "CONNECTED\nWARNING 5 allowance\nOK"
+    expect send("eva", "WAIT 5201").ends_with("SKIPPED 5201 in_call\nOK place=1")
+    if each(true, false) { close("eva") }
+    wait(100ms)
+
+    // Her call has ended, and left too little for another.
+    expect sign_in_again("again", "eva").lines()[..3]
+      == ["OK eva member vega", "PLACE 5201 1", "SKIPPED 5201 allowance_low"]
   })
 }

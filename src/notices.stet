@@ -2,6 +2,7 @@
 import ./entries { Bill, Ending }
 import ./names { Name, Number }
 import ./pricing { Millis }
+import ./refusal { Refusal }
 
 // Which funds can't pay for more of a call.
 pub type Shortage = pot | allowance | both
@@ -21,6 +22,7 @@ pub type Notice =
   | low(shortage: Shortage, member: Name, family: Name)  // For the treasurer: a call was warned.
   | place(phone: Number, place: Int)
   | turn(phone: Number, time_left: Millis)
+  | skipped(phone: Number, reason: Refusal)
   | missed(phone: Number)
 
 pub data Message { to: Text, notice: Notice }

@@ -40,6 +40,7 @@ pub fn notice(given: Notice) -> Text {
     :low(shortage, member, family) => "LOW {shortage.name} {family} {member}"
     :place(phone, place) => "PLACE {phone} {place}"
     :turn(phone, time_left) => "TURN {phone} {time_left / 1_000}"
+    :skipped(phone, reason) => "SKIPPED {phone} {reason.name}"
     :missed(phone) => "MISSED {phone}"
   }
 }

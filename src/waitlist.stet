@@ -11,7 +11,8 @@ pub data Patience { turn: Millis, away: Millis }
 pub data Waiter {
   member: Name,
   family: Name,
-  away_until: Millis? = none,  // They're signed out, and lose their place then.
+  away_until: Millis? = none,       // They're signed out, and lose their place then.
+  skipped_for: List<Refusal> = [],  // What they've been told since they joined, or had a turn.
 }
 
 pub data Turn { member: Name, ends: Millis }
@@ -101,10 +102,18 @@ fn Waitlist.offer_turn(
     @turn = none
   }
 
-  at = @waiters.find_where(waiter => is_ready(waiter, refusal)) else return
-  member = @waiters[at].member
-  @turn = Turn { member, ends: now + @patience.turn }
-  messages.push(Message { to: member, notice: :turn(@phone, @patience.turn) })
+  for edit waiter in @waiters {
+    if waiter.away_until is not none { continue }
+    reason = refusal(waiter) else {
+      @turn = Turn { member: waiter.member, ends: now + @patience.turn }
+      waiter.skipped_for = []
+      return messages.push(Message { to: waiter.member, notice: :turn(@phone, @patience.turn) })
+    }
+
+    if waiter.skipped_for.has(reason) { continue }
+    waiter.skipped_for.push(reason)
+    messages.push(Message { to: waiter.member, notice: :skipped(@phone, reason) })
+  }
 }
 
 fn is_ready(waiter: Waiter, refusal: pure fn(Waiter) -> Refusal?) -> Bool {
