@@ -1263,7 +1263,9 @@ fn with_two_waiting(scenario: fn()) {
   with_short_times("50", () => {
     connect("ana", "5201")
     expect send("eva", "WAIT 5201") == "OK place=1"
+    expect heard_by(both_ends) == "WAITING 1"
     expect send("luis", "WAIT 5201") == "OK place=2"
+    for name in both_ends { expect receive(name, 1s) == "WAITING 2" }
     scenario()
   })
 }
@@ -1312,10 +1314,10 @@ test "a restart empties the lines" {
 
 // ## Turns
 
-// Ana's call ends, and whatever she and 5201 were told is put aside.
+// Ana's call ends, and her receipt is put aside.
 fn end_first_call() {
-  expect send("ana", "HANGUP").contains("ENDED hung_up\nOK")
-  expect receive("5201").ends_with("ENDED hung_up")
+  expect send("ana", "HANGUP").starts_with("ENDED hung_up\nOK")
+  expect receive("5201") == "ENDED hung_up"
   _ = receive("ana")
 }
 
@@ -1325,8 +1327,11 @@ test "the first in line gets the phone, however fast another redials" {
     expect send("luis", "DIAL 5201") == "ERR busy"
     expect receive("eva") == "TURN 5201 3"
     expect send("eva", "DIAL 5201") == "OK rate=0.6000 steps=1/1"
-    expect receive("5201").ends_with("ENDED hung_up\nRING eva")
+    expect receive("5201") == "ENDED hung_up\nRING eva"
+    expect receive("luis") == "PLACE 5201 1"
     expect line_for("5201") == "OK 1\n1 luis"
+    expect send("5201", "ANSWER") == "CONNECTED\nWAITING 1\nOK"
+    expect receive("eva") == "CONNECTED\nWAITING 1"
   })
 }
 
@@ -1338,7 +1343,7 @@ test "a member who lets their turn run out is out of the line, and nothing is di
     wait_until(began + 2.8s)
     expect heard_by(["eva", "luis"]) == ""
     expect receive("eva", 500ms) == "MISSED 5201"
-    expect receive("luis") == "TURN 5201 3"
+    expect receive("luis") == "PLACE 5201 1\nTURN 5201 3"
     expect receive("5201") == ""
     expect send("eva", "LEAVE") == "ERR not_waiting"
     expect send("luis", "LEAVE") == "OK"
@@ -1353,7 +1358,8 @@ test "a turn goes to the next in line if its member leaves, signs out or calls a
     expect send("eva", "HANGUP") == "TURN 5201 3\nERR no_call"
     way = each("LEAVE", "DIAL 5202", "close")
     if way == "close" { close("eva") } else { _ = send("eva", way) }
-    expect receive("luis").ends_with("TURN 5201 3")
+    expect receive("luis")
+      == if way == "LEAVE" { "PLACE 5201 1\nTURN 5201 3" } else { "TURN 5201 3" }
     expect line_for("5201") == if way == "LEAVE" { "OK 1\n1 luis" } else { "OK 2\n1 eva\n2 luis" }
   })
 }
@@ -1394,7 +1400,8 @@ test "when several dial at once, only the one whose turn it is gets through" {
       tasks.map(["ana", "luis", "eva"], member => send(member, "DIAL 5201"))
     })
 
-    expect replies == ["ERR busy", "ERR busy", "OK rate=0.6000 steps=1/1"]
+    expect replies.map(reply => reply.lines().filter(line => line != "PLACE 5201 1").join("\n"))
+      == ["ERR busy", "ERR busy", "OK rate=0.6000 steps=1/1"]
     expect receive("5201") == "RING eva"
   })
 }
@@ -1516,6 +1523,48 @@ test "nobody has a turn while the books are down" {
   })
 }
 
+// ## Seeing the line
+
+test "both ends hear when the line empties, and the ends of a ringing call hear nothing" {
+  with_short_times("50", () => {
+    dial("ana", "5201")
+    expect send("eva", "WAIT 5201\nLEAVE\nWAIT 5201") == "OK place=1\nOK\nOK place=1"
+    expect heard_by(both_ends) == ""
+    expect send("5201", "ANSWER") == "CONNECTED\nWAITING 1\nOK"
+    expect receive("ana") == "CONNECTED\nWAITING 1"
+    expect send("eva", "LEAVE") == "OK"
+    for name in both_ends { expect receive(name, 1s) == "WAITING 0" }
+    wait(2s)
+    for name in everyone { expect receive(name) == "" }
+  })
+}
+
+test "a caller may wait for the phone that she's talking to, and her turn comes in order" {
+  with_two_waiting(() => {
+    expect send("ana", "WAIT 5201").ends_with("OK place=3")
+    expect send("eva", "LEAVE") == "OK"
+    expect send("ana", "HANGUP\nDIAL 5201").lines().has("ERR busy")
+    expect send("luis", "LEAVE") == "PLACE 5201 1\nTURN 5201 3\nOK"
+    expect receive("ana").ends_with("PLACE 5201 1\nTURN 5201 3")
+  })
+}
+
+test "joining and leaving in a loop can't flood a call, even one whose phone isn't reading" {
+  with_short_times("50", () => {
+    var phone = Handset("5201")
+    expect send("ana", "DIAL 5201").starts_with("OK")
+    phone.send("ANSWER\n")
+    began = Clock.monotonic()
+    for _ in 0..20 { _ = send("eva", "WAIT 5201\nLEAVE\n".repeat(50) + "PING") }
+    expect send("eva", "WAIT 5201") == "OK place=1"
+    wait(900ms)
+
+    phone.read(99_999)
+    expect phone.heard.ends_with("\nWAITING 1\n")
+    expect phone.heard.utf8_lossy().count("WAITING") <= (Clock.monotonic() - began).ms() / 200
+  })
+}
+
 // ## A lost signal, in line
 
 fn sign_in_again(connection: Str, name: Str) -> Text { send(connection, "HELLO {token_of(name)}") }
@@ -1528,8 +1577,10 @@ test "a member who's signed out keeps their place for the time away, counted afr
     close("eva")
     closed = Clock.monotonic()
     wait_until(closed + 3.8s)
-    expect line_for("5201") == "OK 2\n1 eva\n2 luis"
+    expect heard_by(["luis", "ana", "5201"]) == ""
     wait_until(closed + 4.3s)
+    expect receive("luis") == "PLACE 5201 1"
+    expect heard_by(both_ends) == "WAITING 1"
     expect line_for("5201") == "OK 1\n1 luis"
     expect sign_in_again("eva", "eva") == "OK eva member vega"
   })

@@ -42,6 +42,7 @@ pub fn notice(given: Notice) -> Text {
     :turn(phone, time_left) => "TURN {phone} {time_left / 1_000}"
     :skipped(phone, reason) => "SKIPPED {phone} {reason.name}"
     :missed(phone) => "MISSED {phone}"
+    :waiting(length) => "WAITING {length}"
   }
 }
 

@@ -1,9 +1,23 @@
 // One village phone's waiting line. Times are on the clock that Waitlists keeps.
 import ./calls { Call }
 import ./names { Name, Number }
-import ./notices { Message }
+import ./notices { Message, Notice }
 import ./pricing { Millis }
 import ./refusal { Refusal }
+
+// Without this pause after a PLACE or a WAITING, someone who joins and leaves in a loop could bury
+// a call's warning, or fill an outbox and so drop the call.
+const quiet_time = 200
+
+// A place, or a line's length, as it was last given out.
+pub data Figure { told: Int, quiet_until: Millis = 0 }
+
+// Returns true if the value is to be given out now.
+fn Figure.update(edit self, value: Int, now: Millis) -> Bool {
+  if value == @told or now < @quiet_until { return false }
+  self = Figure { told: value, quiet_until: now + quiet_time }
+  true
+}
 
 // How long a line waits for a member whose turn it is, and for one who's signed out.
 pub data Patience { turn: Millis, away: Millis }
@@ -11,6 +25,7 @@ pub data Patience { turn: Millis, away: Millis }
 pub data Waiter {
   member: Name,
   family: Name,
+  place: Figure,
   away_until: Millis? = none,       // They're signed out, and lose their place then.
   skipped_for: List<Refusal> = [],  // What they've been told since they joined, or had a turn.
 }
@@ -22,6 +37,7 @@ pub type Waitlist {
   patience: Patience,
   pub readonly waiters: List<Waiter> = [],  // In the order that they joined.
   pub readonly turn: Turn? = none,
+  length: Figure = Figure { told: 0 },  // As the ends of the phone's call know it.
 }
 
 pub fn Waitlist.new(phone: Number, patience: Patience) -> Waitlist { Waitlist { phone, patience } }
@@ -37,7 +53,7 @@ fn Waitlist.position(self, member: Str) -> Int? {
 // Returns the member's place, counting from 1. One who's in line already stays where they are.
 pub fn Waitlist.join(edit self, member: Name, family: Name) -> Int {
   if @position(member) is some(at) { return at + 1 }
-  @waiters.push(Waiter { member, family })
+  @waiters.push(Waiter { member, family, place: Figure { told: @waiters.size + 1 } })
   @waiters.size
 }
 
@@ -61,7 +77,7 @@ pub fn Waitlist.sign_out(edit self, member: Str, now: Millis) {
 pub fn Waitlist.sign_in(edit self, member: Str, now: Millis, edit messages: List<Message>) {
   at = @position(member) else return
   @waiters[at].away_until = none
-  messages.push(Message { to: member, notice: :place(@phone, at + 1) })
+  @tell_place(at, edit messages)
   if @turn is some(turn) and turn.member == member {
     messages.push(Message { to: member, notice: :turn(@phone, turn.ends - now) })
   }
@@ -80,6 +96,13 @@ pub fn Waitlist.advance(
 ) {
   @drop_overdue(now, edit messages)
   if call is none { @offer_turn(now, refusal, edit messages) }
+  @announce_places(now, edit messages)
+  @announce_length(now, call, edit messages)
+}
+
+// Nobody is in line, and there's nothing more to say or to hold back.
+pub fn Waitlist.is_finished(self, now: Millis) -> Bool {
+  @waiters.is_empty() and @length.told == 0 and now >= @length.quiet_until
 }
 
 fn Waitlist.drop_overdue(edit self, now: Millis, edit messages: List<Message>) {
@@ -102,20 +125,55 @@ fn Waitlist.offer_turn(
     @turn = none
   }
 
-  for edit waiter in @waiters {
-    if waiter.away_until is not none { continue }
-    reason = refusal(waiter) else {
-      @turn = Turn { member: waiter.member, ends: now + @patience.turn }
-      waiter.skipped_for = []
-      return messages.push(Message { to: waiter.member, notice: :turn(@phone, @patience.turn) })
+  for at in 0..@waiters.size {
+    if @waiters[at].away_until is not none { continue }
+    reason = refusal(@waiters[at]) else return @begin_turn(at, now, edit messages)
+    if not @waiters[at].skipped_for.has(reason) {
+      @waiters[at].skipped_for.push(reason)
+      messages.push(Message { to: @waiters[at].member, notice: :skipped(@phone, reason) })
     }
-
-    if waiter.skipped_for.has(reason) { continue }
-    waiter.skipped_for.push(reason)
-    messages.push(Message { to: waiter.member, notice: :skipped(@phone, reason) })
   }
+}
+
+fn Waitlist.begin_turn(edit self, at: Int, now: Millis, edit messages: List<Message>) {
+  member = @waiters[at].member
+  @turn = Turn { member, ends: now + @patience.turn }
+  @waiters[at].skipped_for = []
+  if @waiters[at].place.told != at + 1 { @tell_place(at, edit messages) }
+  messages.push(Message { to: member, notice: :turn(@phone, @patience.turn) })
 }
 
 fn is_ready(waiter: Waiter, refusal: pure fn(Waiter) -> Refusal?) -> Bool {
   waiter.away_until is none and refusal(waiter) is none
+}
+
+// ## Seeing the line
+
+// This doesn't wait for the quiet time.
+fn Waitlist.tell_place(edit self, at: Int, edit messages: List<Message>) {
+  @waiters[at].place.told = at + 1
+  messages.push(Message { to: @waiters[at].member, notice: :place(@phone, at + 1) })
+}
+
+fn Waitlist.announce_places(edit self, now: Millis, edit messages: List<Message>) {
+  for at, edit waiter in @waiters {
+    if waiter.place.update(at + 1, now) {
+      messages.push(Message { to: waiter.member, notice: :place(@phone, at + 1) })
+    }
+  }
+}
+
+fn Waitlist.announce_length(
+  edit self,
+  now: Millis,
+  call: read Call?,
+  edit messages: List<Message>,
+) {
+  if call is some(present) and present.is_answered {
+    if not @length.update(@waiters.size, now) { return }
+    notice = Notice.waiting(@waiters.size)
+    messages.append([Message { to: present.ticket.member, notice }, Message { to: @phone, notice }])
+  } else {
+    @length = Figure { told: 0 }  // The next call's ends will suppose that nobody is waiting.
+  }
 }

@@ -7,7 +7,7 @@ import ./refusal { Refusal }
 import ./waitlist { Patience, Waiter, Waitlist }
 
 pub type Waitlists {
-  pub readonly by_phone: Map<Number, Waitlist> = Map(),  // `advance` drops the empty ones.
+  pub readonly by_phone: Map<Number, Waitlist> = Map(),  // `advance` drops the finished ones.
   patience: Patience,
   now: Millis = 0,
   messages: List<Message> = [],
@@ -70,6 +70,6 @@ pub fn Waitlists.advance(
     list.advance(@now, exchange.call_of(phone), waiter => refusal(phone, waiter), edit @messages)
   }
 
-  @by_phone.retain((_, list) => not list.waiters.is_empty())
+  @by_phone.retain((_, list) => not list.is_finished(@now))
   replace(edit @messages, [])
 }
