@@ -1,5 +1,6 @@
-// A busy Sunday on the built relay: hundreds of calls at once drain one pot, the relay is killed,
-// and the statement still agrees with every caller's receipt.
+// A busy Sunday on the built relay: hundreds of members wait for one phone and get it in order.
+// Then as many calls at once drain one pot, the relay is killed, and the statement still agrees
+// with every caller's receipt.
 //
 // This starts in an empty folder, with the program's path in PROGRAM and a free port in PORT.
 import exec
@@ -108,6 +109,29 @@ fn Call.talk(edit self, i: Int) {
   @charge = cents_in(@caller.read_until("CHARGED"), "charge")
 }
 
+// Waits for a turn, rings the phone, and hangs up.
+fn Client.take_turn(edit self) {
+  _ = @read_until("TURN")
+  @ask("DIAL {phone(0)}")
+  @line.send("HANGUP\n")
+  _ = @read_until("ENDED")
+}
+
+// Everyone joins while the phone is offline, so that the line is at its longest when it moves.
+fn wait_for_one_phone(port: net.Port, edit treasurer: Client) {
+  var members = List.filled_by(call_count, i => sign_in(port, member(i)))
+  for edit client in members { client.ask("WAIT {phone(0)}") }
+  treasurer.ask("LINE {phone(0)}")
+  for i in 0..call_count { _ = treasurer.read_until("{i + 1} {member(i)}") }
+
+  var village = sign_in(port, phone(0))
+  tasks.each(edit members, (_, client) => client.take_turn())
+  for i in 0..call_count {
+    if village.read_until("RING") != "RING {member(i)}" { panic("someone jumped the line") }
+    _ = village.read_until("ENDED")
+  }
+}
+
 fn main() {
   port = settings.port("PORT") else panic("PORT isn't set")
   write_config()
@@ -115,6 +139,7 @@ fn main() {
   var treasurer = sign_in(port, "rosa")
   treasurer.ask("DEPOSIT {pot_cents / 100} raffle")
   for i in 0..call_count { treasurer.ask("ALLOW family-{i} 100") }
+  wait_for_one_phone(port, edit treasurer)
 
   var calls = List.filled_by(call_count, i => dial(port, i))
   tasks.each(edit calls, (i, call) => call.talk(i))
