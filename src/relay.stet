@@ -17,7 +17,6 @@ import ./names { Name, Number, Reference }
 import ./notices { Speech }
 import ./refusal { Refusal }
 import ./replies
-import ./waitlist { Waiter }
 import ./waitlists { Waitlists }
 
 const tick_interval = 200ms
@@ -174,6 +173,12 @@ pub fn Relay.sign_out(edit self, edit tx: Tx, session: Session, ending: Parting)
 pub fn Relay.dial(edit self, edit tx: Tx, ticket: Ticket) {
   claim before Exchange.dial(_, dialed) { dialed == ticket and Relay.check_books_are_up returned _ }
 
+  // The phone only rings if its line, brought up to date, lets this member dial.
+  claim before Waitlists.lets_dial(_, _, _) { Relay.advance_waitlists returned _ }
+  claim before Exchange.dial(_, _) {
+    last Waitlists.lets_dial(phone: ticket.phone, member: ticket.member) returned true
+  }
+
   @check_books_are_up()
   if not @lines.is_open(ticket.phone) { fail Refusal.offline }
 
@@ -223,15 +228,28 @@ fn Relay.interrupt_calls(edit self, edit tx: Tx) {
 
 // ## Waiting for a phone
 
+// **Waiting** costs nothing, holds no money, and takes no time from any call.
+spec fn leaves_calls_and_money(before: Relay, after: Relay) -> Bool {
+  identical(after.exchange, before.exchange) and identical(after.journal, before.journal)
+}
+
 // Returns the member's place.
 pub fn Relay.join(edit self, edit tx: Tx, phone: Number, member: Name, family: Name) -> Int {
+  claim leaves_calls_and_money(old self, self)
+
   tx.wake_all(clock_needed)
   @waitlists.edit_value(lists => lists.join(phone, member, family))
 }
 
-pub fn Relay.leave(edit self, member: Str) { @waitlists.edit_value(lists => lists.leave(member)) }
+pub fn Relay.leave(edit self, member: Str) {
+  claim leaves_calls_and_money(old self, self)
+
+  @waitlists.edit_value(lists => lists.leave(member))
+}
 
 fn Relay.advance_waitlists(edit self, edit tx: Tx, elapsed: Tick = 0) {
+  claim leaves_calls_and_money(old self, self)
+
   if @waitlists.is_empty() { return }
   prospect = Prospect {
     now: Clock.now(),
@@ -240,8 +258,11 @@ fn Relay.advance_waitlists(edit self, edit tx: Tx, elapsed: Tick = 0) {
   }
 
   var edited = @waitlists.value
-  messages =
-    edited.advance(elapsed, @exchange.value, (phone, waiter) => @refusal(prospect, phone, waiter))
+  messages = edited.advance(
+    elapsed,
+    @exchange.value,
+    (phone, member, family) => @refusal(prospect, phone, member, family),
+  )
   @waitlists = Frozen.of(edited)
   for message in messages {
     @lines.tell(edit tx, message.to, replies.notice(message.notice))
@@ -252,12 +273,12 @@ fn Relay.advance_waitlists(edit self, edit tx: Tx, elapsed: Tick = 0) {
 data Prospect { now: Moment, are_books_down: Bool, meter: Meter }
 
 // Why the member's DIAL would fail, if the phone had no call and no line.
-fn Relay.refusal(self, prospect: Prospect, phone: Number, waiter: Waiter) -> Refusal? {
+fn Relay.refusal(self, prospect: Prospect, phone: Number, member: Name, family: Name) -> Refusal? {
   if prospect.are_books_down { return :down }
   if not @lines.is_open(phone) { return :offline }
   now = prospect.now
   price = @association.price_of(phone, now) else panic("only the village's phones have lines")
-  ticket = Ticket { member: waiter.member, family: waiter.family, phone, price, dialed_at: now }
+  ticket = Ticket { member, family, phone, price, dialed_at: now }
   prospect.meter.refusal(ticket, @association.policy.terms)
 }
 

@@ -4,7 +4,7 @@ import ./names { Name, Number }
 import ./notices { Message }
 import ./pricing { Millis }
 import ./refusal { Refusal }
-import ./waitlist { Patience, Waiter, Waitlist }
+import ./waitlist { Patience, Waitlist }
 
 pub type Waitlists {
   pub readonly by_phone: Map<Number, Waitlist> = Map(),  // `advance` drops the finished ones.
@@ -42,6 +42,9 @@ pub fn Waitlists.leave(edit self, member: Str) {
 }
 
 pub fn Waitlists.lets_dial(self, phone: Number, member: Str) -> Bool {
+  claim result
+    == if @by_phone.get(phone)?.turn is some(turn) { turn.member == member } else { true }
+
   @by_phone.get(phone)?.lets_dial(member) else true
 }
 
@@ -63,11 +66,31 @@ pub fn Waitlists.advance(
   edit self,
   elapsed: Millis,
   exchange: Exchange,
-  refusal: pure fn(Number, Waiter) -> Refusal?,
+  refusal: pure fn(Number, Name, Name) -> Refusal?,
 ) -> List<Message> {
+  claim every phone, list in @by_phone {
+    if exchange.call_of(phone) is none {
+      list.is_fair((old @by_phone)[phone].turn, (member, family) => refusal(phone, member, family))
+    }
+  }
+
   @now += elapsed
   for phone, edit list in @by_phone {
-    list.advance(@now, exchange.call_of(phone), waiter => refusal(phone, waiter), edit @messages)
+    invariant every other, its_list in @by_phone {
+      (old @by_phone).get(other) is some(was)
+        and if _rest.has(other) {
+          its_list.turn == was.turn
+        } else if exchange.call_of(other) is none {
+          its_list.is_fair(was.turn, (member, family) => refusal(other, member, family))
+        }
+    }
+
+    list.advance(
+      @now,
+      exchange.call_of(phone),
+      (member, family) => refusal(phone, member, family),
+      edit @messages,
+    )
   }
 
   @by_phone.retain((_, list) => not list.is_finished(@now))
