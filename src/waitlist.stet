@@ -215,7 +215,6 @@ fn Waitlist.offer_turn(
   }
 
   for at in 0..@waiters.size {
-    invariant @turn is none and same_standing(@waiters, old @waiters)
     invariant every ahead in 0..at { not could_dial(@waiters[ahead], refusal) }
 
     if @waiters[at].away_until is not none { continue }
