@@ -4,6 +4,8 @@ A call relay for a hometown association. Members call village phones, many at on
 
 Each call holds credit for its warning time in advance, and reserves more a slice at a time. When no more can be had, both ends are warned, and what the call holds pays for the time that's left. A new call can only use money that no other call holds.
 
+Each phone has a waiting line, so that it goes to members in turn and not to the fastest redialer.
+
 ## Running it
 Build it with `stet build`, and give each person and phone a token. Real tokens should be 16 or more random bytes.
 
@@ -65,10 +67,24 @@ Notices can arrive at any time, except inside a listing:
 | `REPRIEVE` | both ends | More credit came, and the warning is lifted. |
 | `LOW fund family member` | every treasurer | A call was warned that the `pot`, the `allowance` or `both` are short. |
 | `ENDED why` | both ends | `hung_up`, `no_answer`, `out_of_credit`, `dropped` or `interrupted`. |
+| `TURN number seconds` | member | The phone is kept for their `DIAL` for that long. |
+| `SKIPPED number word` | member | They were passed over, since their `DIAL` would get that word. They keep their place. |
+| `MISSED number` | member | Their turn ran out, and they're out of the line. |
+| `PLACE number n` | member | Their place has changed, or they've just signed in. |
+| `WAITING n` | both ends | The length of that phone's line. It comes when that changes, and after `CONNECTED` unless it's 0. |
 | `CHARGED number …` | member | The receipt, once it's on disk. |
 | `BYE why` | all | The connection is closing: `replaced`, `idle`, `slow`, `too_long`, `full` or `shutdown`. |
 
 A fund is short for a call when its money that no call holds can't pay for the first billing step that the call hasn't reserved. `WARNING` and `LOW` name what's short at that moment. If a fund that the warning hasn't named yet becomes short, the two notices are sent again, and the cutoff stays where it was. A fund that has been named causes no further notice, until a `REPRIEVE` starts things afresh.
+
+### Waiting for a phone
+A member may join a line whether the phone is free, busy or offline, and while they're in a call or short of money. They're *ready* when they're signed in, and nothing but the line would make their `DIAL` to that phone fail.
+- Whenever a phone has no call and no turn, the first ready member in its line gets a turn of `turn_seconds` (20 by default). The phone is then `busy` to everyone else. If none is ready, anybody may dial.
+- Those who are ahead, or all of them if none is ready, get `SKIPPED`. A member gets each word once, until they've had a turn or joined afresh.
+- Nothing is dialed for the member, and their `DIAL` is priced and admitted like any other. Once that phone rings they're out of the line, answered or not.
+- If they stop being ready, the turn ends and they keep their place. Their next turn has the whole time.
+- A member who's signed out keeps their place for `away_seconds` (120 by default). Both settings run from 1 to 3,600. Replacing a connection doesn't end or lengthen a turn: `TURN` is repeated, with the whole seconds left.
+- Those who are away, skipped or having their turn all count in `PLACE`, `WAITING` and `LINE`. `STATUS`, forecasts and the statement ignore the lines, and a restart empties them.
 
 ## What's proved
 **The money** (src/pricing.stet, calls.stet and meter.stet, whose fields no other code can write)
@@ -100,10 +116,18 @@ These stop where a notice is handed to its party's line. Its wording, its way th
 
 That this test and this wait are right is only tested. So are reading every plain amount at its value, the journal's way to the disk, recognizing a retry, charging the calls that a crash or a shutdown cut off, and the statement, including its wait for unsaved entries.
 
+**The waiting lines** (src/waitlist.stet, waitlists.stet and relay.stet)
+- A member joins at the back, and those in a line keep their order. Moving a line drops just those whose turn or time away has run out.
+- After the lines move, a free phone with a ready member in line is kept for that member or for someone ahead, unless another's turn had already begun. It's never kept for someone who isn't ready, and a new turn has the whole time.
+- A `DIAL` moves the lines first, and rings no phone that's kept for someone else.
+- Joining, leaving and moving the lines change no call, fund or journal entry.
+
+These take it as given who is ready. Working that out is only tested, against trial calls. So are passing each request, sign-in and sign-out to the right line, one line at most for a member, taking them out when the phone rings, the lines' clock, all of their notices, and that these can't flood a call.
+
 **Who may do and see what** (src/commands.stet, talk.stet, exchange.stet and secrecy.stet)
-- A client acts under the name that its token belongs to. Only a treasurer moves money or gets the statement, a member calls on their own family's allowance, and no request answers, speaks or hangs up for someone else.
+- A client acts under the name that its token belongs to. Only a treasurer moves money or gets the statement, a member calls on their own family's allowance, and no request answers, speaks, hangs up, joins a line or leaves one for someone else.
 - A phone is in one call at a time. Speech is handed to the other end of a connected call, and to nobody else.
-- A village phone's requests get a bare `OK` or a refusal.
+- A village phone's requests get a bare `OK`, a line's names or a refusal. Only a treasurer or that phone gets the listing for a `LINE`.
 - Another family's allowance makes no difference to why the meter refuses a member's call, or to their `STATUS` apart from the pot's `lasts`. That figure can give away the allowance of a family that's in a call (see NOTES.md), but of no other.
 
 Reading the roles from the config, that a permitted request is accepted, that a replaced connection can't act, and who gets `FORECAST`, `LOW` and `CHARGED` are only tested. The proofs trust Stet's libraries, such as the store and the check of a token.
@@ -112,4 +136,4 @@ Reading the roles from the config, that a permitted request is accepted, that a 
 Every save compares the pot and each allowance in the books with the meter's, and saves nothing if they differ.
 
 ## What's only tested
-Besides what's named above, that's the forecasts and the rest of reading the protocol. src/main.tests runs the whole relay through races, crashes, slow links and disk faults, and against a paper ledger. test/sunday.stet runs 400 calls at once through the built relay.
+Besides what's named above, that's the forecasts and the rest of reading the protocol. src/main.tests runs the whole relay through races, crashes, slow links and disk faults, and against a paper ledger. src/relay.tests compares the waiting lines with a plain model. test/sunday.stet runs a line of 400 members, and then 400 calls at once, through the built relay.
