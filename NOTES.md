@@ -1,7 +1,7 @@
 # Notes
 
 ## Open questions about the spec
-- **Should a member be told when their turn ends early?** Usually they get `SKIPPED`. But if someone ahead of them has become ready and takes the next turn, they haven't been passed over, and the ticket gives no notice for that. Here they get none, and their `DIAL` is refused.
+- **What should `RENEW` do when a family's calls hold more than the new amount?** The ticket gives every family that amount "whatever it had before", lets calls go on, and charges each whole to the new allowance. Such a call would then overspend (rule 1), or lose time that it was promised (rule 3). Those rules win, and rule 12 forbids leaving one family out. So the whole renewal gets `ERR allowance_promised`, as that family's `ALLOW` would, and can be sent again when the calls have ended.
 
 ## Rules that must always hold
 1. Calls never cost more than the pot holds, or more than their family's allowance.
@@ -15,6 +15,8 @@
 9. Money moves only by an amount that was written plainly.
 10. While I'm in line and ready, that phone never goes to someone who joined after me, or never joined, unless their turn had already begun.
 11. Waiting costs nothing, holds no money, and takes no time from anyone's call.
+12. A renewal reaches every family or none, even across a crash.
+13. While I'm signed in, I never lose a turn without being told, unless I used it or left the line.
 
 ## Other rules that a user would notice
 - Only members dial. A village phone signs in and waits to be rung.
@@ -22,7 +24,8 @@
 - The association chooses the warning time, which is 30 seconds by default. Only that time is promised, so a new call may bring the other calls' warnings closer.
 - A call keeps the rate that its caller was quoted on dialing, even if it crosses into another time of day.
 - Answering begins the first billing step, however short the call.
-- An allowance is renewed only when a treasurer sets it again. It's a cap on the family's use of the pot, so allowances may add up to more than the pot holds.
+- An allowance is renewed only when a treasurer sets it again, by `ALLOW` or `RENEW`. It's a cap on the family's use of the pot, so allowances may add up to more than the pot holds.
+- A renewal's rows all have the same time, so it's never split between two days' statements. It leaves out a family that's in the books but no longer in the config.
 - A family can't call until it has been given an allowance, unless the rate is zero.
 - A balance falls when a call ends. Until then, the talk so far is part of `held`.
 - The treasurer can't withdraw money that calls hold, or set an allowance below what the family's calls hold.
@@ -46,7 +49,7 @@
 - A turn holds no money, so two members may have turns that the pot can only pay one of. The second turn ends when the first member dials.
 - A turn makes the phone `busy` just as a call does, so `down` and `in_call` are given ahead of that word, and the words about money after it.
 - A member may join the line of the phone that they're talking to. Dialing a different phone keeps their place.
-- Nobody is skipped while the phone has a call or a turn. A member who's away is passed over without a word.
+- Nobody is skipped while the phone has a call or a turn, apart from the member whose turn has just ended. A member who's away is passed over without a word.
 - A `TURN` or `SKIPPED` that `WAIT` causes comes ahead of its `OK`, as any request's notices do.
 - A change of `PLACE` or `WAITING` is sent at once, but those in the next fifth of a second share one notice, or none if they cancel out. So joining and leaving can't flood a call. A member's `PLACE` is always up to date before their `TURN`.
 - A village phone that asks for any `LINE` but its own gets `ERR forbidden`, even if there's no such number.
