@@ -51,6 +51,7 @@ It's lines of UTF-8 over TCP, of up to 2,048 bytes. Each request gets `OK …` o
 | `STATUS` | member, treasurer | List the pot and the allowances. `lasts` is the predicted seconds until each runs dry. |
 | `DEPOSIT amount reference`, `WITHDRAW amount reference` | treasurer | Move money. Repeating one with the same reference does nothing, so a retry is safe. |
 | `ALLOW family amount` | treasurer | Set what the family has left to spend. |
+| `RENEW amount` | treasurer | Set that for every family in the config, as one change. The statement gets an `ALLOWANCE` row for each, in the order of `STATUS`. If any family's calls hold more than the amount, the reply is `ERR allowance_promised` and no family is changed. |
 | `STATEMENT yyyy-mm-dd yyyy-mm-dd` | treasurer | List every payment, allowance and answered call on those days, with a running balance and each family's total. |
 
 An amount is one or more digits, and then optionally a point and one or two digits. Anything else, such as `1.000` or `1e3`, gets `ERR bad`.

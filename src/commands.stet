@@ -16,6 +16,7 @@ table may_send(role: Role, request: Request) -> Bool {
   _                        | :ping                   => true
   :treasurer or :member(_) | :quote(_) or :status    => true
   :treasurer               | :pay(_) or :allow(_, _) => true
+  :treasurer               | :renew(_)               => true
   :treasurer               | :statement(_, _)        => true
   :member(_)               | :dial(_)                => true
   :member(_)               | :wait(_) or :leave      => true
@@ -124,7 +125,12 @@ pub fn run(
     }
     :allow(family, amount) => {
       if not association.families.has(family) { fail Refusal.no_such_family }
-      change((live, tx) => live.allow(edit tx, Name(name), family, amount))
+      change((live, tx) => live.allow(edit tx, Name(name), [family], amount))
+      bookkeeper.wait_until_saved(meanwhile)
+      "OK"
+    }
+    :renew(amount) => {
+      change((live, tx) => live.allow(edit tx, Name(name), association.families, amount))
       bookkeeper.wait_until_saved(meanwhile)
       "OK"
     }

@@ -246,6 +246,7 @@ test "each request is refused to just those whom README.md doesn't list for it" 
       ("WITHDRAW 1 fee", "rosa"),
       ("ALLOW cruz 5", "rosa"),
       ("ALLOW rios 5", "rosa"),
+      ("RENEW 5", "rosa"),
       ("STATEMENT 2027-01-01 2027-01-31", "rosa"),
     ] {
       let_in = clients.filter(name => send(name, request) != "ERR forbidden")
@@ -1646,5 +1647,133 @@ test "a word that a member missed, or that their new connection brings about, go
     // Her call has ended, and left too little for another.
     expect sign_in_again("again", "eva").lines()[..3]
       == ["OK eva member vega", "PLACE 5201 1", "SKIPPED 5201 allowance_low"]
+  })
+}
+
+// ## Renewing every allowance
+
+const families = ["vega", "cruz", "ruiz"]
+
+// The pot has 50.00, and no family has had an allowance. A new call to 5201 needs five cents.
+fn with_three_families(scenario: fn()) {
+  given_config = association_json
+    .replace(`"warning_seconds": 10`, `"warning_seconds": 5, "turn_seconds": 3`)
+    .replace(
+      `"cruz": ["ana", "luis"], "vega": ["eva"]`,
+      `"vega": ["eva"], "cruz": ["ana", "luis"], "ruiz": ["oli"]`,
+    )
+  with_association(given_config, everyone + ["oli"], () => {
+    set_clock("2027-01-10T12:00:00-06:00")
+    sign_in(everyone + ["oli"])
+    expect send("rosa", "DEPOSIT 50 raffle") == "OK"
+    scenario()
+  })
+}
+
+// From STATUS, the pot's balance and then each family's.
+fn balances() -> Text {
+  send("rosa", "STATUS").words().filter_map(word => word.strip_prefix("balance=")).join(" ")
+}
+
+// The statement's entries after the first deposit, without their times.
+fn later_entries() -> List<Text> {
+  send("rosa", "STATEMENT 2000-01-01 2999-12-31")
+    .lines()
+    .filter(line => line.contains(" by="))[1..]
+    .map(line => line.words().filter(word => not word.ends_with("-06:00")).join(" "))
+}
+
+fn renewal_rows(first_number: Int, amount: Str) -> List<Text> {
+  List.filled_by(families.size, i => {
+    "ALLOWANCE {first_number + i} by=rosa family={families[i]} amount={amount} pot=50.00"
+  })
+}
+
+test "a renewal gives every family the amount and a row, whatever it had before" {
+  with_three_families(() => {
+    for request in ["ALLOW cruz 40", "ALLOW vega 25", "RENEW 25"] {
+      expect send("rosa", request) == "OK"
+    }
+
+    expect send("rosa", "STATUS").lines()[1..] == [
+      "POT balance=50.00 held=0.00",
+      "FAMILY vega balance=25.00 held=0.00",
+      "FAMILY cruz balance=25.00 held=0.00",
+      "FAMILY ruiz balance=25.00 held=0.00",
+    ]
+    expect later_entries()[2..] == renewal_rows(4, "25.00")
+  })
+}
+
+test "a confirmed renewal survives a crash, and ALLOW can adjust one family afterwards" {
+  with_three_families(() => {
+    expect send("rosa", "RENEW 7.5") == "OK"
+    restart(each(Stop.all))
+    expect balances() == "50.00 7.50 7.50 7.50"
+    expect send("rosa", "ALLOW ruiz 12") == "OK"
+    expect balances() == "50.00 7.50 7.50 12.00"
+    expect send("rosa", "RENEW 0") == "OK"
+    expect balances() == "50.00 0.00 0.00 0.00"
+    expect send("ana", "DIAL 5201") == "ERR allowance_low"
+  })
+}
+
+test "a renewal needs a treasurer and one plain amount" {
+  with_three_families(() => {
+    for request in ["RENEW", "RENEW 5 cruz", "RENEW 1.000", "RENEW -1", "RENEW 1000000000.01"] {
+      expect send("rosa", request) == "ERR bad"
+    }
+
+    for name in ["ana", "5201"] { expect send(name, "RENEW 5") == "ERR forbidden" }
+    expect later_entries() == []
+    expect send("rosa", "RENEW 1000000000") == "OK"
+    expect later_entries() == renewal_rows(2, "1000000000.00")
+  })
+}
+
+test "a renewal lifts a warning, and the call is charged whole to the new allowance" {
+  with_three_families(() => {
+    expect send("rosa", "ALLOW cruz 0.10") == "OK"
+    connect("ana", "5201")
+    answered = Clock.monotonic() - 200ms
+    wait_until(answered + 4.3s)
+    expect heard_by(both_ends) == "WARNING 5 allowance"
+    wait_until(answered + 6s)
+    expect send("rosa", "RENEW 5") == "LOW allowance cruz ana\nOK"
+    wait_until(answered + 6.5s)
+    expect heard_by(both_ends) == "REPRIEVE"
+    wait_until(answered + 7.5s)
+    expect send("ana", "HANGUP").contains(" billed=8 charge=0.08 ")
+    expect balances() == "49.92 5.00 4.92 5.00"
+  })
+}
+
+test "a renewal gives a turn to a member who was passed over" {
+  with_three_families(() => {
+    expect send("oli", "WAIT 5201") == "SKIPPED 5201 allowance_low\nOK place=1"
+    expect send("rosa", "RENEW 5") == "OK"
+    expect receive("oli") == "TURN 5201 3"
+  })
+}
+
+test "a renewal below what one family's calls hold reaches no family, and the call goes on" {
+  with_three_families(() => {
+    expect send("rosa", "RENEW 5") == "OK"
+    member = each("eva", "ana", "oli")
+    is_answered = each(true, false)
+    if is_answered { connect(member, "5201") } else { dial(member, "5201") }
+    held = if is_answered { 8 } else { 5 }
+    for cents in [0, held - 1] {
+      expect send("rosa", "RENEW {money(cents)}") == "ERR allowance_promised"
+    }
+
+    expect balances() == "50.00 5.00 5.00 5.00"
+    expect later_entries() == renewal_rows(2, "5.00")
+    expect send("rosa", "RENEW {money(held)}") == "OK"
+    expect heard_by([member, "5201"]) == ""
+    if not is_answered { return }
+
+    expect receive(member, 10s) == "WARNING 5 allowance"
+    expect receive(member, 10s).ends_with(" talked=8.000 billed=8 charge=0.08 returned=0.00")
   })
 }

@@ -21,6 +21,7 @@ pub type Request =
   | status
   | pay(Payment)
   | allow(family: Name, amount: Amount)
+  | renew(Amount)
   | statement(first: Date, last: Date)
 
 // Returns the token from a connection's first line.
@@ -45,10 +46,11 @@ pub fn parse(line: [u8]) -> Request {
     ["DEPOSIT", amount, reference] => :pay(parse_payment(:deposit, amount, reference))
     ["WITHDRAW", amount, reference] => :pay(parse_payment(:withdrawal, amount, reference))
     ["ALLOW", family, amount] => :allow(Name.of(family) else fail Refusal.bad, parse_amount(amount))
+    ["RENEW", amount] => :renew(parse_amount(amount))
     ["STATEMENT", first, last] => :statement(parse_date(first), parse_date(last))
     ["PING" | "QUOTE" | "DIAL" | "ANSWER" | "SAY" | "HANGUP", ..] => fail Refusal.bad
     ["WAIT" | "LEAVE" | "LINE", ..] => fail Refusal.bad
-    ["STATUS" | "DEPOSIT" | "WITHDRAW" | "ALLOW" | "STATEMENT", ..] => fail Refusal.bad
+    ["STATUS" | "DEPOSIT" | "WITHDRAW" | "ALLOW" | "RENEW" | "STATEMENT", ..] => fail Refusal.bad
     else => fail Refusal.unknown
   }
 }

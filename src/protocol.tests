@@ -21,7 +21,7 @@ fn amount_in(line: Str) -> Int? {
 
   match request {
     :pay(payment) => payment.amount
-    :allow(_, amount) => amount
+    :allow(_, amount) | :renew(amount) => amount
     else => panic("that request has no amount")
   }
 }
@@ -45,7 +45,10 @@ test "of all the ways to spell a number, each request takes just the plain ones"
 
   for text in spellings("07.,e+-", 5) + spellings("7.E_x٧", 3) {
     cents = plain.get(text)
-    expect (text, amount_in("ALLOW cruz {text}")) == (text, cents)
+    for command in ["ALLOW cruz", "RENEW"] {
+      expect (text, amount_in("{command} {text}")) == (text, cents)
+    }
+
     for command in ["DEPOSIT", "WITHDRAW"] {
       expect (text, amount_in("{command} {text} a"))
         == (text, if cents == 0 { none } else { cents })

@@ -302,15 +302,21 @@ pub fn Relay.pay(edit self, edit tx: Tx, treasurer: Name, payment: Payment) {
   @journal.add(edit tx, Clock.now(), :payment(treasurer, payment))
 }
 
-pub fn Relay.allow(edit self, edit tx: Tx, treasurer: Name, family: Name, amount: Amount) {
+// Gives each family that amount. If any family's calls hold more, none of them is changed.
+pub fn Relay.allow(edit self, edit tx: Tx, treasurer: Name, families: [Name], amount: Amount) {
   claim before Relay.operate(_, _, _) { Relay.check_books_are_up returned _ }
   claim if succeeds {
-    Journal.add(item: :allowance(treasurer, family, amount)) called
+    families.all(family => Journal.add(item: :allowance(treasurer, family, amount)) called)
   }
 
   @check_books_are_up()
-  @operate(edit tx, edited => edited.allow(family, amount))
-  @journal.add(edit tx, Clock.now(), :allowance(treasurer, family, amount))
+  @operate(edit tx, edited => for family in families { edited.allow(family, amount) })
+
+  // The statement goes by time, so entries that share one stay together and in order.
+  now = Clock.now()
+  for family in families {
+    @journal.add(edit tx, now, :allowance(treasurer, family, amount))
+  }
 }
 
 // ## Saving

@@ -266,7 +266,7 @@ fn Doorkeeper.act(edit self, step: Step) {
       reference = Reference("slip-{@relay.journal.last_number}")
       @relay.pay(edit @tx, "rosa", Payment { direction: :deposit, reference, amount }) catch _ {}
     }
-    :allow(member, amount) => @relay.allow(edit @tx, "rosa", member.family, amount) catch _ {}
+    :allow(member, amount) => @relay.allow(edit @tx, "rosa", [member.family], amount) catch _ {}
     :begin_save => _ = @relay.begin_save()
     :finish_save => @relay.finish_save(edit @tx, @relay.journal.last_number)
     :pass => {}
