@@ -589,6 +589,7 @@ test "whatever a treasurer has asked, and whatever the disk does, she's told wit
       "DEPOSIT 1 gift",
       "WITHDRAW 1 fee",
       "ALLOW vega 1",
+      "RENEW 0.10",
       "STATEMENT 2000-01-01 2999-12-31",
     )
     _ = converse("rosa", "{request}\n", 100ms)
@@ -1066,7 +1067,7 @@ test "once the books are down, a new change is refused and leaves no trace" {
     set_disk_fault(each(scenarios.DiskFault.full, :slow(60s)))
     expect send("rosa", "DEPOSIT 1 dance") == "ERR unsaved"
     before = send("rosa", "STATUS")
-    for request in ["DEPOSIT 1 gift", "WITHDRAW 1 fee", "ALLOW cruz 9"] {
+    for request in ["DEPOSIT 1 gift", "WITHDRAW 1 fee", "ALLOW cruz 9", "RENEW 9"] {
       expect send("rosa", request) == "ERR down"
     }
 
@@ -1137,6 +1138,7 @@ type Action =
   | withdraw(Slip, Cents)
   | retry(Slip)
   | allow(Caller, Cents)
+  | renew(Cents)
   | call(Caller, CallSeconds)
   | restart(Stop)
 
@@ -1211,6 +1213,13 @@ fn Ledger.act(edit self, action: Action) {
       expect send("rosa", "ALLOW {caller.family} {money(amount)}") == "OK"
       @allowances[caller.family] = amount
       @enter("ALLOWANCE", 0)
+    }
+    :renew(amount) => {
+      expect send("rosa", "RENEW {money(amount)}") == "OK"
+      for caller in Caller.all {
+        @allowances[caller.family] = amount
+        @enter("ALLOWANCE", 0)
+      }
     }
     :call(caller, seconds) => @call(caller, seconds)
     :restart(stop) => restart(stop)
@@ -1658,13 +1667,15 @@ const families = ["vega", "cruz", "ruiz"]
 fn with_three_families(scenario: fn()) {
   given_config = association_json
     .replace(`"warning_seconds": 10`, `"warning_seconds": 5, "turn_seconds": 3`)
+    .replace(`["rosa"]`, `["rosa", "tito"]`)
     .replace(
       `"cruz": ["ana", "luis"], "vega": ["eva"]`,
       `"vega": ["eva"], "cruz": ["ana", "luis"], "ruiz": ["oli"]`,
     )
-  with_association(given_config, everyone + ["oli"], () => {
+  names = everyone[..] + ["oli", "tito"]
+  with_association(given_config, names, () => {
     set_clock("2027-01-10T12:00:00-06:00")
-    sign_in(everyone + ["oli"])
+    sign_in(names)
     expect send("rosa", "DEPOSIT 50 raffle") == "OK"
     scenario()
   })
@@ -1775,5 +1786,72 @@ test "a renewal below what one family's calls hold reaches no family, and the ca
 
     expect receive(member, 10s) == "WARNING 5 allowance"
     expect receive(member, 10s).ends_with(" talked=8.000 billed=8 charge=0.08 returned=0.00")
+  })
+}
+
+test "whatever fails, a renewal reaches every family or none" {
+  with_three_families(() => {
+    expect send("rosa", "RENEW 3") == "OK"
+    reply = simulate(() => send("rosa", "RENEW 8"))
+
+    power_loss()
+    start([])
+    reconnect_treasurer()
+    if reply == "OK" or balances() != "50.00 3.00 3.00 3.00" {
+      expect balances() == "50.00 8.00 8.00 8.00"
+      expect later_entries() == renewal_rows(2, "3.00") + renewal_rows(5, "8.00")
+    } else {
+      expect later_entries() == renewal_rows(2, "3.00")
+    }
+  })
+}
+
+test "a renewal that can't be saved is in effect, and is saved whole when the disk recovers" {
+  with_three_families(() => {
+    set_disk_fault(:full)
+    expect send("rosa", "RENEW 8") == "ERR unsaved"
+    expect balances() == "50.00 8.00 8.00 8.00"
+    set_disk_fault(:ok)
+    wait(30s)
+    restart(:power_loss)
+    expect later_entries() == renewal_rows(2, "8.00")
+  })
+}
+
+test "nothing comes between a renewal's rows, though another treasurer acts at the same time" {
+  with_three_families(() => {
+    requests = [("rosa", "RENEW 8"), ("tito", "ALLOW cruz 2")]
+    replies = simulate(only: [], () => tasks.map(requests, ((name, line)) => send(name, line)))
+    expect replies == ["OK", "OK"]
+
+    rows = later_entries()
+    if rows[0].contains(" by=tito ") {
+      expect rows[1..] == renewal_rows(3, "8.00") and balances() == "50.00 8.00 8.00 8.00"
+    } else {
+      expect rows[..3] == renewal_rows(2, "8.00") and balances() == "50.00 8.00 2.00 8.00"
+    }
+  })
+}
+
+test "a renewal that races a call either refuses it or is refused" {
+  with_three_families(() => {
+    expect send("rosa", "RENEW 5") == "OK"
+    requests = [("rosa", "RENEW 0"), ("ana", "DIAL 5201")]
+    replies = simulate(only: [], () => tasks.map(requests, ((name, line)) => send(name, line)))
+    if replies[0] == "OK" {
+      expect replies[1] == "ERR allowance_low" and balances() == "50.00 0.00 0.00 0.00"
+    } else {
+      expect replies == ["ERR allowance_promised", "OK rate=0.6000 steps=1/1"]
+      expect balances() == "50.00 5.00 5.00 5.00"
+    }
+  })
+}
+
+test "a renewal sets every allowance before any line moves" {
+  with_three_families(() => {
+    for name in ["oli", "eva"] { expect send(name, "WAIT 5201").starts_with("SKIPPED") }
+    expect send("rosa", "RENEW 5") == "OK"
+    expect receive("oli") == "TURN 5201 3"
+    expect receive("eva") == ""
   })
 }

@@ -54,6 +54,7 @@ type Step =
   | sign_out(Party)
   | deposit(Small)
   | allow(Member, Small)
+  | renew(Small)
   | begin_save  // If it doesn't finish in five seconds, the books are down.
   | finish_save
   | pass
@@ -267,6 +268,7 @@ fn Doorkeeper.act(edit self, step: Step) {
       @relay.pay(edit @tx, "rosa", Payment { direction: :deposit, reference, amount }) catch _ {}
     }
     :allow(member, amount) => @relay.allow(edit @tx, "rosa", [member.family], amount) catch _ {}
+    :renew(amount) => @relay.allow(edit @tx, "rosa", @relay.association.families, amount) catch _ {}
     :begin_save => _ = @relay.begin_save()
     :finish_save => @relay.finish_save(edit @tx, @relay.journal.last_number)
     :pass => {}

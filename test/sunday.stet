@@ -1,6 +1,6 @@
-// A busy Sunday on the built relay: hundreds of members wait for one phone and get it in order.
-// Then as many calls at once drain one pot, the relay is killed, and the statement still agrees
-// with every caller's receipt.
+// A busy Sunday on the built relay: hundreds of families are renewed at once, and their members
+// wait for one phone and get it in order. Then as many calls at once drain one pot, the relay is
+// killed, and the statement still agrees with the renewal and every caller's receipt.
 //
 // This starts in an empty folder, with the program's path in PROGRAM and a free port in PORT.
 import exec
@@ -138,7 +138,8 @@ fn main() {
   first_run = start_relay(port)
   var treasurer = sign_in(port, "rosa")
   treasurer.ask("DEPOSIT {pot_cents / 100} raffle")
-  for i in 0..call_count { treasurer.ask("ALLOW family-{i} 100") }
+  for i in 0..call_count { treasurer.ask("ALLOW family-{i} 0.01") }  // too little for a call
+  treasurer.ask("RENEW 100")
   wait_for_one_phone(port, edit treasurer)
 
   var calls = List.filled_by(call_count, i => dial(port, i))
@@ -150,6 +151,13 @@ fn main() {
   second_run = start_relay(port)
   treasurer = sign_in(port, "rosa")
   treasurer.ask("STATEMENT 2000-01-01 2999-12-31")
+  for amount in ["0.01", "100.00"] {
+    for i in 0..call_count {
+      row = treasurer.read_until("ALLOWANCE")
+      if not row.contains(" family=family-{i} amount={amount} ") { panic("{row} is out of place") }
+    }
+  }
+
   listed = List.filled_by(call_count, _ => cents_in(treasurer.read_until("CALL"), "charge"))
   if listed.sorted() != charges.sorted() { panic("the statement differs from the receipts") }
   if treasurer.read_until("CLOSING") != "CLOSING pot=0.00" { panic("the pot isn't empty") }
