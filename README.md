@@ -69,7 +69,7 @@ Notices can arrive at any time, except inside a listing:
 | `LOW fund family member` | every treasurer | A call was warned that the `pot`, the `allowance` or `both` are short. |
 | `ENDED why` | both ends | `hung_up`, `no_answer`, `out_of_credit`, `dropped` or `interrupted`. |
 | `TURN number seconds` | member | The phone is kept for their `DIAL` for that long. |
-| `SKIPPED number word` | member | They were passed over, since their `DIAL` would get that word. They keep their place. |
+| `SKIPPED number word` | member | They were passed over, or their turn has ended, since their `DIAL` would get that word. They keep their place. |
 | `MISSED number` | member | Their turn ran out, and they're out of the line. |
 | `PLACE number n` | member | Their place has changed, or they've just signed in. |
 | `WAITING n` | both ends | The length of that phone's line. It comes when that changes, and after `CONNECTED` unless it's 0. |
@@ -83,7 +83,7 @@ A member may join a line whether the phone is free, busy or offline, and while t
 - Whenever a phone has no call and no turn, the first ready member in its line gets a turn of `turn_seconds` (20 by default). The phone is then `busy` to everyone else. If none is ready, anybody may dial.
 - Those who are ahead, or all of them if none is ready, get `SKIPPED`. A member gets each word once, until they've had a turn or joined afresh.
 - Nothing is dialed for the member, and their `DIAL` is priced and admitted like any other. Once that phone rings they're out of the line, answered or not.
-- If they stop being ready, the turn ends and they keep their place. Their next turn has the whole time.
+- If they stop being ready, the turn ends and they keep their place. If they're signed in they get `SKIPPED`, whoever has the next turn, and that word counts as given. Their next turn has the whole time.
 - A member who's signed out keeps their place for `away_seconds` (120 by default). Both settings run from 1 to 3,600. Replacing a connection doesn't end or lengthen a turn: `TURN` is repeated, with the whole seconds left.
 - Those who are away, skipped or having their turn all count in `PLACE`, `WAITING` and `LINE`. `STATUS`, forecasts and the statement ignore the lines, and a restart empties them.
 

@@ -1659,6 +1659,56 @@ test "a word that a member missed, or that their new connection brings about, go
   })
 }
 
+// ## Losing a turn
+
+// It's Luis's turn for that phone. Eva is ahead of him, and has become ready since it began.
+fn give_second_in_line_a_turn(phone: Str) {
+  expect send("rosa", "ALLOW vega 0") == "OK"
+  expect send("eva", "WAIT {phone}") == "SKIPPED {phone} allowance_low\nOK place=1"
+  expect send("luis", "WAIT {phone}") == "TURN {phone} 3\nOK place=2"
+  expect send("rosa", "ALLOW vega 5") == "OK"
+}
+
+test "a member is told once why their turn ended, though someone ahead of them takes the next" {
+  with_short_times("50", () => {
+    give_second_in_line_a_turn("5201")
+    expect send("rosa", "ALLOW cruz 0") == "OK"
+    expect receive("eva") == "TURN 5201 3"
+    expect receive("luis") == "SKIPPED 5201 allowance_low"
+    expect receive("eva", 3s) == "MISSED 5201"
+    expect receive("luis") == "PLACE 5201 1"
+    expect receive("luis", 5s) == ""
+
+    // Another turn lets the word be given again.
+    for request in ["ALLOW cruz 5", "RENEW 0"] { expect send("rosa", request) == "OK" }
+    expect receive("luis") == "TURN 5201 3\nSKIPPED 5201 allowance_low"
+  })
+}
+
+test "a member who calls another phone is told that their turn has ended" {
+  with_short_times("50", () => {
+    give_second_in_line_a_turn("5201")
+    expect send("luis", "DIAL 5202") == "SKIPPED 5201 in_call\nOK rate=0.6000 steps=1/1"
+    expect receive("eva") == "TURN 5201 3"
+  })
+}
+
+// Luis's allowance pays for a call to 5301 until its rate rises.
+fn give_turn_before_rate_rises() {
+  set_clock("2027-01-10T07:00:00-06:00")
+  expect send("rosa", "ALLOW cruz 0.10") == "OK"
+  give_second_in_line_a_turn("5301")
+}
+
+test "a member is told within a second when a rising rate ends their turn" {
+  with_short_times("50", () => {
+    give_turn_before_rate_rises()
+    set_clock("2027-01-10T08:00:00-06:00")
+    expect receive("luis", 1s) == "SKIPPED 5301 allowance_low"
+    expect receive("eva") == "TURN 5301 3"
+  })
+}
+
 // ## Renewing every allowance
 
 const families = ["vega", "cruz", "ruiz"]

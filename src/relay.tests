@@ -134,7 +134,17 @@ fn Doorkeeper.review(edit self, phone: Phone) {
 
   var page = @pages[Int(phone)]
   page.notes.retain(note => @now - (note.away_since else @now) < 4_000)
-  if page.turn is some((member, _)) and @word_for(member, phone) != "ok" { page.turn = none }
+  for edit note in page.notes {
+    if page.turn?.0 != note.member { continue }
+    word = @word_for(note.member, phone)
+    if word == "ok" { break }
+    page.turn = none
+    if word != "away" {
+      note.words.add(word)
+      @due.push((note.member.name, "SKIPPED {phone.number} {word}"))
+    }
+  }
+
   for edit note in page.notes {
     if page.turn is not none or @relay.exchange.call_of(phone.number) is not none { break }
     word = @word_for(note.member, phone)
@@ -285,13 +295,24 @@ fn Doorkeeper.pass_half_a_second(edit self) {
   @compare()
 }
 
+fn Doorkeeper.follow(edit self, steps: [Step]) {
+  for step in steps + List.filled(8, Step.pass) {
+    @act(step)
+    @pass_half_a_second()
+    @compare_figures()
+    @pass_half_a_second()
+  }
+}
+
 test "the lines agree with a doorkeeper's notepad" (pot: Small, cap: Small, steps: List<Step>) {
   var keeper = Doorkeeper(pot, cap)
   opening: List<Step> = [:call(:ana, :shop), :wait(:eva, :shop), :wait(:luis, :shop)]
-  for step in opening + steps + List.filled(8, Step.pass) {
-    keeper.act(step)
-    keeper.pass_half_a_second()
-    keeper.compare_figures()
-    keeper.pass_half_a_second()
-  }
+  keeper.follow(opening + steps)
+}
+
+// Generated steps seldom get this far by themselves.
+test "they agree when a turn is held behind a member who has become ready" (steps: List<Step>) {
+  var keeper = Doorkeeper(40, 20)
+  opening: List<Step> = [:allow(:eva, 0), :wait(:eva, :shop), :wait(:luis, :shop), :allow(:eva, 20)]
+  keeper.follow(opening + steps)
 }

@@ -210,8 +210,12 @@ fn Waitlist.offer_turn(
   claim @is_fair(old @turn, refusal) and @is_usable(old @turn, now, refusal)
 
   if @turn is some(turn) {
-    if @waiters.any(waiter => waiter.member == turn.member and is_ready(waiter, refusal)) { return }
+    holder = @waiters.find_where(
+      waiter => waiter.member == turn.member and waiter.away_until is none
+    ) else panic("a turn belongs to someone who's in line, and signed in")
+    reason = refusal(turn.member, @waiters[holder].family) else return
     @turn = none
+    @tell_skipped(holder, reason, edit messages)  // The next turn may go to someone ahead of them.
   }
 
   for at in 0..@waiters.size {
@@ -220,11 +224,13 @@ fn Waitlist.offer_turn(
     if @waiters[at].away_until is not none { continue }
     reason = refusal(@waiters[at].member, @waiters[at].family)
       else return @begin_turn(at, now, edit messages)
-    if not @waiters[at].skipped_for.has(reason) {
-      @waiters[at].skipped_for.push(reason)
-      messages.push(Message { to: @waiters[at].member, notice: :skipped(@phone, reason) })
-    }
+    if not @waiters[at].skipped_for.has(reason) { @tell_skipped(at, reason, edit messages) }
   }
+}
+
+fn Waitlist.tell_skipped(edit self, at: Int, reason: Refusal, edit messages: List<Message>) {
+  @waiters[at].skipped_for.push(reason)
+  messages.push(Message { to: @waiters[at].member, notice: :skipped(@phone, reason) })
 }
 
 fn Waitlist.begin_turn(edit self, at: Int, now: Millis, edit messages: List<Message>) {
@@ -239,10 +245,6 @@ fn Waitlist.begin_turn(edit self, at: Int, now: Millis, edit messages: List<Mess
   @waiters[at].skipped_for = []
   if @waiters[at].place.told != at + 1 { @tell_place(at, edit messages) }
   messages.push(Message { to: member, notice: :turn(@phone, @patience.turn) })
-}
-
-fn is_ready(waiter: Waiter, refusal: pure fn(Name, Name) -> Refusal?) -> Bool {
-  waiter.away_until is none and refusal(waiter.member, waiter.family) is none
 }
 
 // ## Seeing the line
