@@ -39,7 +39,7 @@
 - A treasurer who signs in during a warning isn't sent the `LOW` that they missed. `STATUS` shows the funds.
 - Speech is dropped while 16 KB is on its way to the other end, and can't hold control characters.
 - Warning time is measured at the relay, so a phone on a slow link hears it late, by the time that backlog takes. Speech that a tunnel or the phone itself has taken in comes on top of that.
-- Signing in again replaces the earlier connection, and ends its call.
+- Signing in again replaces the earlier connection, and ends its call. A `SKIPPED` or `MISSED` that the earlier one hadn't been sent goes to the new one, ahead of `PLACE`. One that was already sent isn't repeated, even if a lost signal kept it from arriving.
 - Unanswered calls aren't on the statement. An answered one is listed under the local day on which it ended.
 - A statement waits for its days' entries to be saved. If they can't be in five seconds, it gets `ERR unsaved`. Earlier days can still be read.
 - Stopping the relay ends all calls within a fifth of a second, without a warning, and charges them for the time talked. It then waits for the disk, however long that takes. Killing it meanwhile is a crash.

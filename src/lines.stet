@@ -65,6 +65,8 @@ pub fn Lines.has_news(self, session: Session) -> Bool {
   not @is_current(session) or not @by_name.at(session.name).outbox.text.is_empty()
 }
 
+pub fn Lines.unsent(self, name: Str) -> Text { @by_name.get(name)?.outbox.text else "" }
+
 pub fn Lines.take_outbox(edit self, session: Session) -> Outbox {
   if not @is_current(session) { return Outbox { text: "BYE replaced\n", is_last: true } }
   replace(edit @by_name.at_to_edit(session.name).outbox, Outbox {})

@@ -1709,6 +1709,32 @@ test "a member is told within a second when a rising rate ends their turn" {
   })
 }
 
+// Returns the notices of that kind that either of Luis's connections gets.
+fn heard_across_replacement(kind: Str) -> List<Text> {
+  heard = [sign_in_again("again", "luis"), receive("again", 1s), receive("luis")]
+  heard.join("\n").lines().filter(line => line.starts_with(kind)).map(line => Text(line))
+}
+
+test "a member whose connection is replaced just as their turn ends is still told" {
+  with_short_times("50", () => {
+    give_turn_before_rate_rises()
+    wait(each(0ms, 100ms))  // Ticks are two tenths apart.
+    set_clock("2027-01-10T08:00:00-06:00")
+    expect heard_across_replacement("SKIPPED") == ["SKIPPED 5301 allowance_low"]
+  })
+}
+
+test "a member whose connection is replaced just as their turn runs out is still told" {
+  with_short_times("50", () => {
+    connect("ana", "5202")
+    wait(each(0ms, 100ms))  // Her call has set the ticks going.
+    began = Clock.monotonic()
+    expect send("luis", "WAIT 5201") == "TURN 5201 3\nOK place=1"
+    wait_until(began + each(2.95s, 3.05s, 3.15s))
+    expect heard_across_replacement("MISSED") == ["MISSED 5201"]
+  })
+}
+
 // ## Renewing every allowance
 
 const families = ["vega", "cruz", "ruiz"]

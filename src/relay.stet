@@ -158,7 +158,15 @@ pub fn Relay.sign_in(edit self, edit tx: Tx, name: Str, socket: net.ConnId) -> S
 
   _ = @hang_up(edit tx, name, :dropped)  // An earlier connection may still be in a call.
   @waitlists.edit_value(lists => lists.sign_in(name))
-  @lines.open(edit tx, name, socket)
+
+  // The earlier connection's outbox is dropped, but no turn may end unannounced.
+  unsent = @lines.unsent(name)
+  session = @lines.open(edit tx, name, socket)
+  for notice in unsent.lines() {
+    if replies.may_end_turn(notice) { @lines.tell(edit tx, name, notice) }
+  }
+
+  session
 }
 
 pub fn Relay.sign_out(edit self, edit tx: Tx, session: Session, ending: Parting) {
