@@ -42,6 +42,16 @@ pub fn run(
   claim before Relay.allow(treasurer: who) { role is :treasurer and who == name }
   claim if succeeds and result is :statement(_) { role is :treasurer }
 
+  // **A renewal** is for all the families in the config at once, and an ALLOW for just its own.
+  claim if succeeds and request is :renew(_) { Relay.allow returned _ }
+  claim before Relay.allow(families: families, amount: amount) {
+    if request is :allow(family, given) {
+      families == [family] and amount == given
+    } else {
+      families == association.families and request == :renew(amount)
+    }
+  }
+
   // Their change is only confirmed after a wait for the disk.
   claim if succeeds {
     after Relay.pay(_, _, _, _) returned _ { bookkeeper.wait_until_saved returned _ }

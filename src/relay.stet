@@ -85,6 +85,8 @@ fn Relay.commit(edit self, edit tx: Tx, take edited: Exchange) {
       message => Lines.tell(name: message.to, notice: replies.notice(message.notice)) called
     )
 
+  claim identical(@exchange.meter, (old edited).meter)
+
   edited.name_new_shortages()
   output = edited.take_output()
   @exchange = Frozen.of(edited)
@@ -317,8 +319,34 @@ pub fn Relay.allow(edit self, edit tx: Tx, treasurer: Name, families: [Name], am
     families.all(family => Journal.add(item: :allowance(treasurer, family, amount)) called)
   }
 
+  // **A renewal** reaches every family or none, and leaves the pot and the calls alone.
+  spec was = (old @exchange).meter
+  claim every family: Name {
+    @exchange.meter.allowance(family).balance
+      == if succeeds and families.has(family) { amount } else { was.allowance(family).balance }
+  }
+
+  claim @journal.last_number >= old @journal.last_number + if succeeds { families.size } else { 0 }
+  claim if fails { identical(@journal, old @journal) }
+  claim @exchange.meter.pot == was.pot and identical(@exchange.meter.calls, was.calls)
+
+  // While the books are up, it's only refused for the sake of what a family's calls hold.
+  claim if Relay.check_books_are_up returned _ {
+    fails == families.any(family => was.allowance(family).held > amount)
+  }
+
   @check_books_are_up()
-  @operate(edit tx, edited => for family in families { edited.allow(family, amount) })
+  @operate(
+    edit tx,
+    edited => for done, family in families {
+      invariant every other: Name {
+        edited.meter.allowance(other).balance
+          == if families[..done].has(other) { amount } else { was.allowance(other).balance }
+      }
+
+      edited.allow(family, amount)
+    },
+  )
 
   // The statement goes by time, so entries that share one stay together and in order.
   now = Clock.now()

@@ -94,6 +94,7 @@ spec fn same_standing(after: [Waiter], before: [Waiter]) -> Bool {
 
 pub fn Waitlist.sign_out(edit self, member: Str, now: Millis) {
   claim same_order(@waiters, old @waiters)
+  claim @turn == if (old @turn)?.member == member { none } else { old @turn }
 
   at = @position(member) else return
   @waiters[at].away_until = now + @patience.away
@@ -133,6 +134,11 @@ pub fn Waitlist.advance(
     @is_fair(old @turn, refusal) and @is_usable(old @turn, now, refusal)
   }
 
+  // **No turn ends unannounced.**
+  claim if old @turn is some(turn) and @turn != turn {
+    messages[(old messages).size..].any(message => tells_of_end(message, turn, @phone))
+  }
+
   @drop_overdue(now, edit messages)
   if call is none { @offer_turn(now, refusal, edit messages) }
   @announce_places(now, edit messages)
@@ -166,6 +172,11 @@ spec fn Waitlist.is_usable(
       @waiters[at].member == turn.member and could_dial(@waiters[at], refusal)
     }
   }
+}
+
+spec fn tells_of_end(message: Message, turn: Turn, phone: Number) -> Bool {
+  message.to == turn.member
+    and (message.notice is :missed(number) | :skipped(number, _) and number == phone)
 }
 
 spec fn could_dial(waiter: Waiter, refusal: pure fn(Name, Name) -> Refusal?) -> Bool {
