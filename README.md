@@ -111,19 +111,21 @@ These stop where a notice is handed to its party's line. Its wording, its way th
 - An answered call yields exactly one bill when it ends, and an unanswered one none. The bills add up to just what the pot and each allowance paid, and each is handed to the journal. Only the exchange can write a bill, short of decoding one from bytes.
 - An amount is only read if it's written plainly (protocol.stet), and a statement's two days are only refused if they're out of order (statement.stet).
 - A payment or allowance that takes effect is handed to the journal as it was given, under the treasurer's name.
+- A renewal gives every family the amount and hands the journal an entry for each, or else changes no allowance and adds no entry. It leaves the pot and the calls alone. While the books are up, it's refused exactly when some family's calls hold more than the amount.
 - In the books, no entry is changed or removed, the pot is the sum of the entries, and a new allowance replaces what was left.
 - A relay starts from exactly the pot and the allowances in the books, with nothing held. The list of payments that it starts from has every deposit and withdrawal.
 - A new call, payment or allowance first passes the test that the books are up, and the treasurer's `OK` follows a wait for the disk.
 
-That this test and this wait are right is only tested. So are reading every plain amount at its value, the journal's way to the disk, recognizing a retry, charging the calls that a crash or a shutdown cut off, and the statement, including its wait for unsaved entries.
+That this test and this wait are right is only tested. So are reading every plain amount at its value, the journal's way to the disk, that a renewal's rows are consecutive and survive a crash together, recognizing a retry, charging the calls that a crash or a shutdown cut off, and the statement, including its wait for unsaved entries.
 
 **The waiting lines** (src/waitlist.stet, waitlists.stet and relay.stet)
 - A member joins at the back, and those in a line keep their order. Moving a line drops just those whose turn or time away has run out.
 - After the lines move, a free phone with a ready member in line is kept for that member or for someone ahead, unless another's turn had already begun. It's never kept for someone who isn't ready, and a new turn has the whole time.
+- When moving a line ends a turn, it writes a `MISSED` or a `SKIPPED` to that member. Joining, leaving and signing in or out don't themselves end anyone else's turn.
 - A `DIAL` moves the lines first, and rings no phone that's kept for someone else.
 - Joining, leaving and moving the lines change no call, fund or journal entry.
 
-These take it as given who is ready. Working that out is only tested, against trial calls. So are passing each request, sign-in and sign-out to the right line, one line at most for a member, taking them out when the phone rings, the lines' clock, all of their notices, and that these can't flood a call.
+These take it as given who is ready. Working that out is only tested, against trial calls. So are passing each request, sign-in and sign-out to the right line, one line at most for a member, taking them out when the phone rings, the lines' clock, the word in a `SKIPPED`, the lines' other notices, that each notice reaches its member, and that they can't flood a call.
 
 **Who may do and see what** (src/commands.stet, talk.stet, exchange.stet and secrecy.stet)
 - A client acts under the name that its token belongs to. Only a treasurer moves money or gets the statement, a member calls on their own family's allowance, and no request answers, speaks, hangs up, joins a line or leaves one for someone else.
@@ -131,10 +133,10 @@ These take it as given who is ready. Working that out is only tested, against tr
 - A village phone's requests get a bare `OK`, a line's names or a refusal. Only a treasurer or that phone gets the listing for a `LINE`.
 - Another family's allowance makes no difference to why the meter refuses a member's call, or to their `STATUS` apart from the pot's `lasts`. That figure can give away the allowance of a family that's in a call (see NOTES.md), but of no other.
 
-Reading the roles from the config, that a permitted request is accepted, that a replaced connection can't act, and who gets `FORECAST`, `LOW` and `CHARGED` are only tested. The proofs trust Stet's libraries, such as the store and the check of a token.
+Reading the roles and the families from the config, that a permitted request is accepted, that a replaced connection can't act, and who gets `FORECAST`, `LOW` and `CHARGED` are only tested. The proofs trust Stet's libraries, such as the store and the check of a token.
 
 ## What's checked as it runs
 Every save compares the pot and each allowance in the books with the meter's, and saves nothing if they differ.
 
 ## What's only tested
-Besides what's named above, that's the forecasts and the rest of reading the protocol. src/main.tests runs the whole relay through races, crashes, slow links and disk faults, and against a paper ledger. src/relay.tests compares the waiting lines with a plain model. test/sunday.stet runs a line of 400 members, and then 400 calls at once, through the built relay.
+Besides what's named above, that's the forecasts and the rest of reading the protocol. src/main.tests runs the whole relay through races, crashes, slow links and disk faults, and against a paper ledger. src/relay.tests compares the waiting lines with a plain model. test/sunday.stet runs a renewal of 400 families, a line of 400 members, and then 400 calls at once, through the built relay.
