@@ -98,40 +98,52 @@ A member may join a line whether the phone is free, busy or offline, and while t
 The longest matching prefix is proved to win. Finding the rate for the time of day, that the reply to `DIAL` shows the price that's charged, and that warned calls get new credit before a new call does, are only tested.
 
 **The warnings** (src/exchange.stet, announcer.stet and relay.stet)
-- Neither end is given `ENDED out_of_credit` until it has been under a `WARNING` for the whole warning time, with no `REPRIEVE` since, and the time that it was last given has come. Time alone ends an answered call in no other way.
+- Neither end is given `ENDED out_of_credit` until it has been under a `WARNING` for the whole warning time, with no `REPRIEVE` since, and the time that it was last given has come.
+- The meter's clock ends an answered call for no other reason. A call can still be dropped without warning, as when one end sends nothing for 90 seconds.
 - Both ends of an answered call are given `CONNECTED`, the warning, its `REPRIEVE` and `ENDED`. A call is only warned if its next step can't be paid for.
 - After every tick and every request, each fund that's short for a warned call has been named to both ends since their warning began.
 - When the exchange reports a `LOW`, every treasurer is given it once.
-- Each tick moves every connected call's clock by the same time, or ends the call. A tick is as long as the time that really passed, up to a second.
+- Each tick of the meter's clock adds the same time to every connected call, or ends the call. That's the time that really passed, up to a second.
 - No notice is longer than a line may be.
 
-These stop where a notice is handed to its party's line. Its wording, its way through the outbox to the socket, that speech doesn't hold it up, and that the ticks keep coming are only tested. So is it that a `LOW` goes with each newly named fund and doesn't wait for the disk, that a notice names no fund that isn't short, and that none is repeated without cause.
+These proofs stop where a notice is queued for its client. Its wording, its delivery, that speech doesn't hold it up, and that the ticks keep coming are only tested. The tests also check that a `LOW` goes with each newly named fund and doesn't wait for the disk, that a notice names no fund that isn't short, and that none is repeated without cause.
 
 **The bills and the books** (src/exchange.stet, relay.stet and books.stet)
-- An answered call yields exactly one bill when it ends, and an unanswered one none. The bills add up to just what the pot and each allowance paid, and each is handed to the journal. Only the exchange can write a bill, short of decoding one from bytes.
+- An answered call yields exactly one bill when it ends, and an unanswered one none. The bills add up to just what the pot and each allowance paid, and each is handed to the journal, the queue of entries to be saved. Only the exchange can write a bill, short of decoding one from bytes.
 - An amount is only read if it's written plainly (protocol.stet), and a statement's two days are only refused if they're out of order (statement.stet).
-- A payment or allowance that takes effect is handed to the journal as it was given, under the treasurer's name.
-- A renewal gives every family the amount and hands the journal an entry for each, or else changes no allowance and adds no entry. It leaves the pot and the calls alone. While the books are up, it's refused exactly when some family's calls hold more than the amount.
+- A payment or allowance that takes effect is handed to the journal, under the treasurer's name.
+- A renewal gives every family the amount and hands the journal an entry for each, or else changes no allowance and adds no entry. It leaves the pot and the calls alone. While the books can be saved, it's refused exactly when some family's calls hold more than the amount. `ERR unsaved` isn't a refusal: the renewal is in effect, but isn't on disk yet.
 - In the books, no entry is changed or removed, the pot is the sum of the entries, and a new allowance replaces what was left.
-- A relay starts from exactly the pot and the allowances in the books, with nothing held. The list of payments that it starts from has every deposit and withdrawal.
-- A new call, payment or allowance first passes the test that the books are up, and the treasurer's `OK` follows a wait for the disk.
+- Reading the books back gives exactly their pot and allowances, with nothing held, and every deposit and withdrawal.
+- A new call, payment or allowance first passes a check that the books can be saved, and the treasurer's `OK` follows a wait for the disk.
 
-That this test and this wait are right is only tested. So are reading every plain amount at its value, the journal's way to the disk, that a renewal's rows are consecutive and survive a crash together, recognizing a retry, charging the calls that a crash or a shutdown cut off, and the statement, including its wait for unsaved entries.
+These are only tested:
+- that this check and this wait are right, and that the journal reaches the disk
+- that a plain amount is read at its value, that a payment which gets `OK` moves that amount, and that a retry is recognized
+- that a renewal's rows are consecutive, and survive a crash together
+- that a restarted relay begins with what it read back, and charges the calls that a crash or a shutdown cut off
+- the statement, including its wait for unsaved entries
 
 **The waiting lines** (src/waitlist.stet, waitlists.stet and relay.stet)
-- A member joins at the back, and those in a line keep their order. Moving a line drops just those whose turn or time away has run out.
-- After the lines move, a free phone with a ready member in line is kept for that member or for someone ahead, unless another's turn had already begun. It's never kept for someone who isn't ready, and a new turn has the whole time.
-- When moving a line ends a turn, it writes a `MISSED` or a `SKIPPED` to that member. Joining, leaving and signing in or out don't themselves end anyone else's turn.
-- A `DIAL` moves the lines first, and rings no phone that's kept for someone else.
-- Joining, leaving and moving the lines change no call, fund or journal entry.
+- A member joins at the back, and those in a line keep their order. Updating a line drops just those whose turn or time away has run out.
+- After an update, a free phone with a ready member in line is kept for that member or for someone ahead, unless another's turn had already begun. It's never kept for someone who isn't ready, and a new turn has the whole time.
+- When an update ends a turn, it writes that member a `MISSED` or a `SKIPPED`. No member ends another's turn just by joining, leaving, or signing in or out.
+- A `DIAL` rings no phone that's kept for someone else.
+- Joining, leaving and updating a line change no call, fund or journal entry.
 
-These take it as given who is ready. Working that out is only tested, against trial calls. So are passing each request, sign-in and sign-out to the right line, one line at most for a member, taking them out when the phone rings, the lines' clock, the word in a `SKIPPED`, the lines' other notices, that each notice reaches its member, and that they can't flood a call.
+So a line is proved fair each time that it's updated, given who is ready. These are only tested:
+- that the relay updates the lines after every change, as time passes and before each `DIAL`
+- working out who is ready, and the word in a `SKIPPED`
+- that each request, sign-in and sign-out goes to the right line, that a member stands in one line at most, and that they leave it when the phone rings
+- the lines' other notices, that each notice reaches its member, and that they can't flood a call
 
 **Who may do and see what** (src/commands.stet, talk.stet, exchange.stet and secrecy.stet)
 - A client acts under the name that its token belongs to. Only a treasurer moves money or gets the statement, a member calls on their own family's allowance, and no request answers, speaks, hangs up, joins a line or leaves one for someone else.
 - A phone is in one call at a time. Speech is handed to the other end of a connected call, and to nobody else.
 - A village phone's requests get a bare `OK`, a line's names or a refusal. Only a treasurer or that phone gets the listing for a `LINE`.
-- Another family's allowance makes no difference to why the meter refuses a member's call, or to their `STATUS` apart from the pot's `lasts`. That figure can give away the allowance of a family that's in a call (see NOTES.md), but of no other.
+- Changing another family's allowance doesn't by itself alter a member's `STATUS`, or why the meter would refuse their call. The exception is the pot's `lasts`, while that family is in a call.
+
+That last rule doesn't keep a family's allowance secret once it makes calls. They reserve and spend from the pot, so the pot's `held`, `balance` and `lasts`, or a refused `DIAL`, can give it away to other members.
 
 Reading the roles and the families from the config, that a permitted request is accepted, that a replaced connection can't act, and who gets `FORECAST`, `LOW` and `CHARGED` are only tested. The proofs trust Stet's libraries, such as the store and the check of a token.
 
