@@ -65,6 +65,11 @@ fn main() {
 }
 
 fn run_relay(address: net.Address, association: Association, tokens: config.Tokens) {
+  // **A slow disk** can't hold up the calls, since their thread touches no file. Nor does it use
+  // the store, whose lock is held during a write.
+  claim never uses files
+  claim never uses saved_state.Store
+
   bookkeeper.recover()
   with Live = relay.new(database.state(), association) {
     has_listened = listener.serve(
