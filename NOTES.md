@@ -17,6 +17,7 @@
 11. Waiting costs nothing, holds no money, and takes no time from anyone's call.
 12. A renewal reaches every family or none, even across a crash.
 13. While I'm signed in, I never lose a turn without being told, unless I used it or left the line.
+14. A slow disk never holds up speech or a warning.
 
 ## Other rules that a user would notice
 - Only members dial. A village phone signs in and waits to be rung.

@@ -31,6 +31,8 @@ Ten cents buys one minute, so the member gets these notices:
 
 association.json is a sample config, which is read at startup. The tariff with the longest matching prefix prices a phone. Its steps are in seconds, and each of its rates applies from a time of day in `time_zone` until the next. A call's total is rounded up to a cent.
 
+The books are written on a thread of their own, so a slow disk only delays what has to be saved first, such as a payment's `OK` or a receipt. The log goes to standard error, and the calls' thread writes a line there now and then. So give it a pipe or a socket, as in `2>&1 | cat >> relay.log`, and not a file on a disk that may stall.
+
 The relay doesn't encrypt, so put it behind a TLS tunnel or a VPN before it carries real tokens and calls.
 
 ## The protocol
@@ -105,6 +107,7 @@ The longest matching prefix is proved to win. Finding the rate for the time of d
 - When the exchange reports a `LOW`, every treasurer is given it once.
 - Each tick of the meter's clock adds the same time to every connected call, or ends the call. That's the time that really passed, up to a second.
 - No notice is longer than a line may be.
+- The code that carries the calls opens no file and never uses the store (main.stet). That it has a thread to itself, and so goes on while the disk stalls, is only tested.
 
 These proofs stop where a notice is queued for its client. Its wording, its delivery, that speech doesn't hold it up, and that the ticks keep coming are only tested. The tests also check that a `LOW` goes with each newly named fund and doesn't wait for the disk, that a notice names no fund that isn't short, and that none is repeated without cause.
 
@@ -152,3 +155,8 @@ Every save compares the pot and each allowance in the books with the meter's, an
 
 ## What's only tested
 Besides what's named above, that's the forecasts and the rest of reading the protocol. src/main.tests runs the whole relay through races, crashes, slow links and disk faults, and against a paper ledger. src/relay.tests compares the waiting lines with a plain model. test/sunday.stet runs a renewal of 400 families, a line of 400 members, and then 400 calls at once, through the built relay.
+
+test/stalled_write.stet runs a call while a write stalls for 20 seconds, and slow/slow_syncs.stet one while each sync takes three. Both need strace. The second takes a minute and a half, so `stet test` leaves it out. To run it:
+
+    stet build && stet build slow/slow_syncs.stet --dev -o tmp/slow_syncs
+    (bin=$PWD/tmp; cd "$(mktemp -d)" && PROGRAM=$bin/main PORT=7001 $bin/slow_syncs)

@@ -1,8 +1,7 @@
 // Carries the relay's entries and checkpoints to the books.
 import shared_state
 import tasks
-import server/rules
-import ./books { database }
+import ./disk
 import ./journal
 import ./refusal { Refusal }
 import ./relay { Live }
@@ -13,11 +12,6 @@ const retry_interval = 1s
 // A treasurer's notices wait this long, and are due within a second.
 const meanwhile_interval = 200ms
 
-// Do this before the relay starts.
-pub fn recover() {
-  database.change(rules.no_caller(), (saved, _) => saved.close_open_calls())
-}
-
 // Runs until it's canceled.
 pub fn keep_books() {
   while not tasks.is_canceled() {
@@ -27,18 +21,14 @@ pub fn keep_books() {
 
     if not has_entries and not shared_state.read(Live, live => live.has_calls()) { continue }
 
-    save() catch e {
-      if tasks.is_canceled() { return }
-      Log.line("can't save the books: {e}")
-      _ = tasks.sleep(retry_interval)
-    }
+    save() catch _ { _ = tasks.sleep(retry_interval) }  // The disk's thread has logged why.
   }
 }
 
 pub fn save() {
   batch = shared_state.change(Live, (live, _) => live.begin_save())
-  database.change(rules.no_caller(), (saved, _) => saved.record(batch))
-  shared_state.change(Live, (live, tx) => live.finish_save(edit tx, batch.last_number))
+  saved = disk.save(batch)
+  shared_state.change(Live, (live, tx) => live.finish_save(edit tx, batch.last_number, saved))
 }
 
 // Waits until all that has happened so far is on disk, and calls `meanwhile` every so often.

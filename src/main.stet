@@ -8,10 +8,12 @@ import system
 import tasks
 import server/config
 import server/listener
+import server/mailbox
 import server/saved_state
 import ./association { Association, Config }
 import ./bookkeeper
-import ./books { database }
+import ./books { database, Books }
+import ./disk
 import ./relay { Live }
 import ./talk
 import ./commands
@@ -60,18 +62,26 @@ fn main() {
   association = read_association(options.config.path())
   tokens = read_tokens(association)
   with saved_state.Store = database.open_in(options.data.path(), saved_state.Options {}) {
-    database.upkeep().run(() => run_relay(options.listen, association, tokens))
+    disk.recover()
+    saved = database.state()
+    with disk.Batches = mailbox.new() {
+      disk.run_beside(() => run_relay(options.listen, association, tokens, saved))
+    }
   }
 }
 
-fn run_relay(address: net.Address, association: Association, tokens: config.Tokens) {
+fn run_relay(
+  address: net.Address,
+  association: Association,
+  tokens: config.Tokens,
+  saved: Frozen<Books>,
+) {
   // **A slow disk** can't hold up the calls, since their thread touches no file. Nor does it use
   // the store, whose lock is held during a write.
   claim never uses files
   claim never uses saved_state.Store
 
-  bookkeeper.recover()
-  with Live = relay.new(database.state(), association) {
+  with Live = relay.new(saved, association) {
     has_listened = listener.serve(
       address.host,
       address.port,

@@ -30,6 +30,7 @@ pub type Relay {
   pub readonly waitlists: Frozen<Waitlists>,
   association: Frozen<Association>,
   pub lines: Lines = Lines(),
+  pub readonly books: Frozen<Books>,  // As they were last saved.
   pub readonly journal: Journal,
   metered_until: MonotonicTime,
   payments: Table<Reference, Payment> = Table(),
@@ -43,11 +44,12 @@ fn Relay.visit_tables(edit self, edit visitor: Visitor) {
   @payments.visit(edit visitor)
 }
 
-pub fn new(saved: Books, association: Association) -> SharedState<Relay> {
+pub fn new(saved: Frozen<Books>, association: Association) -> SharedState<Relay> {
   var start = Relay {
     exchange: Frozen.of(Exchange(saved.meter(), association.policy)),
     waitlists: Frozen.of(Waitlists(association.patience)),
     association: Frozen.of(association),
+    books: saved,
     journal: Journal(saved.last_number),
     metered_until: Clock.monotonic(),
   }
@@ -372,7 +374,8 @@ pub fn Relay.begin_save(edit self) -> Batch {
   }
 }
 
-pub fn Relay.finish_save(edit self, edit tx: Tx, through: Int) {
+pub fn Relay.finish_save(edit self, edit tx: Tx, through: Int, saved: Frozen<Books>) {
+  @books = saved
   for entry in @journal.finish_save(edit tx, through) {
     :call(bill) = entry.item else continue
     @lines.tell(edit tx, bill.ticket.member, replies.notice(:charged(bill)))

@@ -76,7 +76,7 @@ type Doorkeeper {
 fn Doorkeeper.new(pot: Small, cap: Small) -> Doorkeeper {
   config = json.decode<Config>(association_json)
   var keeper = Doorkeeper {
-    relay: shared_state.current(new(Books(), Association(config))),
+    relay: shared_state.current(new(Frozen.of(Books()), Association(config))),
     tx: Tx.for_test(),
     socket: net.listen("127.0.0.1", 7_000).id(),
   }
@@ -280,7 +280,7 @@ fn Doorkeeper.act(edit self, step: Step) {
     :allow(member, amount) => @relay.allow(edit @tx, "rosa", [member.family], amount) catch _ {}
     :renew(amount) => @relay.allow(edit @tx, "rosa", @relay.association.families, amount) catch _ {}
     :begin_save => _ = @relay.begin_save()
-    :finish_save => @relay.finish_save(edit @tx, @relay.journal.last_number)
+    :finish_save => @relay.finish_save(edit @tx, @relay.journal.last_number, @relay.books)
     :pass => {}
   }
 

@@ -6,7 +6,6 @@ import server/auth_throttle
 import server/config
 import server/listener
 import ./association { Association, Role }
-import ./books { database }
 import ./commands { Reply }
 import ./entries { Parting }
 import ./lines { Session }
@@ -101,10 +100,13 @@ fn serve(
     match reply {
       :text(text) => connection.send("{text}\n")
       :line(members) => connection.send("{replies.line(members)}\n")
-      :statement(period) => statement.write(database.state(), period, association.zone, page => {
-        connection.send(page)
-        _ = tasks.yield_now()  // Calls are still metered during a long statement.
-      })
+      :statement(period) => {
+        saved = shared_state.read(Live, live => live.books)
+        statement.write(saved, period, association.zone, page => {
+          connection.send(page)
+          _ = tasks.yield_now()  // Calls are still metered during a long statement.
+        })
+      }
     }
   }
 }
