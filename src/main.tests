@@ -1931,3 +1931,50 @@ test "a renewal sets every allowance before any line moves" {
     expect receive("eva") == ""
   })
 }
+
+// ## Two treasurers
+
+// The warning time is five seconds and a turn three. Everyone is signed in, Tomas is a second
+// treasurer, and the books are empty.
+fn with_empty_books(scenario: fn()) {
+  given_config = association_json
+    .replace(`"warning_seconds": 10`, `"warning_seconds": 5, "turn_seconds": 3`)
+    .replace(`["rosa"]`, `["rosa", "tomas"]`)
+    .replace(`"cruz": ["ana", "luis"], "vega": ["eva"]`, `"vega": ["eva"], "cruz": ["ana", "luis"]`)
+  names = everyone[..] + ["tomas"]
+  with_association(given_config, names, () => {
+    sign_in(names)
+    scenario()
+  })
+}
+
+// The statement for those days, with just the words that begin with one of the keys.
+fn statement_with(keys: [Str], days: Str = "2000-01-01 2999-12-31") -> List<Text> {
+  send("rosa", "STATEMENT {days}").lines()[1..].map(line => {
+    words = line.words().list()
+    (words[..1] + words[1..].filter(word => keys.any(key => word.starts_with(key)))).join(" ")
+  })
+}
+
+test "a payment is only a retry if the same treasurer sends it, even after a restart" {
+  with_empty_books(() => {
+    expect send("rosa", "DEPOSIT 20 cash") == "OK"
+    expect send("tomas", "DEPOSIT 20 cash") == "ERR reference_used"
+    restart(each(Stop.all))
+    close("tomas")
+    sign_in(["tomas"])
+    expect send("tomas", "DEPOSIT 20 cash") == "ERR reference_used"
+    expect send("rosa", "DEPOSIT 20 cash") == "OK"
+    expect pot() == "POT balance=20.00 held=0.00"
+
+    for request in ["DEPOSIT 20 cash-2", "WITHDRAW 5 fee"] { expect send("tomas", request) == "OK" }
+    expect send("rosa", "WITHDRAW 5 fee") == "ERR reference_used"
+    expect statement_with(["by=", "pot="]) == [
+      "OPENING pot=0.00",
+      "DEPOSIT by=rosa pot=20.00",
+      "DEPOSIT by=tomas pot=40.00",
+      "WITHDRAWAL by=tomas pot=35.00",
+      "CLOSING pot=35.00",
+    ]
+  })
+}
