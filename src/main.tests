@@ -887,9 +887,9 @@ test "whatever the disk does, a statement is complete or else refused, and an ol
 
 // ## Restarts and a bad disk
 
-fn reconnect_treasurer() {
-  close("rosa")
-  sign_in(["rosa"])
+fn reconnect_treasurer(name: Str = "rosa") {
+  close(name)
+  sign_in([name])
 }
 
 test "a power failure keeps what was confirmed, and charges an open call no more than it talked" {
@@ -1126,6 +1126,7 @@ test "whatever fails, a withdrawal is taken once, and a new allowance replaces t
 type Cents = Int where 1 <= it <= 40
 type CallSeconds = Int where 1 <= it <= 9  // Even the shortest warning lasts longer.
 type Slip = raffle | dance | fee           // With so few references, they're often used again.
+type Treasurer = rosa | tomas
 type Stop = power_loss | kill | sigterm
 
 table Caller | family: Str {
@@ -1134,9 +1135,9 @@ table Caller | family: Str {
 }
 
 type Action =
-  | deposit(Slip, Cents)
-  | withdraw(Slip, Cents)
-  | retry(Slip)
+  | deposit(Treasurer, Slip, Cents)
+  | withdraw(Treasurer, Slip, Cents)
+  | repeat(Treasurer, Slip)  // The very payment that has this reference, whoever made it.
   | allow(Caller, Cents)
   | renew(Cents)
   | call(Caller, CallSeconds)
@@ -1147,30 +1148,31 @@ type Actions = List<Action> where it.size <= 12
 data Ledger {
   pot: Int,
   allowances: Map<Text, Int>,
-  slips: Map<Slip, Int> = Map(),  // What each payment did to the pot.
-  lines: List<Text>,              // Each entry's kind, and the pot after it.
+  slips: Map<Slip, (Treasurer, Int)> = Map(),  // Who made each payment, and what it did to the pot.
+  lines: List<Text>,  // Each entry's kind, who made it, and the pot after it.
 }
 
 fn money(cents: Int) -> Text { "{cents / 100}.{(cents % 100).zero_pad(2)}" }
 
-fn Ledger.enter(edit self, kind: Str, change: Int) {
+fn Ledger.enter(edit self, kind: Str, by: Str, change: Int) {
   @pot += change
-  @lines.push("{kind} pot={money(@pot)}")
+  @lines.push("{kind} by={by} pot={money(@pot)}")
 }
 
-fn Ledger.pay(edit self, slip: Slip, change: Int) {
+fn Ledger.pay(edit self, treasurer: Treasurer, slip: Slip, change: Int) {
+  if treasurer is :tomas { reconnect_treasurer("tomas") }  // He may have been dropped.
   reply = send(
-    "rosa",
+    treasurer.name,
     "{if change > 0 { "DEPOSIT" } else { "WITHDRAW" }} {money(change.abs())} {slip.name}",
   )
   if @slips.get(slip) is some(earlier) {
-    expect reply == if earlier == change { "OK" } else { "ERR reference_used" }
+    expect reply == if earlier == (treasurer, change) { "OK" } else { "ERR reference_used" }
   } else if @pot + change < 0 {
     expect reply == "ERR pot_low"
   } else {
     expect reply == "OK"
-    @slips[slip] = change
-    @enter(if change > 0 { "DEPOSIT" } else { "WITHDRAWAL" }, change)
+    @slips[slip] = (treasurer, change)
+    @enter(if change > 0 { "DEPOSIT" } else { "WITHDRAWAL" }, treasurer.name, change)
   }
 }
 
@@ -1189,7 +1191,7 @@ fn Ledger.call(edit self, caller: Caller, seconds: Int) {
   expect receive(caller.name).contains(" billed={seconds} charge={money(seconds)} ")
   _ = receive("rosa")  // She's told if the call was warned.
   @allowances[caller.family] -= seconds
-  @enter("CALL", -seconds)
+  @enter("CALL", caller.name, -seconds)
 }
 
 fn restart(stop: Stop) {
@@ -1206,19 +1208,19 @@ fn restart(stop: Stop) {
 
 fn Ledger.act(edit self, action: Action) {
   match action {
-    :deposit(slip, amount) => @pay(slip, amount)
-    :withdraw(slip, amount) => @pay(slip, -amount)
-    :retry(slip) => if @slips.get(slip) is some(change) { @pay(slip, change) }
+    :deposit(by, slip, amount) => @pay(by, slip, amount)
+    :withdraw(by, slip, amount) => @pay(by, slip, -amount)
+    :repeat(by, slip) => if @slips.get(slip) is some((_, change)) { @pay(by, slip, change) }
     :allow(caller, amount) => {
       expect send("rosa", "ALLOW {caller.family} {money(amount)}") == "OK"
       @allowances[caller.family] = amount
-      @enter("ALLOWANCE", 0)
+      @enter("ALLOWANCE", "rosa", 0)
     }
     :renew(amount) => {
       expect send("rosa", "RENEW {money(amount)}") == "OK"
       for caller in Caller.all {
         @allowances[caller.family] = amount
-        @enter("ALLOWANCE", 0)
+        @enter("ALLOWANCE", "rosa", 0)
       }
     }
     :call(caller, seconds) => @call(caller, seconds)
@@ -1236,22 +1238,22 @@ test "the balances and the statement agree with a paper ledger, across restarts"
   actions: Actions,
 ) {
   set_time_limit(120s)
-  with_server(() => {
-    sign_in(everyone)
+  given_config = association_json.replace(`["rosa"]`, `["rosa", "tomas"]`)
+  with_association(given_config, everyone + ["tomas"], () => {
+    sign_in(everyone + ["tomas"])
     var ledger = Ledger {
       pot: 0,
       allowances: Map.of_pairs([("cruz", 0), ("vega", 0)]),
       lines: ["OPENING pot=0.00"],
     }
 
-    opening: List<Action> = [:deposit(:raffle, 30), :allow(:ana, 25)]
-    ending: List<Action> = [:restart(:power_loss), :retry(:raffle), :retry(:dance), :retry(:fee)]
-    for action in opening + actions + ending { ledger.act(action) }
+    opening: List<Action> = [:deposit(:rosa, :raffle, 30), :allow(:ana, 25)]
+    for action in opening + actions + [Action.restart(:power_loss)] { ledger.act(action) }
+    for slip in Slip.all {
+      for treasurer in Treasurer.all { ledger.act(:repeat(treasurer, slip)) }
+    }
 
-    listed = send("rosa", "STATEMENT 2000-01-01 2999-12-31")
-      .lines()
-      .filter(line => line.contains(" pot="))
-      .map(line => "{line.cut(' ').0} {line.words().last() else ""}")
+    listed = statement_with(["by=", "pot="]).filter(line => line != "TOTAL")
     expect listed == ledger.lines + ["CLOSING pot={money(ledger.pot)}"]
   })
 }
@@ -1961,8 +1963,7 @@ test "a payment is only a retry if the same treasurer sends it, even after a res
     expect send("rosa", "DEPOSIT 20 cash") == "OK"
     expect send("tomas", "DEPOSIT 20 cash") == "ERR reference_used"
     restart(each(Stop.all))
-    close("tomas")
-    sign_in(["tomas"])
+    reconnect_treasurer("tomas")
     expect send("tomas", "DEPOSIT 20 cash") == "ERR reference_used"
     expect send("rosa", "DEPOSIT 20 cash") == "OK"
     expect pot() == "POT balance=20.00 held=0.00"
@@ -1976,5 +1977,15 @@ test "a payment is only a retry if the same treasurer sends it, even after a res
       "WITHDRAWAL by=tomas pot=35.00",
       "CLOSING pot=35.00",
     ]
+  })
+}
+
+test "when two treasurers send the same payment at once, just the one who gets OK is listed" {
+  with_empty_books(() => {
+    both = ["rosa", "tomas"]
+    replies = simulate(only: [], () => tasks.map(both, name => send(name, "DEPOSIT 20 cash")))
+    expect replies.sorted() == ["ERR reference_used", "OK"]
+    confirmed = if replies[0] == "OK" { "rosa" } else { "tomas" }
+    expect statement_with(["by="]) == ["OPENING", "DEPOSIT by={confirmed}", "CLOSING"]
   })
 }
