@@ -18,6 +18,7 @@
 12. A renewal reaches every family or none, even across a crash.
 13. While I'm signed in, I never lose a turn without being told, unless I used it or left the line.
 14. A slow disk never holds up speech or a warning.
+15. A payment that gets `OK` is on the statement once, under the treasurer who sent it.
 
 ## Other rules that a user would notice
 - Only members dial. A village phone signs in and waits to be rung.

@@ -51,7 +51,7 @@ It's lines of UTF-8 over TCP, of up to 2,048 bytes. Each request gets `OK …` o
 | `LEAVE` | member | Give up the place, and any turn. `HANGUP` does neither. |
 | `LINE number` | treasurer, that phone | List `place member` for each who's waiting, in order. |
 | `STATUS` | member, treasurer | List the pot and the allowances. `lasts` is the predicted seconds until each runs dry. |
-| `DEPOSIT amount reference`, `WITHDRAW amount reference` | treasurer | Move money. Repeating one with the same reference does nothing, so a retry is safe. |
+| `DEPOSIT amount reference`, `WITHDRAW amount reference` | treasurer | Move money. If the same treasurer sends the same payment again, it gets `OK` and does nothing, so a retry is safe. Any other use of its reference gets `ERR reference_used`, and changes nothing. |
 | `ALLOW family amount` | treasurer | Set what the family has left to spend. |
 | `RENEW amount` | treasurer | Set that for every family in the config, as one change. The statement gets an `ALLOWANCE` row for each, in the order of `STATUS`. If any family's calls hold more than the amount, the reply is `ERR allowance_promised` and no family is changed. |
 | `STATEMENT yyyy-mm-dd yyyy-mm-dd` | treasurer | List every payment, allowance and answered call on those days, with a running balance and each family's total. |
@@ -117,12 +117,12 @@ These proofs stop where a notice is queued for its client. Its wording, its deli
 - A payment or allowance that takes effect is handed to the journal, under the treasurer's name.
 - A renewal gives every family the amount and hands the journal an entry for each, or else changes no allowance and adds no entry. It leaves the pot and the calls alone. While the books can be saved, it's refused exactly when some family's calls hold more than the amount. `ERR unsaved` isn't a refusal: the renewal is in effect, but isn't on disk yet.
 - In the books, no entry is changed or removed, the pot is the sum of the entries, and a new allowance replaces what was left.
-- Reading the books back gives exactly their pot and allowances, with nothing held, and every deposit and withdrawal.
+- Reading the books back gives exactly their pot and allowances, with nothing held, and every deposit and withdrawal with its treasurer.
 - A new call, payment or allowance first passes a check that the books can be saved, and the treasurer's `OK` follows a wait for the disk.
 
 These are only tested:
 - that this check and this wait are right, and that the journal reaches the disk
-- that a plain amount is read at its value, that a payment which gets `OK` moves that amount, and that a retry is recognized
+- that a plain amount is read at its value, that a payment which gets `OK` moves that amount, and that a retry is told from any other use of a reference
 - that a renewal's rows are consecutive, and survive a crash together
 - that a restarted relay begins with what it read back, and charges the calls that a crash or a shutdown cut off
 - the statement, including its wait for unsaved entries

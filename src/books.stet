@@ -144,15 +144,16 @@ pub fn Books.meter(self) -> Meter {
   restored
 }
 
-pub fn Books.payments(self) -> List<Payment> {
+// Each payment, with the treasurer who made it.
+pub fn Books.payments(self) -> List<(Name, Payment)> {
   // No payment is forgotten, in either direction, or a retry would make it again.
   claim every key: (Moment, Int) {
-    if @entries.row(key) is some(:payment(_, payment)) { result.has(payment) }
+    if @entries.row(key) is some(:payment(treasurer, payment)) { result.has((treasurer, payment)) }
   }
 
-  var found = List<Payment>()
+  var found = List<(Name, Payment)>()
   for row in @entries.all() {
-    if row.value() is :payment(_, payment) { found.push(payment) }
+    if row.value() is :payment(treasurer, payment) { found.push((treasurer, payment)) }
   }
 
   found

@@ -33,7 +33,7 @@ test "a call that a crash cut off is charged up to its checkpoint, once" {
 
   expect saved.meter().pot.free() == 493
   expect saved.meter().allowance("cruz").free() == 93
-  expect saved.payments() == [raffle]
+  expect saved.payments() == [("rosa", raffle)]
 }
 
 test "a batch that's repeated or late charges nobody twice" {

@@ -9,7 +9,7 @@ pub type Amount = Int where 0 <= it <= 100_000_000_000
 
 pub type Direction = deposit | withdrawal
 
-// The reference is the treasurer's own, such as a receipt's number. It makes a retry safe.
+// The treasurer chooses the reference, such as a receipt's number. It makes a retry safe.
 pub data Payment { direction: Direction, reference: Reference, amount: Amount }
 
 pub type Ending =

@@ -12,7 +12,7 @@ pub type Refusal =
   | allowance_promised  // The family's calls hold too much of it for their warning time.
   | forbidden           // The command isn't for this kind of client.
   | no_such_family      // The association has no family of that name.
-  | reference_used      // A different payment already has that reference.
+  | reference_used      // A different payment, or another treasurer's, has that reference.
   | busy                // The phone is in another call, or it's someone else's turn.
   | no_call             // There's no call to answer, end or speak in.
   | offline             // The phone isn't signed in.

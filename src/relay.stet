@@ -33,7 +33,7 @@ pub type Relay {
   pub readonly books: Frozen<Books>,  // As they were last saved.
   pub readonly journal: Journal,
   metered_until: MonotonicTime,
-  payments: Table<Reference, Payment> = Table(),
+  payments: Table<Reference, (Name, Payment)> = Table(),  // Each with its treasurer.
 }
   // **Each fund that's short** for a warned call has been named to both ends.
   claim @exchange.has_named_every_shortage()
@@ -54,7 +54,10 @@ pub fn new(saved: Frozen<Books>, association: Association) -> SharedState<Relay>
     metered_until: Clock.monotonic(),
   }
 
-  for payment in saved.payments() { start.payments.put(payment.reference, payment) }
+  for (treasurer, payment) in saved.payments() {
+    start.payments.put(payment.reference, (treasurer, payment))
+  }
+
   shared_state.new(start, Relay.visit_tables)
 }
 
@@ -296,7 +299,7 @@ fn Relay.refusal(self, prospect: Prospect, phone: Number, member: Name, family: 
 
 // ## The treasurer's changes
 
-// A payment that has been made already isn't made again.
+// A payment that this treasurer has made already isn't made again.
 pub fn Relay.pay(edit self, edit tx: Tx, treasurer: Name, payment: Payment) {
   claim before Relay.operate(_, _, _) { Relay.check_books_are_up returned _ }
   claim after Relay.operate(_, _, _) returned _ {
@@ -304,13 +307,13 @@ pub fn Relay.pay(edit self, edit tx: Tx, treasurer: Name, payment: Payment) {
   }
 
   if @payments.get(payment.reference) is some(earlier) {
-    if earlier != payment { fail Refusal.reference_used }
+    if earlier != (treasurer, payment) { fail Refusal.reference_used }
     return
   }
 
   @check_books_are_up()
   @operate(edit tx, edited => edited.pay(payment))
-  @payments.put(payment.reference, payment)
+  @payments.put(payment.reference, (treasurer, payment))
   @journal.add(edit tx, Clock.now(), :payment(treasurer, payment))
 }
 
