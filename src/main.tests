@@ -1989,3 +1989,69 @@ test "when two treasurers send the same payment at once, just the one who gets O
     expect statement_with(["by="]) == ["OPENING", "DEPOSIT by={confirmed}", "CLOSING"]
   })
 }
+
+// ## A clock that's set back
+
+test "after the clock is set back, new entries keep the latest time until it catches up" {
+  with_empty_books(() => {
+    set_clock("2027-01-10T12:00:00-06:00")
+    for request in ["DEPOSIT 50 a", "RENEW 25"] { expect send("rosa", request) == "OK" }
+    set_clock("2027-01-10T11:59:00-06:00")
+    connect("ana", "5201")
+    wait(2.3s)
+    _ = send("ana", "HANGUP")
+    expect send("rosa", "ALLOW vega 5") == "OK"
+    set_clock("2027-01-10T12:00:30-06:00")
+    expect send("rosa", "DEPOSIT 1 b") == "OK"
+
+    expect statement_with(["2027-", "dialed=", "pot="], "2027-01-10 2027-01-10") == [
+      "OPENING pot=0.00",
+      "DEPOSIT 2027-01-10T12:00:00-06:00 pot=50.00",
+      "ALLOWANCE 2027-01-10T12:00:00-06:00 pot=50.00",
+      "ALLOWANCE 2027-01-10T12:00:00-06:00 pot=50.00",
+      "CALL 2027-01-10T12:00:00-06:00 dialed=2027-01-10T11:59:00-06:00 pot=49.97",
+      "ALLOWANCE 2027-01-10T12:00:00-06:00 pot=49.97",
+      "DEPOSIT 2027-01-10T12:00:30-06:00 pot=50.97",
+      "TOTAL",
+      "CLOSING pot=50.97",
+    ]
+    expect entry_numbers() == [1, 2, 3, 4, 5, 6]
+  })
+}
+
+fn entry_numbers() -> List<Int> {
+  listed = send("rosa", "STATEMENT 2000-01-01 2999-12-31").lines()
+  listed[1..].filter_map(line => line.words().get(1)?.to_int())
+}
+
+test "a restart before midnight adds nothing to that day, even for a call that a crash cuts off" {
+  with_empty_books(() => {
+    set_clock("2027-01-10T00:00:20-06:00")
+    for request in ["DEPOSIT 50 a", "RENEW 25"] { expect send("rosa", request) == "OK" }
+    set_clock("2027-01-09T23:59:40-06:00")
+    restart(:sigterm)
+    expect send("rosa", "WITHDRAW 30 w") == "OK"
+    connect("ana", "5201")
+    wait(3s)
+    restart(:kill)
+
+    expect statement_with(["pot="], "2027-01-09 2027-01-09")
+      == ["OPENING pot=0.00", "CLOSING pot=0.00"]
+    expect statement_with(["2027-", "ended=", "pot="], "2027-01-10 2027-01-10")[4..6] == [
+      "WITHDRAWAL 2027-01-10T00:00:20-06:00 pot=20.00",
+      "CALL 2027-01-10T00:00:20-06:00 ended=interrupted pot=19.98",
+    ]
+    expect entry_numbers() == [1, 2, 3, 4, 5]
+  })
+}
+
+test "a call's rate follows the clock, though its entry keeps a later time" {
+  with_empty_books(() => {
+    set_clock("2027-01-10T21:00:00-06:00")
+    for request in ["DEPOSIT 50 a", "RENEW 25"] { expect send("rosa", request) == "OK" }
+    set_clock("2027-01-10T19:00:00-06:00")
+    connect("ana", "5301")
+    _ = send("ana", "HANGUP")
+    expect statement_with(["2027-", "rate="])[4] == "CALL 2027-01-10T21:00:00-06:00 rate=0.4000"
+  })
+}
