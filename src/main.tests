@@ -1125,7 +1125,8 @@ test "whatever fails, a withdrawal is taken once, and a new allowance replaces t
 
 type Cents = Int where 1 <= it <= 40
 type CallSeconds = Int where 1 <= it <= 9  // Even the shortest warning lasts longer.
-type Slip = raffle | dance | fee           // With so few references, they're often used again.
+type Slip = raffle | dance | fee  // With so few references, they're often used again.
+type Hour = Int where 22 <= it <= 26  // From the start of 2027-01-09, and all at the night rate.
 type Treasurer = rosa | tomas
 type Stop = power_loss | kill | sigterm
 
@@ -1142,6 +1143,8 @@ type Action =
   | renew(Cents)
   | call(Caller, CallSeconds)
   | restart(Stop)
+  | cut_off(Caller, Stop)  // The relay stops during a call.
+  | set_clock(Hour)
 
 type Actions = List<Action> where it.size <= 12
 
@@ -1149,14 +1152,21 @@ data Ledger {
   pot: Int,
   allowances: Map<Text, Int>,
   slips: Map<Slip, (Treasurer, Int)> = Map(),  // Who made each payment, and what it did to the pot.
-  lines: List<Text>,  // Each entry's kind, who made it, and the pot after it.
+  lines: List<Text>,  // Each entry's kind, its hour, who made it, and the pot after it.
+  clock: Hour = 24,
+  latest_entry: Hour = 22,
 }
 
 fn money(cents: Int) -> Text { "{cents / 100}.{(cents % 100).zero_pad(2)}" }
 
+fn hour_text(hour: Hour) -> Text {
+  "2027-01-{(9 + hour / 24).zero_pad(2)}T{(hour % 24).zero_pad(2)}"
+}
+
 fn Ledger.enter(edit self, kind: Str, by: Str, change: Int) {
   @pot += change
-  @lines.push("{kind} by={by} pot={money(@pot)}")
+  @latest_entry = max(@latest_entry, @clock)
+  @lines.push("{kind} {hour_text(@latest_entry)} by={by} pot={money(@pot)}")
 }
 
 fn Ledger.pay(edit self, treasurer: Treasurer, slip: Slip, change: Int) {
@@ -1194,6 +1204,17 @@ fn Ledger.call(edit self, caller: Caller, seconds: Int) {
   @enter("CALL", caller.name, -seconds)
 }
 
+// The call's first step costs ten cents, and outlasts it.
+fn Ledger.cut_off(edit self, caller: Caller, stop: Stop) {
+  if min(@pot, @allowances[caller.family]) < 10 { return }
+  dial(caller.name, "5301")
+  _ = send("5301", "ANSWER")
+  wait(3s)
+  restart(stop)
+  @allowances[caller.family] -= 10
+  @enter("CALL", caller.name, -10)
+}
+
 fn restart(stop: Stop) {
   match stop {
     :power_loss => power_loss()
@@ -1225,6 +1246,11 @@ fn Ledger.act(edit self, action: Action) {
     }
     :call(caller, seconds) => @call(caller, seconds)
     :restart(stop) => restart(stop)
+    :cut_off(caller, stop) => @cut_off(caller, stop)
+    :set_clock(hour) => {
+      set_clock("{hour_text(hour)}:00:00-06:00")
+      @clock = hour
+    }
   }
 
   expect send("rosa", "STATUS").lines()[1..] == [
@@ -1234,7 +1260,7 @@ fn Ledger.act(edit self, action: Action) {
   ]
 }
 
-test "the balances and the statement agree with a paper ledger, across restarts" (
+test "the balances and the statement agree with a paper ledger, across restarts and clock steps" (
   actions: Actions,
 ) {
   set_time_limit(120s)
@@ -1247,13 +1273,15 @@ test "the balances and the statement agree with a paper ledger, across restarts"
       lines: ["OPENING pot=0.00"],
     }
 
-    opening: List<Action> = [:deposit(:rosa, :raffle, 30), :allow(:ana, 25)]
+    opening: List<Action> = [:set_clock(24), :deposit(:rosa, :raffle, 30), :allow(:ana, 25)]
     for action in opening + actions + [Action.restart(:power_loss)] { ledger.act(action) }
     for slip in Slip.all {
       for treasurer in Treasurer.all { ledger.act(:repeat(treasurer, slip)) }
     }
 
-    listed = statement_with(["by=", "pot="]).filter(line => line != "TOTAL")
+    listed = statement_with(["2027-", "by=", "pot="])
+      .filter(line => line != "TOTAL")
+      .map(line => line.words().map(word => word.cut(':').0).join(" "))
     expect listed == ledger.lines + ["CLOSING pot={money(ledger.pot)}"]
   })
 }
