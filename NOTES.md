@@ -19,6 +19,7 @@
 13. While I'm signed in, I never lose a turn without being told, unless I used it or left the line.
 14. A slow disk never holds up speech or a warning.
 15. A payment that gets `OK` is on the statement once, under the treasurer who sent it.
+16. Whatever the clock does, new entries are listed in the order that they happened, each with the balance that the pot then had.
 
 ## Other rules that a user would notice
 - Only members dial. A village phone signs in and waits to be rung.
@@ -42,10 +43,11 @@
 - Speech is dropped while 16 KB is on its way to the other end, and can't hold control characters.
 - Warning time is measured at the relay, so a phone on a slow link hears it late, by the time that backlog takes. Speech that a tunnel or the phone itself has taken in comes on top of that.
 - Signing in again replaces the earlier connection, and ends its call. A `SKIPPED` or `MISSED` that the earlier one hadn't been sent goes to the new one, ahead of `PLACE`. One that was already sent isn't repeated, even if a lost signal kept it from arriving.
-- Unanswered calls aren't on the statement. An answered one is listed under the local day on which it ended.
+- Unanswered calls aren't on the statement. An answered one is listed under the local day on which it ended, or that of the latest entry if that's later.
+- Entries that an earlier version dated out of order stay as they are, and so do the balances beside them.
 - A statement waits for its days' entries to be saved. If they can't be in five seconds, it gets `ERR unsaved`. Earlier days can still be read.
 - Stopping the relay ends all calls within a fifth of a second, without a warning, and charges them for the time talked. It then waits for the disk, however long that takes. Killing it meanwhile is a crash.
-- After a crash, an open call is charged up to its last checkpoint. That's saved every two seconds, so the rest is free.
+- After a crash, an open call is charged up to its last checkpoint, and counts as having ended then. That's saved every two seconds, so the rest is free.
 - If the relay itself is frozen, at most one second of that is charged, or counted against a warning, a turn or the time away.
 - While the books can't be saved, calls go on and are warned as usual. After five seconds, new calls and the treasurer's changes are refused. A change that got `ERR unsaved` is in effect, but a crash or a stop before the disk recovers loses it, along with the talk since the last save.
 - A turn holds no money, so two members may have turns that the pot can only pay one of. The second turn ends when the first member dials.

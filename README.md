@@ -58,6 +58,8 @@ It's lines of UTF-8 over TCP, of up to 2,048 bytes. Each request gets `OK …` o
 
 An amount is one or more digits, and then optionally a point and one or two digits. Anything else, such as `1.000` or `1e3`, gets `ERR bad`.
 
+A new entry on the statement has the clock's time, or the latest time already in the books if that's later. So entries stay in the order that they happened, even if the clock is set back. The limit is that after a clock that ran ahead is corrected, new entries keep that later time until the clock catches up. Rates and `dialed=` always follow the clock.
+
 Notices can arrive at any time, except inside a listing:
 
 | Notice | To | Meaning |
@@ -125,7 +127,7 @@ These are only tested:
 - that a plain amount is read at its value, that a payment which gets `OK` moves that amount, and that a retry is told from any other use of a reference
 - that a renewal's rows are consecutive, and survive a crash together
 - that a restarted relay begins with what it read back, and charges the calls that a crash or a shutdown cut off
-- the statement, including its wait for unsaved entries
+- the statement, including its wait for unsaved entries, and its order and times when the clock is set back
 
 **The waiting lines** (src/waitlist.stet, waitlists.stet and relay.stet)
 - A member joins at the back, and those in a line keep their order. Updating a line drops just those whose turn or time away has run out.
@@ -154,7 +156,7 @@ Reading the roles and the families from the config, that a permitted request is 
 Every save compares the pot and each allowance in the books with the meter's, and saves nothing if they differ.
 
 ## What's only tested
-Besides what's named above, that's the forecasts and the rest of reading the protocol. src/main.tests runs the whole relay through races, crashes, slow links and disk faults, and against a paper ledger. src/relay.tests compares the waiting lines with a plain model. test/sunday.stet runs a renewal of 400 families, a line of 400 members, and then 400 calls at once, through the built relay.
+Besides what's named above, that's the forecasts and the rest of reading the protocol. src/main.tests runs the whole relay through races, crashes, slow links, clock steps and disk faults, and against a paper ledger. src/relay.tests compares the waiting lines with a plain model. test/sunday.stet runs a renewal of 400 families, a line of 400 members, and then 400 calls at once, through the built relay.
 
 test/stalled_write.stet runs a call while a write stalls for 20 seconds, and slow/slow_syncs.stet one while each sync takes three. Both need strace. The second takes a minute and a half, so `stet test` leaves it out. To run it:
 

@@ -3,7 +3,7 @@
 // goes back to a state that the relay really was in.
 import server/saved_state
 import server/store
-import ./entries { Bill, Entry, Item, Payment }
+import ./entries { time_of_entry, Bill, Entry, Item, Payment }
 import ./meter { Meter }
 import ./names { Name }
 import ./pricing { Cents }
@@ -75,11 +75,15 @@ fn Books.has_allowances(self, expected: Map<Name, Cents>) -> Bool {
 
 fn Books.allowance(self, family: Name) -> Cents { @allowances.get(family)?.balance else 0 }
 
+// In old books, this may not be the time of the last entry that was made.
+pub fn Books.latest_time(self) -> Moment? { @entries.all().reversed().limit(1).keys().first()?.0 }
+
 // After a crash, this charges each call that was cut off for the talk that's known to have
 // happened.
 pub fn Books.close_open_calls(edit self) {
-  Checkpoint { at, open_calls } = replace(edit @checkpoint, Checkpoint {})
-  for bill in open_calls {
+  last = replace(edit @checkpoint, Checkpoint {})
+  at = time_of_entry(last.at, @latest_time())
+  for bill in last.open_calls {
     invariant keeps_entries(old self, self)
 
     @post(Entry { number: @last_number + 1, at, item: :call(bill) })

@@ -36,6 +36,17 @@ test "a call that a crash cut off is charged up to its checkpoint, once" {
   expect saved.payments() == [("rosa", raffle)]
 }
 
+test "a call that a crash cut off comes after every entry, even in books that are out of order" {
+  var saved = Books(), batch = during_the_call()
+  batch.entries[0].at = Moment.from_seconds(60)
+  (checkpointed, listed) = each((30, 60), (90, 90))
+  batch.checkpoint.at = Moment.from_seconds(checkpointed)
+  saved.record(batch)
+  saved.close_open_calls()
+  expect saved.entries.all().keys().map(((at, number)) => (at.seconds(), number))
+    == [(0, 2), (60, 1), (listed, 3)]
+}
+
 test "a batch that's repeated or late charges nobody twice" {
   var saved = Books()
   for batch in [during_the_call(), after_the_call(), after_the_call(), during_the_call()] {

@@ -69,3 +69,7 @@ pub fn Item.change_to_pot(self) -> Int {
 
 // Entries are numbered from 1, in the order that they happened.
 pub data Entry { number: Int, at: Moment, item: Item }
+
+// A new entry has the clock's time, or the latest time in the books if that's later. The statement
+// goes by time, so this keeps it in order when the clock is set back.
+pub fn time_of_entry(clock: Moment, latest: Moment?) -> Moment { max(clock, latest else clock) }

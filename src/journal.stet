@@ -1,7 +1,7 @@
 // The entries that have happened but aren't known to be on disk.
 import shared_state { Queue, Tx, Visitor }
 import tasks
-import ./entries { Entry, Item }
+import ./entries { time_of_entry, Entry, Item }
 
 // A save that takes longer than this means that the disk is in trouble.
 pub const max_save_time = 5s
@@ -11,15 +11,20 @@ pub const changed = tasks.Notify.new()
 
 pub type Journal {
   pub readonly last_number: Int,
+  latest_time: Moment?,  // Of any entry, saved or not.
   unsaved: Queue<Entry> = Queue(),
   saving_since: MonotonicTime? = none,  // The first try since the last that worked.
 }
 
-pub fn Journal.new(last_number: Int) -> Journal { Journal { last_number } }
+pub fn Journal.new(last_number: Int, latest_time: Moment?) -> Journal {
+  Journal { last_number, latest_time }
+}
 
 pub fn Journal.visit_tables(edit self, edit visitor: Visitor) { @unsaved.visit(edit visitor) }
 
-pub fn Journal.add(edit self, edit tx: Tx, at: Moment, take item: Item) {
+pub fn Journal.add(edit self, edit tx: Tx, now: Moment, take item: Item) {
+  at = time_of_entry(now, @latest_time)
+  @latest_time = at
   @last_number += 1
   @unsaved.push_back(Entry { number: @last_number, at, item })
   tx.wake_all(changed)

@@ -5,7 +5,7 @@ test "a statement waits for just as long as an entry dated before its end is uns
   dates: List<Second>,
   end: Second,
 ) {
-  var journal = Journal(dates.size)
+  var journal = Journal(dates.size, none)
   for i, date in dates {
     item = Item.allowance("rosa", "cruz", 5)
     journal.unsaved.push_back(Entry { number: i + 1, at: Moment.from_seconds(date), item })

@@ -50,7 +50,7 @@ pub fn new(saved: Frozen<Books>, association: Association) -> SharedState<Relay>
     waitlists: Frozen.of(Waitlists(association.patience)),
     association: Frozen.of(association),
     books: saved,
-    journal: Journal(saved.last_number),
+    journal: Journal(saved.last_number, saved.latest_time()),
     metered_until: Clock.monotonic(),
   }
 
