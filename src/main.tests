@@ -2083,3 +2083,45 @@ test "a call's rate follows the clock, though its entry keeps a later time" {
     expect statement_with(["2027-", "rate="])[4] == "CALL 2027-01-10T21:00:00-06:00 rate=0.4000"
   })
 }
+
+// ## A phone's late HANGUP
+
+// Ana has hung up, and Eva has dialed on her turn. The scenario begins `delay` after Ana's HANGUP.
+fn with_eva_dialing_next(delay: Duration, scenario: fn()) {
+  with_two_waiting(() => {
+    hung_up = Clock.monotonic()
+    expect send("ana", "HANGUP").starts_with("ENDED hung_up\nOK")
+    expect send("eva", "DIAL 5201") == "TURN 5201 3\nOK rate=0.6000 steps=1/1"
+    wait_until(hung_up + delay)
+    scenario()
+  })
+}
+
+test "a phone's late HANGUP doesn't end the next member's call" {
+  with_eva_dialing_next(300ms, () => {
+    expect send("5201", "HANGUP") == "ENDED hung_up\nRING eva\nERR no_call"
+    expect receive("eva") == ""
+    expect receive("luis") == "PLACE 5201 1"
+    expect send("5201", "ANSWER") == "CONNECTED\nWAITING 1\nOK"
+    expect receive("eva") == "CONNECTED\nWAITING 1"
+  })
+}
+
+test "a second HANGUP ends the new call, as does one after two seconds or after an answer" {
+  (delay, requests, replies) = each(
+    (300ms, "HANGUP\nHANGUP", "ERR no_call, OK"),
+    (2.5s, "HANGUP", "OK"),
+    (300ms, "ANSWER\nHANGUP", "OK, OK"),
+  )
+  with_eva_dialing_next(delay, () => {
+    expect replies_to("5201", requests) == replies
+    expect receive("eva").lines().has("ENDED hung_up")
+    expect receive("luis").ends_with("TURN 5201 3")
+  })
+}
+
+// Leaves out the notices.
+fn replies_to(name: Str, requests: Str) -> Text {
+  heard = send(name, requests).lines()
+  heard.filter(line => line.starts_with("OK") or line.starts_with("ERR")).join(", ")
+}
