@@ -56,6 +56,8 @@ It's lines of UTF-8 over TCP, of up to 2,048 bytes. Each request gets `OK …` o
 | `RENEW amount` | treasurer | Set that for every family in the config, as one change. The statement gets an `ALLOWANCE` row for each, in the order of `STATUS`. If any family's calls hold more than the amount, the reply is `ERR allowance_promised` and no family is changed. |
 | `STATEMENT yyyy-mm-dd yyyy-mm-dd` | treasurer | List every payment, allowance and answered call on those days, with a running balance and each family's total. |
 
+When a phone's call ends other than by its own `HANGUP`, the first `HANGUP` on that connection in the next two seconds is taken as meant for that call. It gets `ERR no_call` and changes nothing else, unless the phone has answered another call since. The limit is that a later one still ends the new call, and a phone that meant to decline has to send it again.
+
 An amount is one or more digits, and then optionally a point and one or two digits. Anything else, such as `1.000` or `1e3`, gets `ERR bad`.
 
 A new entry on the statement has the clock's time, or the latest time already in the books if that's later. So entries stay in the order that they happened, even if the clock is set back. The limit is that after a clock that ran ahead is corrected, new entries keep that later time until the clock catches up. Rates and `dialed=` always follow the clock.
@@ -150,7 +152,7 @@ So a line is proved fair each time that it's updated, given who is ready. These 
 
 That last rule doesn't keep a family's allowance secret once it makes calls. They reserve and spend from the pot, so the pot's `held`, `balance` and `lasts`, or a refused `DIAL`, can give it away to other members.
 
-Reading the roles and the families from the config, that a permitted request is accepted, that a replaced connection can't act, and who gets `FORECAST`, `LOW` and `CHARGED` are only tested. The proofs trust Stet's libraries, such as the store and the check of a token.
+Reading the roles and the families from the config, that a permitted request is accepted, which call a phone's late `HANGUP` is taken for, that a replaced connection can't act, and who gets `FORECAST`, `LOW` and `CHARGED` are only tested. The proofs trust Stet's libraries, such as the store and the check of a token.
 
 ## What's checked as it runs
 Every save compares the pot and each allowance in the books with the meter's, and saves nothing if they differ.

@@ -109,7 +109,8 @@ pub fn run(
       "OK"
     }
     :hang_up => {
-      change((live, tx) => if not live.hang_up(edit tx, name, :hung_up) { fail Refusal.no_call })
+      // A failure inside the change would forget that a late HANGUP has now come.
+      if not change((live, tx) => live.request_hang_up(edit tx, name)) { fail Refusal.no_call }
       "OK"
     }
     :wait(number) => {

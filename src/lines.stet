@@ -18,7 +18,12 @@ pub data Session { name: Text, id: Int }
 // If `is_last` is set, the connection ends after this text.
 pub data Outbox { text: Text = "", is_last: Bool = false }
 
-data Line { session_id: Int, socket: net.ConnId, outbox: Outbox = Outbox {} }
+data Line {
+  session_id: Int,
+  socket: net.ConnId,
+  outbox: Outbox = Outbox {},
+  call_ended_at: MonotonicTime? = none,  // For a phone that may yet send a HANGUP for that call.
+}
 
 pub type Lines { by_name: Table<Text, Line> = Table(), session_count: Int = 0 }
 
@@ -52,6 +57,17 @@ pub fn Lines.tell(edit self, edit tx: Tx, name: Str, notice: Str) {
   line.outbox.is_last = line.outbox.text.size + notice.size > max_outbox_size
   line.outbox.text.add(if line.outbox.is_last { "BYE slow\n" } else { "{notice}\n" })
   tx.wake_all(news_for(name))
+}
+
+pub fn Lines.note_call_end(edit self, phone: Str, now: MonotonicTime) {
+  edit line = @by_name.get_to_edit(phone) else return
+  line.call_ended_at = now
+}
+
+// Returns the time that was noted, and forgets it.
+pub fn Lines.take_call_end(edit self, name: Str) -> MonotonicTime? {
+  edit line = try @by_name.get_to_edit(name)
+  line.call_ended_at.take()
 }
 
 pub fn Lines.socket_of(self, name: Str) -> net.ConnId { @by_name.at(name).socket }

@@ -20,6 +20,7 @@ import ./replies
 import ./waitlists { Waitlists }
 
 const tick_interval = 200ms
+const late_hang_up_time = 2s
 const clock_needed = tasks.Notify.new()
 
 pub shared port Live = SharedState<Relay>
@@ -98,6 +99,9 @@ fn Relay.commit(edit self, edit tx: Tx, take edited: Exchange) {
   for bill in output.bills { @journal.add(edit tx, Clock.now(), :call(bill)) }
   for message in output.messages {
     @lines.tell(edit tx, message.to, replies.notice(message.notice))
+    if message.notice is :ended(_) and Number.of(message.to) is some(phone) {
+      @lines.note_call_end(phone, Clock.monotonic())
+    }
   }
 }
 
@@ -212,6 +216,7 @@ pub fn Relay.answer(edit self, edit tx: Tx, phone: Str) {
   claim before Exchange.answer(_, who) { who == phone }
 
   @operate(edit tx, edited => edited.answer(phone))
+  _ = @lines.take_call_end(phone)  // Its next HANGUP is for this call.
 }
 
 pub fn Relay.hearer_socket(self, party: Str) -> net.ConnId {
@@ -227,8 +232,20 @@ pub fn Relay.say(edit self, edit tx: Tx, party: Str, speech: Speech, in_transit:
   @lines.tell(edit tx, hearer, replies.notice(:hear(speech)))
 }
 
+// Carries out a HANGUP, and returns whether it ended a call. If a phone's call has just been ended
+// for it, its first HANGUP is taken as meant for that call, and not for the next.
+pub fn Relay.request_hang_up(edit self, edit tx: Tx, party: Str) -> Bool {
+  if @lines.take_call_end(party) is some(ended) and Clock.monotonic() - ended < late_hang_up_time {
+    return false
+  }
+
+  had_call = @hang_up(edit tx, party, :hung_up)
+  _ = @lines.take_call_end(party)  // No HANGUP is still to come for a call that it ended itself.
+  had_call
+}
+
 // Returns false if the party isn't in a call.
-pub fn Relay.hang_up(edit self, edit tx: Tx, party: Str, ending: Parting) -> Bool {
+fn Relay.hang_up(edit self, edit tx: Tx, party: Str, ending: Parting) -> Bool {
   claim before Exchange.hang_up(_, who, _) { who == party }
 
   var edited = @exchange.value
