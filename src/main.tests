@@ -2213,3 +2213,29 @@ test "however its calls end, a phone's HANGUP ends just those that it can't be l
     for _ in 0..2 { bystander.watch(:phone_hangs_up) }
   })
 }
+
+// ## Allowances that add up to the pot
+
+// From STATUS, the `lasts` of the pot, of vega and of cruz.
+fn forecasts() -> List<Int?> {
+  send("rosa", "STATUS").lines()[1..].map(line => line.cut_text(" lasts=").1?.to_int())
+}
+
+test "a pot that the callers' allowances add up to lasts as long as the last of them" {
+  with_empty_books(() => {
+    for request in ["DEPOSIT 30 a", "ALLOW cruz 10", "ALLOW vega 20"] {
+      expect send("rosa", request) == "OK"
+    }
+
+    connect("ana", "5201")
+    connect("eva", "5202")
+    expect forecasts() == [1_999, 1_999, 999]
+    expect send("ana", "STATUS").lines()[1].ends_with(" lasts=1999")
+    expect send("rosa", "DEPOSIT 0.01 b") == "OK"
+    expect forecasts()[..2] == [none, 1_999]
+    expect send("rosa", "WITHDRAW 0.01 c") == "OK"
+    expect forecasts()[..2] == [1_999, 1_999]
+    _ = send("eva", "HANGUP")
+    expect forecasts() == [none, none, 998]
+  })
+}
