@@ -50,7 +50,7 @@ It's lines of UTF-8 over TCP, of up to 2,048 bytes. Each request gets `OK …` o
 | `WAIT number` | member | Join the back of that phone's line. The reply is `OK place=n`, counting from 1, and repeating it gives the present place. A member stands in one line at most. |
 | `LEAVE` | member | Give up the place, and any turn. `HANGUP` does neither. |
 | `LINE number` | treasurer, that phone | List `place member` for each who's waiting, in order. |
-| `STATUS` | member, treasurer | List the pot and the allowances. `lasts` is the predicted seconds until each runs dry. |
+| `STATUS` | member, treasurer | List the pot and the allowances. `lasts` is the predicted seconds until each runs dry. If the allowances that have one add up to exactly the pot, it lasts as long as the last of them, which shortens nobody's `FORECAST`. |
 | `DEPOSIT amount reference`, `WITHDRAW amount reference` | treasurer | Move money. If the same treasurer sends the same payment again, it gets `OK` and does nothing, so a retry is safe. Any other use of its reference gets `ERR reference_used`, and changes nothing. |
 | `ALLOW family amount` | treasurer | Set what the family has left to spend. |
 | `RENEW amount` | treasurer | Set that for every family in the config, as one change. The statement gets an `ALLOWANCE` row for each, in the order of `STATUS`. If any family's calls hold more than the amount, the reply is `ERR allowance_promised` and no family is changed. |

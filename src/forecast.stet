@@ -8,7 +8,12 @@ const horizon_seconds = 7 * 24 * 3_600
 
 // For how many more whole seconds each fund can pay. A fund has no entry, or none, if it outlasts
 // the horizon.
-pub data Forecast { pot: Int?, allowances: Map<Name, Int> }
+pub data Forecast {
+  pot: Int?,
+  // The same, if the pot would cut calls off. It doesn't if it only empties as the allowances do.
+  pot_cutoff: Int?,
+  allowances: Map<Name, Int>,
+}
 
 data Spender { allowance: Int, calls: List<Call> }
 
@@ -23,14 +28,15 @@ pub fn Forecast.of(meter: Meter) -> Forecast {
       }
   }
 
-  claim result.pot == pot_lasts(meter)
+  claim (result.pot, result.pot_cutoff) == pot_lasts(meter)
 
   var allowances = Map<Name, Int>()
   for family, its_calls in calls_by_family(meter.calls) {
     allowances[family] = allowance_lasts(its_calls, meter.allowance(family).balance) else continue
   }
 
-  Forecast { pot: pot_lasts(meter), allowances }
+  (pot, pot_cutoff) = pot_lasts(meter)
+  Forecast { pot, pot_cutoff, allowances }
 }
 
 fn spenders_of(meter: Meter) -> List<Spender> {
@@ -50,7 +56,12 @@ fn allowance_lasts(its_calls: [Call], allowance: Int) -> Int? {
   last_second(seconds => bill_after(its_calls, seconds) <= allowance)
 }
 
-pub fn pot_lasts(meter: Meter) -> Int? { shared_fund_lasts(spenders_of(meter), meter.pot.balance) }
+// Returns a Forecast's `pot` and `pot_cutoff`.
+pub fn pot_lasts(meter: Meter) -> (Int?, Int?) {
+  spenders = spenders_of(meter)
+  cutoff = shared_fund_lasts(spenders, meter.pot.balance)
+  (cutoff else empties_with_allowances(spenders, meter.pot.balance), cutoff)
+}
 
 // A family stops drawing on the pot once its own allowance is gone.
 fn shared_fund_lasts(spenders: [Spender], pot: Int) -> Int? {
@@ -59,10 +70,17 @@ fn shared_fund_lasts(spenders: [Spender], pot: Int) -> Int? {
   })
 }
 
+// If the allowances that will run dry add up to exactly the pot, it lasts as long as the last does.
+fn empties_with_allowances(spenders: [Spender], pot: Int) -> Int? {
+  running_dry = spenders.filter(it => bill_after(it.calls, horizon_seconds) > it.allowance)
+  if running_dry.sum(it => it.allowance) != pot { return none }
+  running_dry.filter_map(it => allowance_lasts(it.calls, it.allowance)).max()
+}
+
 // How long a family's calls can go on, until one fund or the other runs dry.
 pub fn Forecast.for_family(self, family: Name) -> Int? {
-  own = @allowances.get(family) else return @pot
-  min(own, @pot else own)
+  own = @allowances.get(family) else return @pot_cutoff
+  min(own, @pot_cutoff else own)
 }
 
 fn bill_after(its_calls: [Call], seconds: Int) -> Int {
