@@ -1,7 +1,7 @@
 # Notes
 
 ## Open questions about the spec
-- **What should `RENEW` do when a family's calls hold more than the new amount?** The ticket gives every family that amount "whatever it had before", lets calls go on, and charges each whole to the new allowance. Such a call would then overspend (rule 1), or lose time that it was promised (rule 3). Those rules win, and rule 12 forbids leaving one family out. So the whole renewal gets `ERR allowance_promised`, as that family's `ALLOW` would, and can be sent again when the calls have ended.
+None.
 
 ## Rules that must always hold
 1. Calls never cost more than the pot holds, or more than their family's allowance.
