@@ -19,7 +19,7 @@ pub fn recover() {
 pub fn run_beside<E: Copy>(work: concurrent fn() fails E) {
   cores.each(2, core => if core == 0 {
     work()
-    Batches.close()
+    Batches.close()  // The other thread then closes the store, and ends.
   } else {
     database.upkeep().run(() => mailbox.serve(Batches, record))
   })
