@@ -29,14 +29,10 @@ Ten cents buys one minute, so the member gets these notices:
     ENDED out_of_credit
     CHARGED 529515550101 talked=60.000 billed=60 charge=0.10 returned=0.00
 
-association.json is a sample config, which is read at startup. The tariff with the longest matching prefix prices a phone. Its steps are in seconds, and each of its rates applies from a time of day in `time_zone` until the next. A call's total is rounded up to a cent.
-
-The books are written on a thread of their own, so a slow disk only delays what has to be saved first, such as a payment's `OK` or a receipt. The log goes to standard error, and the calls' thread writes a line there now and then. So give it a pipe or a socket, as in `2>&1 | cat >> relay.log`, and not a file on a disk that may stall.
-
-The relay doesn't encrypt, so put it behind a TLS tunnel or a VPN before it carries real tokens and calls.
+association.json is a sample config, which is read at startup. The tariff with the longest matching prefix prices a phone. Its steps are in seconds, and each of its rates applies from a time of day in `time_zone` until the next. A call's total is rounded up to a cent. The warning time is `warning_seconds`, which is 30 by default.
 
 ## The protocol
-It's lines of UTF-8 over TCP, of up to 2,048 bytes. Each request gets `OK …` or `ERR word`, and src/refusal.stet explains the words. A listing is `OK n` and then n lines. A client that sends nothing for 90 seconds is dropped, and so is its call.
+It's lines of UTF-8 over TCP. Each request gets `OK …` or `ERR word`, and src/refusal.stet explains the words. A listing is `OK n` and then n lines.
 
 | Request | From | Meaning |
 |-|-|-|
@@ -45,7 +41,7 @@ It's lines of UTF-8 over TCP, of up to 2,048 bytes. Each request gets `OK …` o
 | `QUOTE number` | member, treasurer | The rate per minute and the billing steps, as of now. |
 | `DIAL number` | member | Ring a village phone. The reply has the price. |
 | `ANSWER` | phone | Connect the call, and start the meter. |
-| `SAY speech` | member, phone | Pass up to 2,043 bytes of text, or audio in base64, to the other end. |
+| `SAY speech` | member, phone | Pass text, or audio in base64, to the other end. |
 | `HANGUP` | member, phone | End, cancel or decline the call. |
 | `WAIT number` | member | Join the back of that phone's line. The reply is `OK place=n`, counting from 1, and repeating it gives the present place. A member stands in one line at most. |
 | `LEAVE` | member | Give up the place, and any turn. `HANGUP` does neither. |
@@ -56,11 +52,11 @@ It's lines of UTF-8 over TCP, of up to 2,048 bytes. Each request gets `OK …` o
 | `RENEW amount` | treasurer | Set that for every family in the config, as one change. The statement gets an `ALLOWANCE` row for each, in the order of `STATUS`. If any family's calls hold more than the amount, the reply is `ERR allowance_promised` and no family is changed. |
 | `STATEMENT yyyy-mm-dd yyyy-mm-dd` | treasurer | List every payment, allowance and answered call on those days, with a running balance and each family's total. |
 
-When a phone's call ends other than by its own `HANGUP`, the first `HANGUP` on that connection in the next two seconds is taken as meant for that call. It gets `ERR no_call` and changes nothing else, unless the phone has answered another call since. The limit is that a later one still ends the new call, and a phone that meant to decline has to send it again.
+When a phone's call ends other than by its own `HANGUP`, the first `HANGUP` on that connection in the next two seconds is taken as meant for that call. It gets `ERR no_call` and changes nothing else, unless the phone has answered another call since.
 
 An amount is one or more digits, and then optionally a point and one or two digits. Anything else, such as `1.000` or `1e3`, gets `ERR bad`.
 
-A new entry on the statement has the clock's time, or the latest time already in the books if that's later. So entries stay in the order that they happened, even if the clock is set back. The limit is that after a clock that ran ahead is corrected, new entries keep that later time until the clock catches up. Rates and `dialed=` always follow the clock.
+A new entry on the statement has the clock's time, or the latest time already in the books if that's later. So entries stay in the order that they happened, even if the clock is set back. Rates and `dialed=` always follow the clock.
 
 Notices can arrive at any time, except inside a listing:
 
@@ -92,6 +88,38 @@ A member may join a line whether the phone is free, busy or offline, and while t
 - If they stop being ready, the turn ends and they keep their place. If they're signed in they get `SKIPPED`, whoever has the next turn, and that word counts as given. Their next turn has the whole time.
 - A member who's signed out keeps their place for `away_seconds` (120 by default). Both settings run from 1 to 3,600. Replacing a connection doesn't end or lengthen a turn: `TURN` is repeated, with the whole seconds left.
 - Those who are away, skipped or having their turn all count in `PLACE`, `WAITING` and `LINE`. `STATUS`, forecasts and the statement ignore the lines, and a restart empties them.
+
+## Limits
+**Connections**
+- The relay doesn't encrypt, so put it behind a TLS tunnel or a VPN before it carries real tokens and calls.
+- A line of text may have 2,048 bytes, and the speech in it 2,043. A client that sends a longer line gets `BYE too_long`, and its call is dropped.
+- A client that sends nothing for 90 seconds gets `BYE idle`, and its call is dropped. If it stops partway through a line of text, that happens at 30 seconds, and not 90.
+- Speech is dropped, with `ERR congested`, while 16 KB is on its way to the other end. A client that falls 256 KB behind gets `BYE slow`.
+- Warning time is measured at the relay, so a phone on a slow link hears it late. The relay can't see the speech that a tunnel or the phone itself has taken in, and that backlog can swallow the whole warning.
+
+**Calls and waiting lines**
+- Dialing isn't rationed, and ringing is free. A member who dials and hangs up in a loop can tie up a slow phone, or knock it offline.
+- A ringing call holds its warning time's credit, so another call can be cut off for want of money that's then never spent. Only the warning time is promised, so any new call may bring the other calls' warnings closer.
+- A phone's `HANGUP` that comes two seconds or more after its call ended will end the next call. Within those two seconds, a phone that means to decline the next call has to send it twice.
+- A late `ANSWER` connects the next caller, who pays for the first billing step.
+- Two members who sign out just before each turn ends can keep a phone from the rest of its line. A treasurer can't take them out.
+
+**Money**
+- One payment or allowance is at most 1,000,000,000.00, and a rate at most 100 a minute.
+- Resending `RENEW` or `ALLOW` gives back what was spent since. So unlike a payment, neither is safe to retry after a lost reply or `ERR unsaved`.
+- `RENEW` leaves out a family that's no longer in the config. If that family returns to the config, it has its old allowance.
+- A forecast is an estimate. A call may end about a slice sooner, or go on longer if dearer calls end first. The pot's forecast supposes that a family can spend its last cent, so it's short by any remainder that can't buy a step.
+- A free call is given the pot's `FORECAST`, or its family's, while other calls drain that fund. It's never warned or cut off for money.
+- A family's allowance isn't secret once it makes calls. They reserve and spend from the pot, so the pot's `held`, `balance` and `lasts`, a `FORECAST` or a refused `DIAL` can give it away to other members. Being passed over in a line may reveal that a family is short, but never an amount.
+
+**The disk and the clock**
+- A slow disk delays whatever has to be saved first, such as a payment's `OK`, a receipt or a statement. The store rewrites its files a minute after the start, and with syncs of three seconds that holds up saves for about 30 seconds.
+- While the books can't be saved, calls go on and are warned as usual. After five seconds, new calls and the treasurer's changes get `ERR down`. A change that got `ERR unsaved` is in effect, but a crash or a stop before the disk recovers loses it, along with the talk since the last save.
+- Stopping the relay ends all calls within a fifth of a second, without a warning, and charges them for the time talked. A stop waits for a slow disk, however long that takes, and killing it meanwhile is a crash. It doesn't wait for a failing disk: the relay exits with code 1, and what wasn't saved is lost.
+- After a crash, an open call is charged up to its last checkpoint, and counts as having ended then. That's saved every two seconds, so the rest is free.
+- The log goes to standard error, and the calls' thread writes a line there now and then. If that's a file on a disk that stalls, the calls freeze. So give it a pipe or a socket, as in `2>&1 | cat >> relay.log`.
+- After a clock that ran ahead is corrected, new entries keep that later time until the clock catches up.
+- Books from an earlier version of the relay may have entries that are dated out of order. The statement lists those by time, so the balances beside them may be ones that the pot never had.
 
 ## What's proved
 **The money** (src/pricing.stet, calls.stet and meter.stet, whose fields no other code can write)
@@ -149,8 +177,6 @@ So a line is proved fair each time that it's updated, given who is ready. These 
 - A phone is in one call at a time. Speech is handed to the other end of a connected call, and to nobody else.
 - A village phone's requests get a bare `OK`, a line's names or a refusal. Only a treasurer or that phone gets the listing for a `LINE`.
 - Changing another family's allowance doesn't by itself alter a member's `STATUS`, or why the meter would refuse their call. The exception is the pot's `lasts`, while that family is in a call.
-
-That last rule doesn't keep a family's allowance secret once it makes calls. They reserve and spend from the pot, so the pot's `held`, `balance` and `lasts`, or a refused `DIAL`, can give it away to other members.
 
 Reading the roles and the families from the config, that a permitted request is accepted, which call a phone's late `HANGUP` is taken for, that a replaced connection can't act, and who gets `FORECAST`, `LOW` and `CHARGED` are only tested. The proofs trust Stet's libraries, such as the store and the check of a token.
 

@@ -9,7 +9,7 @@ import ./refusal { Refusal }
 import ./replies
 
 // The exception is the pot's forecast, which allows for the families that will run dry first. See
-// NOTES.md.
+// the limits in README.md.
 pub fn status_hides_allowance(edit meter: Meter, own: Name, other: Name, amount: Cents) -> Bool
     fails nothing {
   claim result
