@@ -1,7 +1,7 @@
 import ./pricing { Cents, Price }
 import ./samples { cent_a_second, dime_a_minute }
 
-const treasurers: List<Name> = ["rosa", "tito", "uri"]
+const treasurers: List<Name> = ["rosa", "tomas", "uri"]
 
 fn new_exchange(pot: Cents, allowance: Cents, warning: Millis) -> Exchange {
   var meter = Meter()

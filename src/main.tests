@@ -1,4 +1,5 @@
 // These tests run the real main on a simulated network, disk and clock.
+import json
 import net
 import tasks
 import time
@@ -9,30 +10,63 @@ import server/scenarios {
 
 with scenarios
 
-const association_json = `
-  {
-    "time_zone": "America/Mexico_City",
-    "warning_seconds": 10, "slice_seconds": 2, "ring_seconds": 20,
-    "treasurers": ["rosa"],
-    "families": {"cruz": ["ana", "luis"], "vega": ["eva"]},
-    "phones": ["5201", "5202", "5301"],
-    "tariffs": [
-      {"prefix": "52", "first_step": 1, "step": 1, "rates": [{"from": "00:00", "per_minute": 0.60}]},
-      {"prefix": "53", "first_step": 30, "step": 6, "rates": [
-        {"from": "08:00", "per_minute": 0.40}, {"from": "20:00", "per_minute": 0.20}
-      ]}
-    ]
-  }
+// What differs between the scenes' configs. A time that's none is left to the relay's default.
+data Setup {
+  warning_seconds: Int = 10,
+  turn_seconds: Int? = none,
+  away_seconds: Int? = none,
+  treasurers: List<Text> = ["rosa"],
+  families: List<Text> = ["cruz", "vega"],
+}
+
+table members_of(family: Str) -> List<Text> {
+  "cruz" => ["ana", "luis"]
+  "vega" => ["eva"]
+  "ruiz" => ["oli"]
+  else   => []
+}
+
+// 5201 and 5202 cost a cent a second, and 5301 has a day rate and a night rate.
+const phones: List<Text> = ["5201", "5202", "5301"]
+const tariffs_json = `
+  [
+    {"prefix": "52", "first_step": 1, "step": 1, "rates": [{"from": "00:00", "per_minute": 0.60}]},
+    {"prefix": "53", "first_step": 30, "step": 6, "rates": [
+      {"from": "08:00", "per_minute": 0.40}, {"from": "20:00", "per_minute": 0.20}
+    ]}
+  ]
   `
 
+fn Setup.config_text(self) -> Text {
+  var line_times = ""
+  if @turn_seconds is some(seconds) { line_times.add("\"turn_seconds\": {seconds}, ") }
+  if @away_seconds is some(seconds) { line_times.add("\"away_seconds\": {seconds}, ") }
+  """
+    \{
+      "time_zone": "America/Mexico_City",
+      "warning_seconds": {@warning_seconds}, "slice_seconds": 2, {line_times}"ring_seconds": 20,
+      "treasurers": {json.encode(@treasurers)},
+      "families": {json.encode(Map.of(@families, family => (family, members_of(family))))},
+      "phones": {json.encode(phones)},
+      "tariffs": {tariffs_json}
+    }
+    """
+}
+
+fn Setup.names(self) -> List<Text> {
+  @treasurers + @families.flat_map(family => members_of(family)) + phones
+}
+
+// Those who are in every scene's config.
 const everyone = ["rosa", "ana", "luis", "eva", "5201", "5202", "5301"]
 
 fn token_of(name: Str) -> Text { "secret-token-of-{name}" }
 
-fn with_server(scenario: fn()) { with_association(association_json, everyone, scenario) }
+fn with_server(scenario: fn()) { with_setup(Setup {}, scenario) }
 
-fn with_association(given_config: Str, names: [Str], scenario: fn()) {
-  tokens = "TOKENS={names.map(name => "{name}:{token_of(name)}").join(",")}"
+// The books are empty, and nobody is signed in.
+fn with_setup(setup: Setup, scenario: fn()) {
+  tokens = "TOKENS={setup.names().map(name => "{name}:{token_of(name)}").join(",")}"
   scenarios.run(
     main,
     settings: [
@@ -44,7 +78,7 @@ fn with_association(given_config: Str, names: [Str], scenario: fn()) {
       "data",
       tokens,
     ],
-    files: [("association.json", given_config)],
+    files: [("association.json", setup.config_text())],
     scenario,
   )
 }
@@ -132,7 +166,7 @@ test "the relay doesn't start on a config that it can't follow" {
       ("Mexico_City", "Atlantis", "time zone"),
     )
     send_sigterm()
-    write_file("association.json", association_json.replace(good, bad))
+    write_file("association.json", Setup {}.config_text().replace(good, bad))
     since = checkpoint()
     start([])
     expect since.exit_codes() == [2]
@@ -458,17 +492,14 @@ test "a connection that's being replaced can't start a call for the one that rep
 // ## Which funds a warning names
 
 const both_ends = ["ana", "5201"]
-const treasurers = ["rosa", "tito"]
+const treasurers: List<Text> = ["rosa", "tomas"]
 
 // The warning time is five seconds, and both treasurers are signed in. The scenario begins with Ana
 // in a call, and is given the time of the answer.
 fn with_ana_calling(pot_amount: Str, allowance: Str, scenario: fn(MonotonicTime)) {
-  given_config = association_json
-    .replace(`"warning_seconds": 10`, `"warning_seconds": 5`)
-    .replace(`["rosa"]`, `["rosa", "tito"]`)
-  with_association(given_config, everyone + ["tito"], () => {
+  with_setup(Setup { warning_seconds: 5, treasurers }, () => {
     open_with(pot_amount, "5")
-    sign_in(["tito"])
+    sign_in(["tomas"])
     expect send("rosa", "ALLOW cruz {allowance}") == "OK"
     connect("ana", "5201")
     scenario(Clock.monotonic() - 200ms)  // Connecting took two tenths.
@@ -532,7 +563,7 @@ test "a fund that becomes short during a warning is named, and the cutoff stays"
     expect heard_by(treasurers) == "LOW {first} cruz ana"
     wait_until(answered + 5.5s)
     expect send("rosa", request) == "LOW both cruz ana\nOK"
-    expect receive("tito") == "LOW both cruz ana"
+    expect receive("tomas") == "LOW both cruz ana"
     expect heard_by(both_ends) == "WARNING 4 both"
     expect_cutoff_after_ten_seconds(answered)
   })
@@ -581,7 +612,7 @@ test "whatever a treasurer has asked, and whatever the disk does, she's told wit
   with_ana_calling("5", "0.10", answered => {
     wait_until(answered + 3s)
     set_disk_fault(each(scenarios.DiskFault.slow(3s), :slow(60s), :full, :error))
-    _ = converse("tito", "DEPOSIT 1 dance\n", 100ms)  // Now a statement has to wait as well.
+    _ = converse("tomas", "DEPOSIT 1 dance\n", 100ms)  // Now a statement has to wait as well.
     request = each(
       "PING",
       "QUOTE 5201",
@@ -1264,8 +1295,7 @@ test "the balances and the statement agree with a paper ledger, across restarts 
   actions: Actions,
 ) {
   set_time_limit(120s)
-  given_config = association_json.replace(`["rosa"]`, `["rosa", "tomas"]`)
-  with_association(given_config, everyone + ["tomas"], () => {
+  with_setup(Setup { treasurers }, () => {
     sign_in(everyone + ["tomas"])
     var ledger = Ledger {
       pot: 0,
@@ -1291,8 +1321,7 @@ test "the balances and the statement agree with a paper ledger, across restarts 
 // The warning time is five seconds, so a new call to 5201 or 5202 needs five cents. A turn is three
 // seconds, and the time away four.
 fn with_short_times(pot_amount: Str, scenario: fn()) {
-  times = `"warning_seconds": 5, "turn_seconds": 3, "away_seconds": 4`
-  with_association(association_json.replace(`"warning_seconds": 10`, times), everyone, () => {
+  with_setup(Setup { warning_seconds: 5, turn_seconds: 3, away_seconds: 4 }, () => {
     open_with(pot_amount, "10")
     scenario()
   })
@@ -1767,21 +1796,14 @@ test "a member whose connection is replaced just as their turn runs out is still
 
 // ## Renewing every allowance
 
-const families = ["vega", "cruz", "ruiz"]
+const families: List<Text> = ["vega", "cruz", "ruiz"]
 
 // The pot has 50.00, and no family has had an allowance. A new call to 5201 needs five cents.
 fn with_three_families(scenario: fn()) {
-  given_config = association_json
-    .replace(`"warning_seconds": 10`, `"warning_seconds": 5, "turn_seconds": 3`)
-    .replace(`["rosa"]`, `["rosa", "tito"]`)
-    .replace(
-      `"cruz": ["ana", "luis"], "vega": ["eva"]`,
-      `"vega": ["eva"], "cruz": ["ana", "luis"], "ruiz": ["oli"]`,
-    )
-  names = everyone[..] + ["oli", "tito"]
-  with_association(given_config, names, () => {
+  setup = Setup { warning_seconds: 5, turn_seconds: 3, treasurers, families }
+  with_setup(setup, () => {
     set_clock("2027-01-10T12:00:00-06:00")
-    sign_in(names)
+    sign_in(setup.names())
     expect send("rosa", "DEPOSIT 50 raffle") == "OK"
     scenario()
   })
@@ -1926,12 +1948,12 @@ test "a renewal that can't be saved is in effect, and is saved whole when the di
 
 test "nothing comes between a renewal's rows, though another treasurer acts at the same time" {
   with_three_families(() => {
-    requests = [("rosa", "RENEW 8"), ("tito", "ALLOW cruz 2")]
+    requests = [("rosa", "RENEW 8"), ("tomas", "ALLOW cruz 2")]
     replies = simulate(only: [], () => tasks.map(requests, ((name, line)) => send(name, line)))
     expect replies == ["OK", "OK"]
 
     rows = later_entries()
-    if rows[0].contains(" by=tito ") {
+    if rows[0].contains(" by=tomas ") {
       expect rows[1..] == renewal_rows(3, "8.00") and balances() == "50.00 8.00 8.00 8.00"
     } else {
       expect rows[..3] == renewal_rows(2, "8.00") and balances() == "50.00 8.00 2.00 8.00"
@@ -1967,13 +1989,9 @@ test "a renewal sets every allowance before any line moves" {
 // The warning time is five seconds and a turn three. Everyone is signed in, Tomas is a second
 // treasurer, and the books are empty.
 fn with_empty_books(scenario: fn()) {
-  given_config = association_json
-    .replace(`"warning_seconds": 10`, `"warning_seconds": 5, "turn_seconds": 3`)
-    .replace(`["rosa"]`, `["rosa", "tomas"]`)
-    .replace(`"cruz": ["ana", "luis"], "vega": ["eva"]`, `"vega": ["eva"], "cruz": ["ana", "luis"]`)
-  names = everyone[..] + ["tomas"]
-  with_association(given_config, names, () => {
-    sign_in(names)
+  setup = Setup { warning_seconds: 5, turn_seconds: 3, treasurers, families: ["vega", "cruz"] }
+  with_setup(setup, () => {
+    sign_in(setup.names())
     scenario()
   })
 }
