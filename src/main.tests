@@ -110,6 +110,58 @@ fn set_clock(to: Str) {
   move_clock((time.parse(to) else panic("that's a time")) - Clock.now())
 }
 
+// ## Reading the statement
+
+const all_days = "2000-01-01 2999-12-31"
+
+// Each word of a row, under its key. The words with no "=" get the keys below.
+type Row { words: List<(Text, Text)> }
+
+fn Row.new(text: Str) -> Row {
+  bare_keys: List<Text> = if text.starts_with("TOTAL ") {
+    ["kind", "family"]
+  } else {
+    ["kind", "number", "time"]
+  }
+
+  var row = Row { words: [] }
+  for i, word in text.words().list() {
+    (key, value) = word.cut('=')
+    row.words.push((if value is none { bare_keys[i] } else { Text(key) }, word))
+  }
+
+  row
+}
+
+fn Row.pick(self, is_wanted: fn(Str) -> Bool) -> Text {
+  @words.filter(((key, _)) => is_wanted(key)).map(((_, word)) => word).join(" ")
+}
+
+fn Row.only(self, keys: [Str]) -> Text { @pick(key => keys.has(key)) }
+
+// Only an entry has one.
+fn Row.number(self) -> Int? { @only(["number"]).to_int() }
+
+// Rosa asks for it, and puts aside any notices that come first.
+fn read_statement(days: Str = all_days) -> List<Row> {
+  heard = send("rosa", "STATEMENT {days}").lines()
+  heading = heard.find_where(text => text.starts_with("OK ")) else panic("she got {heard}")
+  rows = heard[heading + 1..]
+  expect heard[heading] == "OK {rows.size}"
+  rows.map(text => Row(text))
+}
+
+fn statement_with(keys: [Str], days: Str = all_days) -> List<Text> {
+  read_statement(days).map(row => row.only(keys))
+}
+
+fn calls_listed() -> List<Text> {
+  calls = read_statement().filter(row => row.only(["kind"]) == "CALL")
+  calls.map(row => row.only(["by", "billed", "charge", "ended"]))
+}
+
+fn entry_numbers() -> List<Int> { read_statement().filter_map(row => row.number()) }
+
 // ## Signing in
 
 test "a token says who is on the line" {
@@ -961,15 +1013,6 @@ test "after a restart, a retried payment isn't made again, and an allowance is a
   })
 }
 
-// Each call on the statement, without its number, its times and what comes of them.
-fn calls_listed() -> List<Text> {
-  kept = ["by=", "billed=", "charge=", "ended="]
-  send("rosa", "STATEMENT 2000-01-01 2999-12-31")
-    .lines()
-    .filter(line => line.starts_with("CALL "))
-    .map(line => line.words().filter(word => kept.any(key => word.starts_with(key))).join(" "))
-}
-
 test "a crash bills every answered call once, warned or not, though the relay crashes again" {
   with_server(() => {
     set_clock("2027-01-10T21:00:00-06:00")  // The first 30 seconds to 5301 then cost ten cents.
@@ -1309,7 +1352,7 @@ test "the balances and the statement agree with a paper ledger, across restarts 
       for treasurer in Treasurer.all { ledger.act(:repeat(treasurer, slip)) }
     }
 
-    listed = statement_with(["2027-", "by=", "pot="])
+    listed = statement_with(["kind", "time", "by", "pot"])
       .filter(line => line != "TOTAL")
       .map(line => line.words().map(word => word.cut(':').0).join(" "))
     expect listed == ledger.lines + ["CLOSING pot={money(ledger.pot)}"]
@@ -1816,10 +1859,8 @@ fn balances() -> Text {
 
 // The statement's entries after the first deposit, without their times.
 fn later_entries() -> List<Text> {
-  send("rosa", "STATEMENT 2000-01-01 2999-12-31")
-    .lines()
-    .filter(line => line.contains(" by="))[1..]
-    .map(line => line.words().filter(word => not word.ends_with("-06:00")).join(" "))
+  entries = read_statement().filter(row => row.number() is not none)
+  entries[1..].map(row => row.pick(key => key != "time"))
 }
 
 fn renewal_rows(first_number: Int, amount: Str) -> List<Text> {
@@ -1996,14 +2037,6 @@ fn with_empty_books(scenario: fn()) {
   })
 }
 
-// The statement for those days, with just the words that begin with one of the keys.
-fn statement_with(keys: [Str], days: Str = "2000-01-01 2999-12-31") -> List<Text> {
-  send("rosa", "STATEMENT {days}").lines()[1..].map(line => {
-    words = line.words().list()
-    (words[..1] + words[1..].filter(word => keys.any(key => word.starts_with(key)))).join(" ")
-  })
-}
-
 test "a payment is only a retry if the same treasurer sends it, even after a restart" {
   with_empty_books(() => {
     expect send("rosa", "DEPOSIT 20 cash") == "OK"
@@ -2016,7 +2049,7 @@ test "a payment is only a retry if the same treasurer sends it, even after a res
 
     for request in ["DEPOSIT 20 cash-2", "WITHDRAW 5 fee"] { expect send("tomas", request) == "OK" }
     expect send("rosa", "WITHDRAW 5 fee") == "ERR reference_used"
-    expect statement_with(["by=", "pot="]) == [
+    expect statement_with(["kind", "by", "pot"]) == [
       "OPENING pot=0.00",
       "DEPOSIT by=rosa pot=20.00",
       "DEPOSIT by=tomas pot=40.00",
@@ -2032,7 +2065,7 @@ test "when two treasurers send the same payment at once, just the one who gets O
     replies = simulate(only: [], () => tasks.map(both, name => send(name, "DEPOSIT 20 cash")))
     expect replies.sorted() == ["ERR reference_used", "OK"]
     confirmed = if replies[0] == "OK" { "rosa" } else { "tomas" }
-    expect statement_with(["by="]) == ["OPENING", "DEPOSIT by={confirmed}", "CLOSING"]
+    expect statement_with(["kind", "by"]) == ["OPENING", "DEPOSIT by={confirmed}", "CLOSING"]
   })
 }
 
@@ -2050,7 +2083,7 @@ test "after the clock is set back, new entries keep the latest time until it cat
     set_clock("2027-01-10T12:00:30-06:00")
     expect send("rosa", "DEPOSIT 1 b") == "OK"
 
-    expect statement_with(["2027-", "dialed=", "pot="], "2027-01-10 2027-01-10") == [
+    expect statement_with(["kind", "time", "dialed", "pot"], "2027-01-10 2027-01-10") == [
       "OPENING pot=0.00",
       "DEPOSIT 2027-01-10T12:00:00-06:00 pot=50.00",
       "ALLOWANCE 2027-01-10T12:00:00-06:00 pot=50.00",
@@ -2065,11 +2098,6 @@ test "after the clock is set back, new entries keep the latest time until it cat
   })
 }
 
-fn entry_numbers() -> List<Int> {
-  listed = send("rosa", "STATEMENT 2000-01-01 2999-12-31").lines()
-  listed[1..].filter_map(line => line.words().get(1)?.to_int())
-}
-
 test "a restart before midnight adds nothing to that day, even for a call that a crash cuts off" {
   with_empty_books(() => {
     set_clock("2027-01-10T00:00:20-06:00")
@@ -2081,9 +2109,9 @@ test "a restart before midnight adds nothing to that day, even for a call that a
     wait(3s)
     restart(:kill)
 
-    expect statement_with(["pot="], "2027-01-09 2027-01-09")
+    expect statement_with(["kind", "pot"], "2027-01-09 2027-01-09")
       == ["OPENING pot=0.00", "CLOSING pot=0.00"]
-    expect statement_with(["2027-", "ended=", "pot="], "2027-01-10 2027-01-10")[4..6] == [
+    expect statement_with(["kind", "time", "ended", "pot"], "2027-01-10 2027-01-10")[4..6] == [
       "WITHDRAWAL 2027-01-10T00:00:20-06:00 pot=20.00",
       "CALL 2027-01-10T00:00:20-06:00 ended=interrupted pot=19.98",
     ]
@@ -2098,7 +2126,8 @@ test "a call's rate follows the clock, though its entry keeps a later time" {
     set_clock("2027-01-10T19:00:00-06:00")
     connect("ana", "5301")
     _ = send("ana", "HANGUP")
-    expect statement_with(["2027-", "rate="])[4] == "CALL 2027-01-10T21:00:00-06:00 rate=0.4000"
+    expect statement_with(["kind", "time", "rate"])[4]
+      == "CALL 2027-01-10T21:00:00-06:00 rate=0.4000"
   })
 }
 
