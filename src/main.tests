@@ -294,22 +294,6 @@ test "a payment that's sent twice counts once" {
   })
 }
 
-test "nobody else can move money or read the statement, and a village phone sees no balance" {
-  with_server(() => {
-    sign_in(["ana", "5201"])
-    for request in [
-      "DEPOSIT 5 a",
-      "WITHDRAW 5 a",
-      "ALLOW cruz 5",
-      "STATEMENT 2027-01-01 2027-01-31",
-    ] {
-      for name in ["ana", "5201"] { expect send(name, request) == "ERR forbidden" }
-    }
-
-    expect send("5201", "STATUS") == "ERR forbidden"
-  })
-}
-
 test "each request is refused to just those whom README.md doesn't list for it" {
   with_server(() => {
     clients = ["rosa", "ana", "5201"]
