@@ -1,17 +1,21 @@
 // These tests run the real main on a simulated network, disk and clock.
 import json
-import net
 import tasks
-import time
 import server/scenarios {
-  checkpoint, close, move_clock, power_loss, send_sigterm, set_disk_fault, start, wait, write_bytes,
-  write_bytes_until, write_file,
+  checkpoint, close, power_loss, send_sigterm, set_disk_fault, start, wait, write_bytes, write_file,
 }
+import ./scenes/handsets { Handset }
+import ./scenes/helpers {
+  balances, both_ends, connect, converse, dial, everyone, heard_by, money, open_with, pot, receive,
+  receive_all, reconnect_treasurer, replies_to, restart, send, set_clock, sign_in, sign_in_again,
+  treasurers, wait_until, with_empty_books, with_short_times, with_two_waiting, Caller, Stop,
+}
+import ./scenes/statement_rows { calls_listed, entry_numbers, read_statement, statement_with }
 
 with scenarios
 
 // What differs between the scenes' configs. A time that's none is left to the relay's default.
-data Setup {
+pub data Setup {
   warning_seconds: Int = 10,
   turn_seconds: Int? = none,
   away_seconds: Int? = none,
@@ -53,19 +57,16 @@ fn Setup.config_text(self) -> Text {
     """
 }
 
-fn Setup.names(self) -> List<Text> {
+pub fn Setup.names(self) -> List<Text> {
   @treasurers + @families.flat_map(family => members_of(family)) + phones
 }
 
-// Those who are in every scene's config.
-const everyone = ["rosa", "ana", "luis", "eva", "5201", "5202", "5301"]
-
-fn token_of(name: Str) -> Text { "secret-token-of-{name}" }
+pub fn token_of(name: Str) -> Text { "secret-token-of-{name}" }
 
 fn with_server(scenario: fn()) { with_setup(Setup {}, scenario) }
 
 // The books are empty, and nobody is signed in.
-fn with_setup(setup: Setup, scenario: fn()) {
+pub fn with_setup(setup: Setup, scenario: fn()) {
   tokens = "TOKENS={setup.names().map(name => "{name}:{token_of(name)}").join(",")}"
   scenarios.run(
     main,
@@ -82,85 +83,6 @@ fn with_setup(setup: Setup, scenario: fn()) {
     scenario,
   )
 }
-
-// Sends a line on the named connection, which stays open, and returns the lines that come back.
-fn send(connection: Str, request: Str) -> Text { converse(connection, "{request}\n", 10s) }
-
-// Returns what has arrived, or else the first that arrives in this time.
-fn receive(connection: Str, timeout: Duration = 100ms) -> Text { converse(connection, "", timeout) }
-
-// Forecasts can come at any moment of a call, so this skips them. They have a test of their own.
-fn converse(connection: Str, text: Str, timeout: Duration) -> Text {
-  reply = write_bytes_until(connection, text, timeout, so_far => without_forecasts(so_far) != "")
-  without_forecasts(reply)
-}
-
-fn without_forecasts(reply: scenarios.Reply) -> Text {
-  reply.bytes().utf8_lossy().lines().filter(line => not line.starts_with("FORECAST ")).join("\n")
-}
-
-// Each name gets a connection of the same name.
-fn sign_in(names: [Str]) {
-  for name in names {
-    expect send(name, "HELLO {token_of(name)}").starts_with("OK")
-  }
-}
-
-fn set_clock(to: Str) {
-  move_clock((time.parse(to) else panic("that's a time")) - Clock.now())
-}
-
-// ## Reading the statement
-
-const all_days = "2000-01-01 2999-12-31"
-
-// Each word of a row, under its key. The words with no "=" get the keys below.
-type Row { words: List<(Text, Text)> }
-
-fn Row.new(text: Str) -> Row {
-  bare_keys: List<Text> = if text.starts_with("TOTAL ") {
-    ["kind", "family"]
-  } else {
-    ["kind", "number", "time"]
-  }
-
-  var row = Row { words: [] }
-  for i, word in text.words().list() {
-    (key, value) = word.cut('=')
-    row.words.push((if value is none { bare_keys[i] } else { Text(key) }, word))
-  }
-
-  row
-}
-
-fn Row.pick(self, is_wanted: fn(Str) -> Bool) -> Text {
-  @words.filter(((key, _)) => is_wanted(key)).map(((_, word)) => word).join(" ")
-}
-
-fn Row.only(self, keys: [Str]) -> Text { @pick(key => keys.has(key)) }
-
-// Only an entry has one.
-fn Row.number(self) -> Int? { @only(["number"]).to_int() }
-
-// Rosa asks for it, and puts aside any notices that come first.
-fn read_statement(days: Str = all_days) -> List<Row> {
-  heard = send("rosa", "STATEMENT {days}").lines()
-  heading = heard.find_where(text => text.starts_with("OK ")) else panic("she got {heard}")
-  rows = heard[heading + 1..]
-  expect heard[heading] == "OK {rows.size}"
-  rows.map(text => Row(text))
-}
-
-fn statement_with(keys: [Str], days: Str = all_days) -> List<Text> {
-  read_statement(days).map(row => row.only(keys))
-}
-
-fn calls_listed() -> List<Text> {
-  calls = read_statement().filter(row => row.only(["kind"]) == "CALL")
-  calls.map(row => row.only(["by", "billed", "charge", "ended"]))
-}
-
-fn entry_numbers() -> List<Int> { read_statement().filter_map(row => row.number()) }
 
 // ## Signing in
 
@@ -241,8 +163,6 @@ test "a quote goes by the destination and the local time of day" {
 }
 
 // ## The treasurer
-
-fn pot() -> Text { send("rosa", "STATUS").lines()[1] }
 
 test "the treasurer fills the pot and sets allowances, and a member sees only their own" {
   with_server(() => {
@@ -326,25 +246,6 @@ test "each request is refused to just those whom README.md doesn't list for it" 
 }
 
 // ## Calls
-//
-// 5201 and 5202 cost a cent a second. Each send or receive takes a tenth of a second.
-
-fn open_with(pot_amount: Str, allowance: Str) {
-  sign_in(everyone)
-  expect send("rosa", "DEPOSIT {pot_amount} raffle") == "OK"
-  for family in ["cruz", "vega"] { expect send("rosa", "ALLOW {family} {allowance}") == "OK" }
-}
-
-fn dial(member: Str, phone: Str) {
-  expect send(member, "DIAL {phone}").starts_with("OK rate=")
-  expect receive(phone) == "RING {member}"
-}
-
-fn connect(member: Str, phone: Str) {
-  dial(member, phone)
-  expect send(phone, "ANSWER") == "CONNECTED\nOK"
-  expect receive(member) == "CONNECTED"
-}
 
 test "a call is charged from the answer to the hang-up" {
   with_server(() => {
@@ -509,10 +410,6 @@ test "a caller hears how long the money will last, and again when that changes" 
   })
 }
 
-fn receive_all(connection: Str, timeout: Duration) -> Text {
-  write_bytes(connection, "", timeout).bytes().utf8_lossy().trim_end()
-}
-
 test "a connection that's being replaced can't start a call for the one that replaces it" {
   with_server(() => {
     open_with("5", "3")
@@ -527,9 +424,6 @@ test "a connection that's being replaced can't start a call for the one that rep
 
 // ## Which funds a warning names
 
-const both_ends = ["ana", "5201"]
-const treasurers: List<Text> = ["rosa", "tomas"]
-
 // The warning time is five seconds, and both treasurers are signed in. The scenario begins with Ana
 // in a call, and is given the time of the answer.
 fn with_ana_calling(pot_amount: Str, allowance: Str, scenario: fn(MonotonicTime)) {
@@ -540,18 +434,6 @@ fn with_ana_calling(pot_amount: Str, allowance: Str, scenario: fn(MonotonicTime)
     connect("ana", "5201")
     scenario(Clock.monotonic() - 200ms)  // Connecting took two tenths.
   })
-}
-
-fn wait_until(due: MonotonicTime) {
-  expect Clock.monotonic() <= due
-  wait(due - Clock.monotonic())
-}
-
-// Returns what has arrived, which has to be the same for each of them.
-fn heard_by(names: [Str]) -> Text {
-  heard = tasks.map(names, name => receive(name))
-  for text in heard { expect text == heard[0] }
-  heard[0]
 }
 
 // No other notice comes first.
@@ -757,28 +639,6 @@ test "a phone that's flooded loses speech, but keeps its line and gets its warni
 }
 
 // ## A slow link
-//
-// The simulated network holds 32 KB at each end of a connection that isn't being read.
-
-// A client that reads only when it's told to.
-type Handset { socket: net.Conn, heard: List<u8> = [] }
-
-fn Handset.new(name: Str) -> Handset {
-  close(name)
-  handset = Handset { socket: net.connect("127.0.0.1", 8090) }
-  handset.send("HELLO {token_of(name)}\n")
-  wait(100ms)
-  handset
-}
-
-fn Handset.send(self, lines: Str) { expect Net.write(@socket, lines) is :sent }
-
-fn Handset.read(edit self, max_bytes: Int) {
-  goal = @heard.size + max_bytes
-  while Net.read_some(@socket, edit @heard, goal - @heard.size) is :ok(count) and count > 0 {}
-}
-
-fn Handset.has_heard(self, notice: Str) -> Bool { @heard.contains("\n{notice}") }
 
 type End = member | phone
 
@@ -786,7 +646,7 @@ type End = member | phone
 type SlowCall { talker: Handset, hearer: Handset, speech: Text, pace: Int }
 
 // The pot pays for 15 seconds.
-fn SlowCall.new(slow_end: End, speech: Str, pace: Int) -> SlowCall {
+pub fn SlowCall.new(slow_end: End, speech: Str, pace: Int) -> SlowCall {
   open_with("0.15", "3")
   (member, phone) = (Handset("ana"), Handset("5201"))
   member.send("DIAL 5201\n")
@@ -954,11 +814,6 @@ test "whatever the disk does, a statement is complete or else refused, and an ol
 
 // ## Restarts and a bad disk
 
-fn reconnect_treasurer(name: Str = "rosa") {
-  close(name)
-  sign_in([name])
-}
-
 test "a power failure keeps what was confirmed, and charges an open call no more than it talked" {
   with_server(() => {
     open_with("5", "3")
@@ -1055,9 +910,6 @@ test "a shutdown ends each call, and charges it exactly" {
     expect pot() == "POT balance=4.96 held=0.00"
   })
 }
-
-// It asks for more than the network can hold and reads none of it, which holds up a shutdown.
-fn Handset.jam(self) { @send("?\n".repeat(9_000)) }
 
 test "a shutdown ends a call at once, though someone else's connection is stuck" {
   with_server(() => {
@@ -1186,12 +1038,6 @@ type CallSeconds = Int where 1 <= it <= 9  // Even the shortest warning lasts lo
 type Slip = raffle | dance | fee  // With so few references, they're often used again.
 type Hour = Int where 22 <= it <= 26  // From the start of 2027-01-09, and all at the night rate.
 type Treasurer = rosa | tomas
-type Stop = power_loss | kill | sigterm
-
-table Caller | family: Str {
-  ana        | "cruz"
-  eva        | "vega"
-}
 
 type Action =
   | deposit(Treasurer, Slip, Cents)
@@ -1214,8 +1060,6 @@ data Ledger {
   clock: Hour = 24,
   latest_entry: Hour = 22,
 }
-
-fn money(cents: Int) -> Text { "{cents / 100}.{(cents % 100).zero_pad(2)}" }
 
 fn hour_text(hour: Hour) -> Text {
   "2027-01-{(9 + hour / 24).zero_pad(2)}T{(hour % 24).zero_pad(2)}"
@@ -1271,18 +1115,6 @@ fn Ledger.cut_off(edit self, caller: Caller, stop: Stop) {
   restart(stop)
   @allowances[caller.family] -= 10
   @enter("CALL", caller.name, -10)
-}
-
-fn restart(stop: Stop) {
-  match stop {
-    :power_loss => power_loss()
-    :kill => scenarios.kill()
-    :sigterm => send_sigterm()
-  }
-
-  start([])
-  for name in everyone { close(name) }
-  sign_in(everyone)
 }
 
 fn Ledger.act(edit self, action: Action) {
@@ -1344,27 +1176,6 @@ test "the balances and the statement agree with a paper ledger, across restarts 
 }
 
 // ## Waiting for a phone
-
-// The warning time is five seconds, so a new call to 5201 or 5202 needs five cents. A turn is three
-// seconds, and the time away four.
-fn with_short_times(pot_amount: Str, scenario: fn()) {
-  with_setup(Setup { warning_seconds: 5, turn_seconds: 3, away_seconds: 4 }, () => {
-    open_with(pot_amount, "10")
-    scenario()
-  })
-}
-
-// Ana is talking to 5201. Eva is waiting for it, and Luis is behind her.
-fn with_two_waiting(scenario: fn()) {
-  with_short_times("50", () => {
-    connect("ana", "5201")
-    expect send("eva", "WAIT 5201") == "OK place=1"
-    expect heard_by(both_ends) == "WAITING 1"
-    expect send("luis", "WAIT 5201") == "OK place=2"
-    for name in both_ends { expect receive(name, 1s) == "WAITING 2" }
-    scenario()
-  })
-}
 
 fn line_for(phone: Str) -> Text { send("rosa", "LINE {phone}") }
 
@@ -1663,8 +1474,6 @@ test "joining and leaving in a loop can't flood a call, even one whose phone isn
 
 // ## A lost signal, in line
 
-fn sign_in_again(connection: Str, name: Str) -> Text { send(connection, "HELLO {token_of(name)}") }
-
 test "a member who's signed out keeps their place for the time away, counted afresh each time" {
   with_two_waiting(() => {
     close("eva")
@@ -1834,11 +1643,6 @@ fn with_three_families(scenario: fn()) {
     expect send("rosa", "DEPOSIT 50 raffle") == "OK"
     scenario()
   })
-}
-
-// From STATUS, the pot's balance and then each family's.
-fn balances() -> Text {
-  send("rosa", "STATUS").words().filter_map(word => word.strip_prefix("balance=")).join(" ")
 }
 
 // The statement's entries after the first deposit, without their times.
@@ -2011,16 +1815,6 @@ test "a renewal sets every allowance before any line moves" {
 
 // ## Two treasurers
 
-// The warning time is five seconds and a turn three. Everyone is signed in, Tomas is a second
-// treasurer, and the books are empty.
-fn with_empty_books(scenario: fn()) {
-  setup = Setup { warning_seconds: 5, turn_seconds: 3, treasurers, families: ["vega", "cruz"] }
-  with_setup(setup, () => {
-    sign_in(setup.names())
-    scenario()
-  })
-}
-
 test "a payment is only a retry if the same treasurer sends it, even after a restart" {
   with_empty_books(() => {
     expect send("rosa", "DEPOSIT 20 cash") == "OK"
@@ -2149,12 +1943,6 @@ test "a second HANGUP ends the new call, as does one after two seconds or after 
     expect receive("eva").lines().has("ENDED hung_up")
     expect receive("luis").ends_with("TURN 5201 3")
   })
-}
-
-// Leaves out the notices.
-fn replies_to(name: Str, requests: Str) -> Text {
-  heard = send(name, requests).lines()
-  heard.filter(line => line.starts_with("OK") or line.starts_with("ERR")).join(", ")
 }
 
 type Tenths = Int where 1 <= it <= 12
