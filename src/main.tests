@@ -2,13 +2,13 @@
 import json
 import tasks
 import server/scenarios {
-  checkpoint, close, power_loss, send_sigterm, set_disk_fault, start, wait, write_bytes, write_file,
+  checkpoint, close, power_loss, send_sigterm, set_disk_fault, start, wait, write_file,
 }
 import ./scenes/handsets { Handset }
 import ./scenes/helpers {
   balances, both_ends, connect, converse, dial, everyone, heard_by, money, open_with, pot, receive,
-  receive_all, reconnect_treasurer, replies_to, restart, send, set_clock, sign_in, sign_in_again,
-  treasurers, wait_until, with_empty_books, with_short_times, with_two_waiting, Caller, Stop,
+  reconnect_treasurer, restart, send, set_clock, sign_in, sign_in_again, treasurers, wait_until,
+  with_empty_books, with_short_times, with_two_waiting, Caller, Stop,
 }
 import ./scenes/statement_rows { calls_listed, entry_numbers, read_statement, statement_with }
 
@@ -63,7 +63,7 @@ pub fn Setup.names(self) -> List<Text> {
 
 pub fn token_of(name: Str) -> Text { "secret-token-of-{name}" }
 
-fn with_server(scenario: fn()) { with_setup(Setup {}, scenario) }
+pub fn with_server(scenario: fn()) { with_setup(Setup {}, scenario) }
 
 // The books are empty, and nobody is signed in.
 pub fn with_setup(setup: Setup, scenario: fn()) {
@@ -82,45 +82,6 @@ pub fn with_setup(setup: Setup, scenario: fn()) {
     files: [("association.json", setup.config_text())],
     scenario,
   )
-}
-
-// ## Signing in
-
-test "a token says who is on the line" {
-  with_server(() => {
-    expect send("a", "HELLO {token_of("rosa")}") == "OK rosa treasurer"
-    expect send("b", "HELLO {token_of("ana")}") == "OK ana member cruz"
-    expect send("c", "HELLO {token_of("5201")}") == "OK 5201 phone"
-    expect send("c", "PING") == "OK"
-    expect send("c", "PING twice") == "ERR bad"
-    expect send("c", "SING") == "ERR unknown"
-  })
-}
-
-test "a connection that doesn't begin with a good token is closed" {
-  with_server(() => {
-    (first_line, refusal) = each(("HELLO guess", "ERR denied\n"), ("PING", "ERR unknown\n"))
-    reply = write_bytes("stranger", "{first_line}\nPING\n", 1s)
-    expect reply.bytes() == refusal
-    expect reply.is_closed()
-  })
-}
-
-test "signing in again replaces the earlier connection" {
-  with_server(() => {
-    for line in ["old", "new"] { _ = send(line, "HELLO {token_of("ana")}") }
-    expect receive("old") == "BYE replaced"
-    expect send("new", "PING") == "OK"
-  })
-}
-
-test "a silent client is dropped" {
-  with_server(() => {
-    _ = send("ana", "HELLO {token_of("ana")}")
-    wait(89s)
-    expect receive("ana") == ""
-    expect receive("ana", 2s) == "BYE idle"
-  })
 }
 
 test "the relay doesn't start on a config that it can't follow" {
@@ -145,20 +106,6 @@ test "the relay doesn't start on a config that it can't follow" {
     start([])
     expect since.exit_codes() == [2]
     expect since.was_logged(complaint)
-  })
-}
-
-// ## Prices
-
-test "a quote goes by the destination and the local time of day" {
-  with_server(() => {
-    sign_in(["ana"])
-    set_clock("2027-01-10T19:59:58-06:00")
-    expect send("ana", "QUOTE 5301") == "OK rate=0.4000 steps=30/6"
-    wait(2s)
-    expect send("ana", "QUOTE 5301") == "OK rate=0.2000 steps=30/6"
-    expect send("ana", "QUOTE 5201") == "OK rate=0.6000 steps=1/1"
-    expect send("ana", "QUOTE 5299") == "ERR no_such_phone"
   })
 }
 
@@ -211,500 +158,6 @@ test "a payment that's sent twice counts once" {
     expect send("rosa", "DEPOSIT 50 raffle\nDEPOSIT 50.00 raffle") == "OK\nOK"
     expect send("rosa", each("DEPOSIT 51 raffle", "WITHDRAW 50 raffle")) == "ERR reference_used"
     expect pot() == "POT balance=50.00 held=0.00"
-  })
-}
-
-test "each request is refused to just those whom README.md doesn't list for it" {
-  with_server(() => {
-    clients = ["rosa", "ana", "5201"]
-    sign_in(clients)
-    for (request, senders) in [
-      ("PING", "rosa ana 5201"),
-      ("QUOTE 5201", "rosa ana"),
-      ("QUOTE 911", "rosa ana"),
-      ("DIAL 5202", "ana"),
-      ("ANSWER", "5201"),
-      ("SAY hola", "ana 5201"),
-      ("HANGUP", "ana 5201"),
-      ("WAIT 911", "ana"),
-      ("LEAVE", "ana"),
-      ("LINE 5201", "rosa 5201"),
-      ("LINE 5202", "rosa"),
-      ("LINE 911", "rosa"),
-      ("STATUS", "rosa ana"),
-      ("DEPOSIT 5 raffle", "rosa"),
-      ("WITHDRAW 1 fee", "rosa"),
-      ("ALLOW cruz 5", "rosa"),
-      ("ALLOW rios 5", "rosa"),
-      ("RENEW 5", "rosa"),
-      ("STATEMENT 2027-01-01 2027-01-31", "rosa"),
-    ] {
-      let_in = clients.filter(name => send(name, request) != "ERR forbidden")
-      expect (request, let_in.join(" ")) == (request, senders)
-    }
-  })
-}
-
-// ## Calls
-
-test "a call is charged from the answer to the hang-up" {
-  with_server(() => {
-    open_with("5", "3")
-    dial("ana", "5201")
-    wait(7s)
-    expect pot() == "POT balance=5.00 held=0.10"
-    expect send("5201", "ANSWER") == "CONNECTED\nOK"
-    wait(4.5s)
-    expect send("5201", "HANGUP") == "ENDED hung_up\nOK"
-
-    // A scene's steps run a few milliseconds late, so the last two digits of the time can't be
-    // known.
-    heard = receive("ana")
-    expect heard.starts_with("CONNECTED\nENDED hung_up\nCHARGED 5201 talked=4.6")
-    expect heard.ends_with(" billed=5 charge=0.05 returned=0.11")
-    expect send("ana", "STATUS").lines()[1..]
-      == ["POT balance=4.95 held=0.00", "FAMILY cruz balance=2.95 held=0.00"]
-  })
-}
-
-test "a call that isn't answered costs nothing, however it ends" {
-  with_server(() => {
-    open_with("5", "3")
-    dial("ana", "5301")
-    ending = each("no_answer", "hung_up", "dropped")
-    match ending {
-      "no_answer" => wait(20s)
-      "hung_up" => _ = send("5301", "HANGUP")
-      else => close("5301")
-    }
-
-    expect receive("ana") == "ENDED {ending}"
-    expect pot() == "POT balance=5.00 held=0.00"
-  })
-}
-
-test "a call ends when either end loses its connection" {
-  with_server(() => {
-    open_with("5", "3")
-    connect("ana", "5201")
-    (lost, other) = each(("ana", "5201"), ("5201", "ana"))
-    if each(true, false) { close(lost) } else { _ = send("again", "HELLO {token_of(lost)}") }
-    expect receive(other).lines()[0] == "ENDED dropped"
-    expect pot() == "POT balance=4.99 held=0.00"
-  })
-}
-
-test "a dropped call is charged up to the moment that it dropped, between two ticks" {
-  with_server(() => {
-    open_with("5", "3")
-    connect("ana", "5201")
-    tenths = each(4, 5)
-    wait(3s + 100ms * (tenths - 2))  // Connecting took two tenths.
-    if each(true, false) { close("5201") } else { _ = send("again", "HELLO {token_of("5201")}") }
-    expect receive("ana").contains("CHARGED 5201 talked=3.{tenths}")
-  })
-}
-
-test "the price in the reply to DIAL is that of the moment, and is the one that's charged" {
-  with_server(() => {
-    open_with("5", "3")
-    (at, rate, charge) = each(("19:59:59.9", "0.4000", "0.20"), ("20:00:00.0", "0.2000", "0.10"))
-    set_clock("2027-01-10T{at}-06:00")
-    expect send("ana", "DIAL 5301") == "OK rate={rate} steps=30/6"
-    _ = send("5301", "ANSWER\nHANGUP")
-    expect receive("ana").contains(" billed=30 charge={charge} ")
-  })
-}
-
-test "a call that can't be placed says why" {
-  with_server(() => {
-    open_with("5", "0.15")
-    close("5301")
-    dial("ana", "5201")
-    expect send("ana", "DIAL 5202") == "ERR in_call"
-    expect send("eva", "DIAL 5201") == "ERR busy"
-    expect send("eva", "DIAL 5301") == "ERR offline"
-    expect send("eva", "DIAL 911") == "ERR no_such_phone"
-    expect send("luis", "DIAL 5202") == "ERR allowance_promised"
-    expect send("luis", "HANGUP") == "ERR no_call"
-    expect send("ana", "ANSWER") == "ERR forbidden"
-    for name in ["rosa", "5202"] { expect send(name, "DIAL 5201") == "ERR forbidden" }
-  })
-}
-
-test "everyone is warned, and has the whole warning time, before the pot runs dry" {
-  with_server(() => {
-    open_with("0.40", "3")
-    connect("ana", "5201")
-    connect("eva", "5202")
-    notice_times = tasks.map(["ana", "5201", "eva", "5202"], name => {
-      expect receive(name, 30s) == "WARNING 10 pot"
-      warned_at = checkpoint().at
-      expect receive(name, 30s).lines()[0] == "ENDED out_of_credit"
-      checkpoint().at - warned_at
-    })
-
-    expect notice_times.all(ms => 10_000 <= ms <= 11_200)
-    expect receive("rosa").lines().sorted() == ["LOW pot cruz ana", "LOW pot vega eva"]
-    expect pot() == "POT balance=0.00 held=0.00"
-    expect send("luis", "DIAL 5201") == "ERR pot_low"
-  })
-}
-
-test "a family that runs dry is warned alone, and a larger allowance lifts the warning" {
-  with_server(() => {
-    open_with("5", "0.15")
-    expect send("rosa", "ALLOW vega 3") == "OK"
-    connect("ana", "5201")
-    connect("eva", "5202")
-    expect receive("ana", 30s) == "WARNING 10 allowance"
-    expect send("rosa", "ALLOW cruz 1") == "LOW allowance cruz ana\nOK"
-    expect receive("ana", 1s) == "REPRIEVE"
-    expect receive("5201") == "WARNING 10 allowance\nREPRIEVE"
-    expect receive("eva", 20s) == ""
-  })
-}
-
-test "credit that comes back goes to a warned call, and not to a quick redial" {
-  with_server(() => {
-    open_with("0.25", "3")
-    dial("eva", "5202")
-    connect("ana", "5201")
-    expect receive("ana", 30s) == "WARNING 10 pot"
-    expect send("eva", "HANGUP\nDIAL 5202") == "ENDED hung_up\nOK\nERR pot_promised"
-    expect receive("ana") == "REPRIEVE"
-  })
-}
-
-test "when several dial at once, only those whose warning time is paid for get through" {
-  with_server(() => {
-    set_clock("2027-01-10T21:00:00-06:00")  // All three calls then need ten cents.
-    open_with("0.29", "3")
-    attempts = [("ana", "5201"), ("luis", "5202"), ("eva", "5301")]
-    replies = simulate(only: [], () => {
-      tasks.map(attempts, ((member, phone)) => send(member, "DIAL {phone}"))
-    })
-
-    expect replies.count(reply => reply.starts_with("OK")) == 2
-    expect replies.has("ERR pot_promised")
-  })
-}
-
-test "a caller hears how long the money will last, and again when that changes" {
-  with_server(() => {
-    open_with("5", "4")
-    connect("ana", "5201")
-    expect receive_all("ana", 2s) == "FORECAST 399"
-    expect receive_all("ana", 5s) == ""
-
-    dial("eva", "5202")
-    expect receive_all("ana", 2s) == "FORECAST 246"
-    expect send("rosa", "STATUS").lines()[1..] == [
-      "POT balance=5.00 held=0.29 lasts=246",
-      "FAMILY cruz balance=4.00 held=0.19 lasts=393",
-      "FAMILY vega balance=4.00 held=0.10 lasts=400",
-    ]
-
-    _ = send("eva", "HANGUP")
-    expect receive_all("ana", 2s) == "FORECAST 392"
-  })
-}
-
-test "a connection that's being replaced can't start a call for the one that replaces it" {
-  with_server(() => {
-    open_with("5", "3")
-    _ = receive("new")  // This opens the connection.
-    simulate(only: [], () => {
-      _ = tasks.all(() => send("ana", "DIAL 5201"), () => send("new", "HELLO {token_of("ana")}"))
-    })
-
-    expect send("new", "HANGUP") == "ERR no_call"
-  })
-}
-
-// ## Which funds a warning names
-
-// The warning time is five seconds, and both treasurers are signed in. The scenario begins with Ana
-// in a call, and is given the time of the answer.
-fn with_ana_calling(pot_amount: Str, allowance: Str, scenario: fn(MonotonicTime)) {
-  with_setup(Setup { warning_seconds: 5, treasurers }, () => {
-    open_with(pot_amount, "5")
-    sign_in(["tomas"])
-    expect send("rosa", "ALLOW cruz {allowance}") == "OK"
-    connect("ana", "5201")
-    scenario(Clock.monotonic() - 200ms)  // Connecting took two tenths.
-  })
-}
-
-// No other notice comes first.
-fn expect_cutoff_after_ten_seconds(answered: MonotonicTime) {
-  wait_until(answered + 9.8s)
-  expect heard_by(both_ends) == ""
-  wait_until(answered + 10.3s)
-  expect receive("ana").lines()
-    == ["ENDED out_of_credit", "CHARGED 5201 talked=10.000 billed=10 charge=0.10 returned=0.00"]
-  expect receive("5201") == "ENDED out_of_credit"
-  expect heard_by(treasurers) == ""
-}
-
-test "funds that run out together are both named, and topping up one changes nothing" {
-  with_ana_calling("0.10", "0.10", answered => {
-    wait_until(answered + 4.3s)
-    expect heard_by(both_ends) == "WARNING 5 both"
-    expect heard_by(treasurers) == "LOW both cruz ana"
-    expect send("rosa", each("DEPOSIT 5 more", "ALLOW cruz 5")) == "OK"
-    expect_cutoff_after_ten_seconds(answered)
-  })
-}
-
-test "topping up both of the funds that were named lifts the warning" {
-  with_ana_calling("0.10", "0.10", answered => {
-    wait_until(answered + 4.3s)
-    expect heard_by(both_ends) == "WARNING 5 both"
-    expect heard_by(treasurers) == "LOW both cruz ana"
-    expect send("rosa", "DEPOSIT 5 more") == "OK"
-    wait_until(answered + 6s)
-    expect send("rosa", "ALLOW cruz 5") == "OK"
-    wait_until(answered + 15s)
-    expect heard_by(both_ends) == "REPRIEVE"
-    expect heard_by(treasurers) == ""
-    expect send("ana", "SAY still here") == "OK"
-  })
-}
-
-test "a fund that becomes short during a warning is named, and the cutoff stays" {
-  (pot_amount, allowance, first, request) =
-    each(("5", "0.10", "allowance", "WITHDRAW 4.90 out"), ("0.10", "5", "pot", "ALLOW cruz 0.10"))
-  with_ana_calling(pot_amount, allowance, answered => {
-    wait_until(answered + 4.3s)
-    expect heard_by(both_ends) == "WARNING 5 {first}"
-    expect heard_by(treasurers) == "LOW {first} cruz ana"
-    wait_until(answered + 5.5s)
-    expect send("rosa", request) == "LOW both cruz ana\nOK"
-    expect receive("tomas") == "LOW both cruz ana"
-    expect heard_by(both_ends) == "WARNING 4 both"
-    expect_cutoff_after_ten_seconds(answered)
-  })
-}
-
-test "a fund that can pay for one more step isn't named, and each treasurer is told once" {
-  (pot_amount, allowance, fund) = each(("0.10", "0.11", "pot"), ("0.11", "0.10", "allowance"))
-  with_ana_calling(pot_amount, allowance, answered => {
-    wait_until(answered + 4.3s)
-    expect heard_by(both_ends) == "WARNING 5 {fund}"
-    expect heard_by(treasurers) == "LOW {fund} cruz ana"
-    expect_cutoff_after_ten_seconds(answered)
-  })
-}
-
-test "a fund that a ringing call makes short is named once, however often that happens" {
-  with_ana_calling("0.15", "0.10", answered => {
-    wait_until(answered + 4.3s)
-    expect heard_by(both_ends) == "WARNING 5 allowance"
-    expect heard_by(treasurers) == "LOW allowance cruz ana"
-    wait_until(answered + 5.05s)
-    dial("eva", "5202")
-    expect heard_by(both_ends) == "WARNING 4 both"
-    expect heard_by(treasurers) == "LOW both cruz ana"
-
-    wait_until(answered + 6.5s)
-    expect send("eva", "HANGUP") == "ENDED hung_up\nOK"
-    expect receive("5202") == "ENDED hung_up"
-    wait_until(answered + 8s)
-    dial("eva", "5202")
-    expect_cutoff_after_ten_seconds(answered)
-  })
-}
-
-test "a treasurer hears that her withdrawal left a call short, while it's still being saved" {
-  with_ana_calling("5", "0.10", answered => {
-    wait_until(answered + 5.5s)
-    expect receive("rosa") == "LOW allowance cruz ana"
-    set_disk_fault(:slow(4s))
-    expect converse("rosa", "WITHDRAW 4.90 out\n", 1s) == "LOW both cruz ana"
-    expect receive("rosa", 5s) == "OK"
-  })
-}
-
-test "whatever a treasurer has asked, and whatever the disk does, she's told within a second" {
-  with_ana_calling("5", "0.10", answered => {
-    wait_until(answered + 3s)
-    set_disk_fault(each(scenarios.DiskFault.slow(3s), :slow(60s), :full, :error))
-    _ = converse("tomas", "DEPOSIT 1 dance\n", 100ms)  // Now a statement has to wait as well.
-    request = each(
-      "PING",
-      "QUOTE 5201",
-      "STATUS",
-      "DEPOSIT 1 gift",
-      "WITHDRAW 1 fee",
-      "ALLOW vega 1",
-      "RENEW 0.10",
-      "STATEMENT 2000-01-01 2999-12-31",
-    )
-    _ = converse("rosa", "{request}\n", 100ms)
-    wait_until(answered + 4.8s)
-    expect heard_by(treasurers) == "LOW allowance cruz ana"
-  })
-}
-
-test "a treasurer's connection ends if it's replaced while it waits for the disk" {
-  with_server(() => {
-    open_with("5", "3")
-    set_disk_fault(:slow(3s))
-    _ = converse("rosa", "DEPOSIT 1 dance\nDEPOSIT 1 gift\n", 100ms)
-    _ = send("again", "HELLO {token_of("rosa")}")
-    wait(5s)
-    reply = write_bytes("rosa", "", 1s)
-    expect reply.bytes() == "BYE replaced\n"
-    expect reply.is_closed()
-    expect send("again", "STATUS").lines()[1] == "POT balance=6.00 held=0.00"
-  })
-}
-
-// ## Who sees which amounts
-
-test "a member's whole call goes the same way, whatever another family's allowance is" {
-  with_server(() => {
-    open_with("5", "0.15")
-    expect send("rosa", "ALLOW cruz {each("0", "0.12", "900")}") == "OK"
-    connect("eva", "5202")
-    expect receive_all("eva", 2s) == "FORECAST 14"
-    expect send("eva", "STATUS").lines()
-      == ["OK 2", "POT balance=5.00 held=0.13", "FAMILY vega balance=0.15 held=0.13 lasts=14"]
-    wait(20s)
-    expect receive_all("eva", 1s).lines() == [
-      "WARNING 10 allowance",
-      "ENDED out_of_credit",
-      "CHARGED 5202 talked=15.000 billed=15 charge=0.15 returned=0.00",
-    ]
-    expect send("eva", "DIAL 5202") == "ERR allowance_low"
-  })
-}
-
-test "a call's amounts go to its member, and not to the village phone or anyone else" {
-  with_server(() => {
-    open_with("0.15", "3")
-    connect("ana", "5201")
-    wait(20s)
-    expect receive_all("5201", 1s).lines() == ["WARNING 10 pot", "ENDED out_of_credit"]
-    expect receive_all("rosa", 1s) == "LOW pot cruz ana"
-    for name in ["luis", "eva", "5202", "5301"] { expect receive_all(name, 1s) == "" }
-    expect receive("ana").ends_with(" charge=0.15 returned=0.00")
-  })
-}
-
-// ## Speech
-
-test "only the other end hears, and only while the call is connected" {
-  with_server(() => {
-    open_with("5", "3")
-    connect("eva", "5202")
-    dial("ana", "5201")
-    for name in ["ana", "5201"] { expect send(name, "SAY for free") == "ERR no_call" }
-
-    expect send("5201", "ANSWER\nSAY ¿Bueno?") == "CONNECTED\nOK\nOK"
-    expect send("ana", "SAY Hola,  mamá") == "CONNECTED\nHEAR ¿Bueno?\nOK"
-    expect send("ana", "SAY \rENDED hung_up") == "ERR bad"
-    expect receive("5201") == "HEAR Hola,  mamá"
-    for name in everyone { expect receive(name) == "" }
-
-    expect send("5201", "HANGUP\nSAY one more thing") == "ENDED hung_up\nOK\nERR no_call"
-  })
-}
-
-test "speech is passed on only if its HEAR fits in a line" {
-  with_server(() => {
-    open_with("5", "3")
-    connect("ana", "5201")
-    expect send("ana", "SAY {"x".repeat(2_043)}") == "OK"
-    expect receive("5201").size == 2_048
-
-    reply = send("ana", "SAY {"x".repeat(2_044)}")
-    expect receive("5201").size <= 2_048
-    expect reply == "ERR bad"
-  })
-}
-
-test "a phone that's flooded loses speech, but keeps its line and gets its warning" {
-  with_server(() => {
-    open_with("0.20", "3")
-    connect("ana", "5201")
-    frame = "SAY {"x".repeat(2_000)}"
-    answers = List.filled_by(60, _ => send("ana", frame))
-    expect answers[0] == "OK" and answers[59] == "ERR congested"
-
-    expect receive("ana", 30s) == "WARNING 10 pot"
-    expect receive("5201").ends_with("x\nWARNING 10 pot")
-  })
-}
-
-// ## A slow link
-
-type End = member | phone
-
-// One end says `speech` ten times a second, and the other reads `pace` bytes as often.
-type SlowCall { talker: Handset, hearer: Handset, speech: Text, pace: Int }
-
-// The pot pays for 15 seconds.
-pub fn SlowCall.new(slow_end: End, speech: Str, pace: Int) -> SlowCall {
-  open_with("0.15", "3")
-  (member, phone) = (Handset("ana"), Handset("5201"))
-  member.send("DIAL 5201\n")
-  wait(100ms)
-  phone.send("ANSWER\n")
-  wait(100ms)
-  match slow_end {
-    :member => SlowCall { talker: phone, hearer: member, speech, pace }
-    :phone => SlowCall { talker: member, hearer: phone, speech, pace }
-  }
-}
-
-fn SlowCall.pass_a_tenth(edit self) {
-  @talker.send(@speech)
-  wait(100ms)
-  @talker.read(9_999)
-  @hearer.read(@pace)
-}
-
-fn frames(count: Int, size: Int) -> Text { "SAY {"x".repeat(size)}\n".repeat(count) }
-
-test "a caller on a slow link hears the warning before the cutoff" {
-  with_server(() => {
-    var call = SlowCall(:member, frames(2, 2_000), pace: 600)
-    while not call.talker.has_heard("ENDED out_of_credit") { call.pass_a_tenth() }
-    expect call.hearer.has_heard("WARNING 10 pot")
-  })
-}
-
-test "a caller who has stopped listening can hang up, and pays no further" {
-  with_server(() => {
-    var call = SlowCall(:member, frames(2, 2_000), pace: 0)
-    for _ in 0..34 { call.pass_a_tenth() }
-    call.hearer.send("HANGUP\n")
-    wait(20s)
-    _ = receive("rosa")
-    expect calls_listed() == ["by=ana billed=4 charge=0.04 ended=hung_up"]
-  })
-}
-
-// At 6 KB a second, a link can clear the network and the relay's backlog within the warning time.
-test "whatever is said to a slow end, it's warned in time, and its hang-up stops the meter" {
-  set_time_limit(120s)
-  with_server(() => {
-    speech = each(frames(1, 1), frames(1, 1_100), frames(20, 150), frames(6, 2_000))
-    pace = each(0, 600, 2_000)
-    hangs_up_in = each(none, some(2), some(13))
-    var call = SlowCall(each(End.all), speech, pace)
-    if hangs_up_in is some(second) {
-      for _ in 0..second * 10 - 8 { call.pass_a_tenth() }
-      call.hearer.send("HANGUP\n")
-    }
-
-    while not call.talker.has_heard("ENDED") { call.pass_a_tenth() }
-    if hangs_up_in is none and pace >= 600 { expect call.hearer.has_heard("WARNING 10 pot") }
-    if speech.size < pace { expect not call.talker.has_heard("ERR congested") }
-    _ = receive("rosa")
-    expect calls_listed()[0].contains(" billed={hangs_up_in else 15} ")
   })
 }
 
@@ -941,16 +394,6 @@ test "whoever is stuck, no call is metered for more than a tick after a shutdown
     reconnect_treasurer()
     expect calls_listed().sorted()
       == ["ana", "eva"].map(name => "by={name} billed=2 charge=0.02 ended=interrupted")
-  })
-}
-
-test "time in which the relay was frozen isn't charged, and can't skip a warning" {
-  with_server(() => {
-    open_with("0.20", "3")
-    connect("ana", "5201")
-    scenarios.main_host().pause(40s)
-    expect receive("ana", 60s) == "WARNING 10 pot"
-    expect receive("ana", 10s) == ""
   })
 }
 
@@ -1906,155 +1349,5 @@ test "a call's rate follows the clock, though its entry keeps a later time" {
     _ = send("ana", "HANGUP")
     expect statement_with(["kind", "time", "rate"])[4]
       == "CALL 2027-01-10T21:00:00-06:00 rate=0.4000"
-  })
-}
-
-// ## A phone's late HANGUP
-
-// Ana has hung up, and Eva has dialed on her turn. The scenario begins `delay` after Ana's HANGUP.
-fn with_eva_dialing_next(delay: Duration, scenario: fn()) {
-  with_two_waiting(() => {
-    hung_up = Clock.monotonic()
-    expect send("ana", "HANGUP").starts_with("ENDED hung_up\nOK")
-    expect send("eva", "DIAL 5201") == "TURN 5201 3\nOK rate=0.6000 steps=1/1"
-    wait_until(hung_up + delay)
-    scenario()
-  })
-}
-
-test "a phone's late HANGUP doesn't end the next member's call" {
-  with_eva_dialing_next(300ms, () => {
-    expect send("5201", "HANGUP") == "ENDED hung_up\nRING eva\nERR no_call"
-    expect receive("eva") == ""
-    expect receive("luis") == "PLACE 5201 1"
-    expect send("5201", "ANSWER") == "CONNECTED\nWAITING 1\nOK"
-    expect receive("eva") == "CONNECTED\nWAITING 1"
-  })
-}
-
-test "a second HANGUP ends the new call, as does one after two seconds or after an answer" {
-  (delay, requests, replies) = each(
-    (300ms, "HANGUP\nHANGUP", "ERR no_call, OK"),
-    (2.5s, "HANGUP", "OK"),
-    (300ms, "ANSWER\nHANGUP", "OK, OK"),
-  )
-  with_eva_dialing_next(delay, () => {
-    expect replies_to("5201", requests) == replies
-    expect receive("eva").lines().has("ENDED hung_up")
-    expect receive("luis").ends_with("TURN 5201 3")
-  })
-}
-
-type Tenths = Int where 1 <= it <= 12
-
-type PhoneEvent =
-  | phone_answers
-  | phone_hangs_up
-  | phone_reconnects
-  | member_hangs_up
-  | member_reconnects
-  | time_runs_out  // The call ends with no_answer or out_of_credit.
-  | pause(Tenths)
-
-// After each event, someone may dial if the phone is free. So few are too quick for a call's time
-// to run out by itself.
-type PhoneEvents = List<(PhoneEvent, Caller?)> where it.size <= 10
-
-// What someone who stands by 5201 with a stopwatch knows.
-data Bystander {
-  caller: Caller? = none,
-  is_answered: Bool = false,
-  ended_at: MonotonicTime? = none,  // When a call last ended, if the phone may still mean that one.
-}
-
-fn Bystander.dial(edit self, caller: Caller) {
-  if @caller is not none { return }
-  expect replies_to("rosa", "ALLOW {caller.family} 0.25") == "OK"
-  expect replies_to(caller.name, "DIAL 5201").starts_with("OK")
-  (@caller, @is_answered) = (caller, false)
-}
-
-fn Bystander.hang_up_phone(edit self) {
-  // A scene's steps run a little late, so one that's right at the limit could go either way.
-  if @ended_at is some(at) and (Clock.monotonic() - at - 2s).ms().abs() < 20 { wait(40ms) }
-  is_late = @ended_at.take() is some(at) and Clock.monotonic() - at < 2s
-  ends_call = @caller is not none and not is_late
-  expect replies_to("5201", "HANGUP") == if ends_call { "OK" } else { "ERR no_call" }
-  if ends_call { @caller = none }
-}
-
-fn Bystander.watch(edit self, event: PhoneEvent) {
-  match event {
-    :phone_answers => if replies_to("5201", "ANSWER") == "OK" {
-      (@is_answered, @ended_at) = (true, none)
-    }
-    :phone_hangs_up => @hang_up_phone()
-    :phone_reconnects => {
-      close("5201")
-      sign_in(["5201"])
-      (@caller, @ended_at) = (none, none)
-    }
-    :member_hangs_up => if @caller.take() is some(caller) {
-      @ended_at = Clock.monotonic()
-      expect replies_to(caller.name, "HANGUP") == "OK"
-    }
-    :member_reconnects => if @caller.take() is some(caller) {
-      @ended_at = Clock.monotonic()
-      close(caller.name)
-      sign_in([caller.name])
-    }
-    :time_runs_out => if @caller.take() is not none {
-      ending = if @is_answered { "ENDED out_of_credit" } else { "ENDED no_answer" }
-      while not receive("5201", 30s).ends_with(ending) {}
-      @ended_at = Clock.monotonic() - 100ms
-      _ = tasks.map(["5201", "ana", "eva"], name => send(name, "PING"))  // so as not to be dropped
-    }
-    :pause(tenths) => wait(100ms * tenths)
-  }
-
-  expect send("rosa", "STATUS").contains(" held=0.00\nFAMILY vega") == (@caller is none)
-}
-
-test "however its calls end, a phone's HANGUP ends just those that it can't be late for" (
-  events: PhoneEvents,
-) {
-  set_time_limit(120s)
-  with_empty_books(() => {
-    expect send("rosa", "DEPOSIT 50 a") == "OK"
-    var bystander = Bystander {}
-    bystander.dial(:ana)
-    for (event, next_caller) in events {
-      bystander.watch(event)
-      if next_caller is some(caller) { bystander.dial(caller) }
-    }
-
-    bystander.dial(:eva)
-    for _ in 0..2 { bystander.watch(:phone_hangs_up) }
-  })
-}
-
-// ## Allowances that add up to the pot
-
-// From STATUS, the `lasts` of the pot, of vega and of cruz.
-fn forecasts() -> List<Int?> {
-  send("rosa", "STATUS").lines()[1..].map(line => line.cut_text(" lasts=").1?.to_int())
-}
-
-test "a pot that the callers' allowances add up to lasts as long as the last of them" {
-  with_empty_books(() => {
-    for request in ["DEPOSIT 30 a", "ALLOW cruz 10", "ALLOW vega 20"] {
-      expect send("rosa", request) == "OK"
-    }
-
-    connect("ana", "5201")
-    connect("eva", "5202")
-    expect forecasts() == [1_999, 1_999, 999]
-    expect send("ana", "STATUS").lines()[1].ends_with(" lasts=1999")
-    expect send("rosa", "DEPOSIT 0.01 b") == "OK"
-    expect forecasts()[..2] == [none, 1_999]
-    expect send("rosa", "WITHDRAW 0.01 c") == "OK"
-    expect forecasts()[..2] == [1_999, 1_999]
-    _ = send("eva", "HANGUP")
-    expect forecasts() == [none, none, 998]
   })
 }

@@ -6,7 +6,7 @@ const all_days = "2000-01-01 2999-12-31"
 // Each word of a row, under its key. The words with no "=" get the keys below.
 pub type Row { words: List<(Text, Text)> }
 
-fn Row.new(text: Str) -> Row {
+pub fn Row.new(text: Str) -> Row {
   bare_keys: List<Text> = if text.starts_with("TOTAL ") {
     ["kind", "family"]
   } else {

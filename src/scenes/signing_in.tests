@@ -1,0 +1,70 @@
+// Signing in, and the ways that a connection ends.
+import tasks
+import server/scenarios { set_disk_fault, wait, write_bytes }
+import /src/main { token_of, with_server }
+import ./helpers { converse, open_with, receive, send }
+
+with scenarios
+
+test "a token says who is on the line" {
+  with_server(() => {
+    expect send("a", "HELLO {token_of("rosa")}") == "OK rosa treasurer"
+    expect send("b", "HELLO {token_of("ana")}") == "OK ana member cruz"
+    expect send("c", "HELLO {token_of("5201")}") == "OK 5201 phone"
+    expect send("c", "PING") == "OK"
+    expect send("c", "PING twice") == "ERR bad"
+    expect send("c", "SING") == "ERR unknown"
+  })
+}
+
+test "a connection that doesn't begin with a good token is closed" {
+  with_server(() => {
+    (first_line, refusal) = each(("HELLO guess", "ERR denied\n"), ("PING", "ERR unknown\n"))
+    reply = write_bytes("stranger", "{first_line}\nPING\n", 1s)
+    expect reply.bytes() == refusal
+    expect reply.is_closed()
+  })
+}
+
+test "signing in again replaces the earlier connection" {
+  with_server(() => {
+    for line in ["old", "new"] { _ = send(line, "HELLO {token_of("ana")}") }
+    expect receive("old") == "BYE replaced"
+    expect send("new", "PING") == "OK"
+  })
+}
+
+test "a treasurer's connection ends if it's replaced while it waits for the disk" {
+  with_server(() => {
+    open_with("5", "3")
+    set_disk_fault(:slow(3s))
+    _ = converse("rosa", "DEPOSIT 1 dance\nDEPOSIT 1 gift\n", 100ms)
+    _ = send("again", "HELLO {token_of("rosa")}")
+    wait(5s)
+    reply = write_bytes("rosa", "", 1s)
+    expect reply.bytes() == "BYE replaced\n"
+    expect reply.is_closed()
+    expect send("again", "STATUS").lines()[1] == "POT balance=6.00 held=0.00"
+  })
+}
+
+test "a connection that's being replaced can't start a call for the one that replaces it" {
+  with_server(() => {
+    open_with("5", "3")
+    _ = receive("new")  // This opens the connection.
+    simulate(only: [], () => {
+      _ = tasks.all(() => send("ana", "DIAL 5201"), () => send("new", "HELLO {token_of("ana")}"))
+    })
+
+    expect send("new", "HANGUP") == "ERR no_call"
+  })
+}
+
+test "a silent client is dropped" {
+  with_server(() => {
+    _ = send("ana", "HELLO {token_of("ana")}")
+    wait(89s)
+    expect receive("ana") == ""
+    expect receive("ana", 2s) == "BYE idle"
+  })
+}
