@@ -100,7 +100,7 @@ pub fn restart(stop: Stop) {
   sign_in(everyone)
 }
 
-// ## Money and calls
+// ## Money, calls and waiting lines
 
 pub fn money(cents: Int) -> Text { "{cents / 100}.{(cents % 100).zero_pad(2)}" }
 
@@ -127,6 +127,8 @@ pub fn connect(member: Str, phone: Str) {
   expect send(phone, "ANSWER") == "CONNECTED\nOK"
   expect receive(member) == "CONNECTED"
 }
+
+pub fn line_for(phone: Str) -> Text { send("rosa", "LINE {phone}") }
 
 // ## How a scene begins
 
