@@ -1,15 +1,10 @@
 // A busy Sunday on the built relay: hundreds of families are renewed at once, and their members
 // wait for one phone and get it in order. Then as many calls at once drain one pot, the relay is
 // killed, and the statement still agrees with the renewal and every caller's receipt.
-//
-// This starts in an empty folder, with the program's path in PROGRAM and a free port in PORT.
 import exec
-import io
 import json
-import net
-import settings
 import tasks
-import server/listener { Connection }
+import ./support/built_relay { sign_in, stop_relay, Client }
 
 const call_count = 400
 const pot_cents = 8 * call_count  // Each call costs a cent a second.
@@ -19,9 +14,7 @@ fn member(i: Int) -> Text { "member-{i}" }
 
 fn phone(i: Int) -> Text { "{5_000 + i}" }
 
-fn token(name: Str) -> Text { "secret-token-of-{name}" }
-
-fn write_config() {
+fn start_relay() -> exec.Child {
   families =
     Map.of_pairs(List.filled_by(call_count, i => ("family-{i}", List.filled(1, member(i)))))
   config = """
@@ -35,52 +28,9 @@ fn write_config() {
       ]
     }
     """
-  io.save("association.json", config)
-}
-
-fn start_relay(port: net.Port) -> exec.Child {
   var names: List<Text> = ["rosa"]
   for i in 0..call_count { names.append([member(i), phone(i)]) }
-  tokens = names.map(name => "{name}:{token(name)}").join(",")
-
-  program = Env.get("PROGRAM") else panic("PROGRAM isn't set")
-  words = ["--listen", "127.0.0.1:{port}", "--config", "association.json", "--data", "data"]
-  setup = exec.Start {
-    output: :pipe,
-    error: :inherit,
-    env: [exec.Variable { name: "TOKENS", value: tokens }],
-  }
-
-  :started(relay) =
-    exec.start(exec.any_program(program, words), setup) else panic("the relay didn't start")
-  if Exec.stream(relay, :output)?.next() is none { panic("the relay didn't start") }
-  relay
-}
-
-type Client { socket: net.Conn, line: Connection }
-
-// Skips other lines until one begins with the prefix.
-fn Client.read_until(edit self, prefix: Str) -> Text {
-  loop {
-    text = @line.read_line(2_048).utf8_lossy()
-    if text.starts_with(prefix) { return text }
-    if text.starts_with("ERR") or text.starts_with("ENDED") {
-      panic("got {text}, and not {prefix}")
-    }
-  }
-}
-
-fn Client.ask(edit self, request: Str) {
-  @line.send("{request}\n")
-  _ = @read_until("OK")
-}
-
-fn sign_in(port: net.Port, name: Str) -> Client {
-  socket = net.connect("127.0.0.1", port)
-  line = listener.wrap_outgoing(socket.id(), 60s)
-  var client = Client { socket, line }
-  client.ask("HELLO {token(name)}")
-  client
+  built_relay.start_relay(config, names)
 }
 
 fn cents_in(text: Str, key: Str) -> Int {
@@ -91,8 +41,8 @@ fn cents_in(text: Str, key: Str) -> Int {
 
 type Call { caller: Client, village: Client, charge: Int = 0 }
 
-fn dial(port: net.Port, i: Int) -> Call {
-  var call = Call { caller: sign_in(port, member(i)), village: sign_in(port, phone(i)) }
+fn dial(i: Int) -> Call {
+  var call = Call { caller: sign_in(member(i)), village: sign_in(phone(i)) }
   call.caller.ask("DIAL {phone(i)}")
   call
 }
@@ -101,7 +51,7 @@ fn dial(port: net.Port, i: Int) -> Call {
 fn Call.talk(edit self, i: Int) {
   speech = "{i}".pad_end(2_043, '.')  // This is the longest that's allowed.
   @village.ask("ANSWER")
-  @caller.line.send("SAY {speech}\n")
+  @caller.send("SAY {speech}")
   if @village.read_until("HEAR") != "HEAR {speech}" { panic("the lines are crossed") }
 
   _ = @caller.read_until("WARNING")
@@ -110,22 +60,22 @@ fn Call.talk(edit self, i: Int) {
 }
 
 // Waits for a turn, rings the phone, and hangs up.
-fn Client.take_turn(edit self) {
-  _ = @read_until("TURN")
-  @ask("DIAL {phone(0)}")
-  @line.send("HANGUP\n")
-  _ = @read_until("ENDED")
+fn take_turn(edit client: Client) {
+  _ = client.read_until("TURN")
+  client.ask("DIAL {phone(0)}")
+  client.send("HANGUP")
+  _ = client.read_until("ENDED")
 }
 
 // Everyone joins while the phone is offline, so that the line is at its longest when it moves.
-fn wait_for_one_phone(port: net.Port, edit treasurer: Client) {
-  var members = List.filled_by(call_count, i => sign_in(port, member(i)))
+fn wait_for_one_phone(edit treasurer: Client) {
+  var members = List.filled_by(call_count, i => sign_in(member(i)))
   for edit client in members { client.ask("WAIT {phone(0)}") }
   treasurer.ask("LINE {phone(0)}")
   for i in 0..call_count { _ = treasurer.read_until("{i + 1} {member(i)}") }
 
-  var village = sign_in(port, phone(0))
-  tasks.each(edit members, (_, client) => client.take_turn())
+  var village = sign_in(phone(0))
+  tasks.each(edit members, (_, client) => take_turn(edit client))
   for i in 0..call_count {
     if village.read_until("RING") != "RING {member(i)}" { panic("someone jumped the line") }
     _ = village.read_until("ENDED")
@@ -133,23 +83,21 @@ fn wait_for_one_phone(port: net.Port, edit treasurer: Client) {
 }
 
 fn main() {
-  port = settings.port("PORT") else panic("PORT isn't set")
-  write_config()
-  first_run = start_relay(port)
-  var treasurer = sign_in(port, "rosa")
+  first_run = start_relay()
+  var treasurer = sign_in("rosa")
   treasurer.ask("DEPOSIT {pot_cents / 100} raffle")
   for i in 0..call_count { treasurer.ask("ALLOW family-{i} 0.01") }  // too little for a call
   treasurer.ask("RENEW 100")
-  wait_for_one_phone(port, edit treasurer)
+  wait_for_one_phone(edit treasurer)
 
-  var calls = List.filled_by(call_count, i => dial(port, i))
+  var calls = List.filled_by(call_count, i => dial(i))
   tasks.each(edit calls, (i, call) => call.talk(i))
   charges = calls.map(call => call.charge)
   if charges.sum() != pot_cents { panic("the calls cost {charges.sum()} cents") }
 
   _ = exec.stop(first_run, :kill, 10s)
-  second_run = start_relay(port)
-  treasurer = sign_in(port, "rosa")
+  second_run = start_relay()
+  treasurer = sign_in("rosa")
   treasurer.ask("STATEMENT 2000-01-01 2999-12-31")
   for amount in ["0.01", "100.00"] {
     for i in 0..call_count {
@@ -162,5 +110,5 @@ fn main() {
   if listed.sorted() != charges.sorted() { panic("the statement differs from the receipts") }
   if treasurer.read_until("CLOSING") != "CLOSING pot=0.00" { panic("the pot isn't empty") }
 
-  if exec.stop(second_run, :term, 10s) is not :exited(0) { panic("the relay didn't stop cleanly") }
+  stop_relay(second_run)
 }

@@ -1,14 +1,11 @@
 // One call on the built relay, while strace delays its calls on files. A scene can't show this,
 // since its threads are simulated on one, and a call that blocks stops them all and the scene too.
-//
-// This starts in an empty folder, with the program's path in PROGRAM and a free port in PORT.
 import exec
 import io
 import net
-import settings
 import system
 import tasks
-import server/listener { Connection }
+import ./built_relay { sign_in, start_relay, stop_relay, Client, Unexpected }
 
 const association_json = `
   {
@@ -22,28 +19,7 @@ const association_json = `
   }
   `
 
-const everyone = ["ana", "5201", "rosa", "tomas"]
-
-pub data Unexpected { what: Text }
-
-fn token(name: Str) -> Text { "secret-token-of-{name}" }
-
-fn start_relay(port: net.Port) -> exec.Child {
-  io.save("association.json", association_json)
-  program = Env.get("PROGRAM") else panic("PROGRAM isn't set")
-  words = ["--listen", "127.0.0.1:{port}", "--config", "association.json", "--data", "data"]
-  tokens = everyone.map(name => "{name}:{token(name)}").join(",")
-  setup = exec.Start {
-    output: :pipe,
-    error: :inherit,
-    env: [exec.Variable { name: "TOKENS", value: tokens }],
-  }
-
-  :started(relay) =
-    exec.start(exec.any_program(program, words), setup) else panic("the relay didn't start")
-  if Exec.stream(relay, :output)?.next() is none { panic("the relay didn't start") }
-  relay
-}
+const patience = 120s  // A treasurer may hear nothing for over a minute.
 
 // Returns none if strace is missing, or may not trace here.
 fn start_delaying(relay: exec.Child, delay: Str) -> exec.Child? {
@@ -53,40 +29,26 @@ fn start_delaying(relay: exec.Child, delay: Str) -> exec.Child? {
   if (try Exec.stream(tracer, :error)?.next()).contains(" attached") { tracer } else { none }
 }
 
-type Client { socket: net.Conn, line: Connection, heard: List<(Text, Duration)> = [] }
+// All that a client heard, and how long after the answer.
+data Notes { heard: List<(Text, Duration)> = [] }
 
-fn Client.ask(edit self, request: Str) {
-  @line.send("{request}\n")
+// A client that takes notes until something begins with `last`.
+type Witness { name: Text, client: Client, last: Text, notes: Notes = Notes {} }
+
+fn Witness.listen(edit self, answered: MonotonicTime) {
   loop {
-    text = @line.read_line(2_048).utf8_lossy()
-    if text.starts_with("OK") { return }
-    if text.starts_with("ERR") { fail Unexpected { what: "{request} got {text}" } }
+    text = @client.read()
+    @notes.heard.push((text, Clock.monotonic() - answered))
+    if text.starts_with(@last) { return }
   }
 }
 
-fn sign_in(port: net.Port, name: Str) -> Client {
-  socket = net.connect("127.0.0.1", port)
-  line = listener.wrap_outgoing(socket.id(), 120s)
-  var client = Client { socket, line }
-  client.ask("HELLO {token(name)}")
-  client
-}
-
-// Notes each line and how long after `start` it came, until one begins with `last`.
-fn Client.listen(edit self, start: MonotonicTime, last: Str) {
-  loop {
-    text = @line.read_line(2_048).utf8_lossy()
-    @heard.push((text, Clock.monotonic() - start))
-    if text.starts_with(last) { return }
-  }
-}
-
-fn Client.time_of(self, notice: Str) -> Duration {
+fn Notes.time_of(self, notice: Str) -> Duration {
   @heard.first_where(((text, _)) => text == notice)?.1
     else fail Unexpected { what: "{notice} never came" }
 }
 
-fn Client.expect_within_a_second(self, notice: Str, due: Duration) {
+fn Notes.expect_within_a_second(self, notice: Str, due: Duration) {
   at = @time_of(notice)
   if not (due - 1ms <= at <= due + 1s) {
     fail Unexpected { what: "{notice} was due at {due}, and came at {at}" }
@@ -108,27 +70,34 @@ fn speak(socket: net.Conn, start: MonotonicTime, seconds: Int) -> Int {
 // Ana talks until a pot of under a dollar runs out, at a cent a second. Everything has to come on
 // time but her receipt, which waits for the disk until at least `saved_after`.
 pub fn talk_until_cutoff(seconds: Int, delay: Str, saved_after: Duration) {
-  port = settings.port("PORT") else panic("PORT isn't set")
-  relay = start_relay(port)
-  var clients = everyone.map(name => sign_in(port, name))
+  relay = start_relay(association_json, ["ana", "5201", "rosa", "tomas"])
+  var ana = sign_in("ana", patience), phone = sign_in("5201", patience)
+  var rosa = sign_in("rosa", patience)
+  tomas = sign_in("tomas", patience)
   cost = "0.{seconds.zero_pad(2)}"
-  for request in ["DEPOSIT {cost} a", "RENEW 50"] { clients[2].ask(request) }
+  for request in ["DEPOSIT {cost} a", "RENEW 50"] { rosa.ask(request) }
   tracer = start_delaying(relay, delay) else {
     skip_file = Env.get("SKIP_FILE") else panic("this needs strace")
     return io.save(system.any_path(skip_file), "this needs strace")
   }
 
-  clients[0].ask("DIAL 5201")
+  ana.ask("DIAL 5201")
   answered = Clock.monotonic()
-  clients[1].ask("ANSWER")
-  mouth = clients[0].socket.id()
-  last_notices = ["CHARGED", "ENDED", "LOW", "LOW"]
+  phone.ask("ANSWER")
+  mouth = ana.socket.id()
+  var witnesses = [
+    Witness { name: "ana", client: ana, last: "CHARGED" },
+    Witness { name: "5201", client: phone, last: "ENDED" },
+    Witness { name: "rosa", client: rosa, last: "LOW" },
+    Witness { name: "tomas", client: tomas, last: "LOW" },
+  ]
   (_, spoken) = tasks.all(
-    () => tasks.each(edit clients, (i, client) => client.listen(answered, last_notices[i])),
+    () => tasks.each(edit witnesses, (_, witness) => witness.listen(answered)),
     () => speak(mouth, answered, seconds),
   )
 
-  lags = clients[1].heard.filter_map(((text, at)) => {
+  notes = Map.of(witnesses, witness => (witness.name, witness.notes))
+  lags = notes["5201"].heard.filter_map(((text, at)) => {
     at - Duration.from_ms(try text.strip_prefix("HEAR ")?.to_int())
   })
 
@@ -140,20 +109,20 @@ pub fn talk_until_cutoff(seconds: Int, delay: Str, saved_after: Duration) {
     fail Unexpected { what: "{spoken - lags.size} pieces of speech were lost" }
   }
 
-  for end in clients[..2] {
-    end.expect_within_a_second("WARNING 5 pot", 1s * (seconds - 6))
-    end.expect_within_a_second("ENDED out_of_credit", 1s * seconds)
+  for end in ["ana", "5201"] {
+    notes[end].expect_within_a_second("WARNING 5 pot", 1s * (seconds - 6))
+    notes[end].expect_within_a_second("ENDED out_of_credit", 1s * seconds)
   }
 
-  for treasurer in clients[2..] {
-    treasurer.expect_within_a_second("LOW pot cruz ana", 1s * (seconds - 6))
+  for treasurer in ["rosa", "tomas"] {
+    notes[treasurer].expect_within_a_second("LOW pot cruz ana", 1s * (seconds - 6))
   }
 
   receipt = "CHARGED 5201 talked={seconds}.000 billed={seconds} charge={cost} returned=0.00"
-  if clients[0].time_of(receipt) < saved_after {
+  if notes["ana"].time_of(receipt) < saved_after {
     fail Unexpected { what: "the receipt didn't wait for the disk" }
   }
 
   _ = exec.stop(tracer, :term, 10s)
-  if exec.stop(relay, :term, 10s) is not :exited(0) { panic("the relay didn't stop cleanly") }
+  stop_relay(relay)
 }
