@@ -11,6 +11,7 @@ pub data Setup {
   away_seconds: Int? = none,
   treasurers: List<Text> = ["rosa"],
   families: List<Text> = ["cruz", "vega"],
+  phones: List<Text> = ["5201", "5202", "5301"],
 }
 
 table members_of(family: Str) -> List<Text> {
@@ -20,18 +21,18 @@ table members_of(family: Str) -> List<Text> {
   else   => []
 }
 
-// 5201 and 5202 cost a cent a second, and 5301 has a day rate and a night rate.
-const phones: List<Text> = ["5201", "5202", "5301"]
+// 5201 and 5202 cost a cent a second, 5301 has a day rate and a night rate, and 8001 is free.
 const tariffs_json = `
   [
     {"prefix": "52", "first_step": 1, "step": 1, "rates": [{"from": "00:00", "per_minute": 0.60}]},
     {"prefix": "53", "first_step": 30, "step": 6, "rates": [
       {"from": "08:00", "per_minute": 0.40}, {"from": "20:00", "per_minute": 0.20}
-    ]}
+    ]},
+    {"prefix": "80", "first_step": 1, "step": 1, "rates": [{"from": "00:00", "per_minute": 0}]}
   ]
   `
 
-fn Setup.config_text(self) -> Text {
+pub fn Setup.config_text(self) -> Text {
   var line_times = ""
   if @turn_seconds is some(seconds) { line_times.add("\"turn_seconds\": {seconds}, ") }
   if @away_seconds is some(seconds) { line_times.add("\"away_seconds\": {seconds}, ") }
@@ -41,23 +42,26 @@ fn Setup.config_text(self) -> Text {
       "warning_seconds": {@warning_seconds}, "slice_seconds": 2, {line_times}"ring_seconds": 20,
       "treasurers": {json.encode(@treasurers)},
       "families": {json.encode(Map.of(@families, family => (family, members_of(family))))},
-      "phones": {json.encode(phones)},
+      "phones": {json.encode(@phones)},
       "tariffs": {tariffs_json}
     }
     """
 }
 
 pub fn Setup.names(self) -> List<Text> {
-  @treasurers + @families.flat_map(family => members_of(family)) + phones
+  @treasurers + @families.flat_map(family => members_of(family)) + @phones
 }
 
 pub fn token_of(name: Str) -> Text { "secret-token-of-{name}" }
+
+pub fn Setup.tokens(self) -> Text {
+  "TOKENS={@names().map(name => "{name}:{token_of(name)}").join(",")}"
+}
 
 pub fn with_server(scenario: fn()) { with_setup(Setup {}, scenario) }
 
 // The books are empty, and nobody is signed in.
 pub fn with_setup(setup: Setup, scenario: fn()) {
-  tokens = "TOKENS={setup.names().map(name => "{name}:{token_of(name)}").join(",")}"
   scenarios.run(
     main,
     settings: [
@@ -67,7 +71,7 @@ pub fn with_setup(setup: Setup, scenario: fn()) {
       "association.json",
       "--data",
       "data",
-      tokens,
+      setup.tokens(),
     ],
     files: [("association.json", setup.config_text())],
     scenario,

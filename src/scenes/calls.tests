@@ -2,7 +2,11 @@
 import tasks
 import server/scenarios { close, wait }
 import /src/main { token_of, with_server }
-import ./helpers { connect, dial, open_with, pot, receive, send, set_clock, sign_in }
+import ./helpers {
+  connect, dial, open_with, pot, receive, receive_all, send, set_clock, sign_in, three_families,
+  wait_until, with_empty_books,
+}
+import ./statement_rows { statement_with }
 
 with scenarios
 
@@ -58,6 +62,23 @@ test "a call that isn't answered costs nothing, however it ends" {
   })
 }
 
+test "a free call needs no money, and is listed like any other" {
+  with_empty_books(three_families, () => {
+    expect send("eva", "DIAL 8001") == "OK rate=0.0000 steps=1/1"
+    answered = Clock.monotonic()
+    expect send("8001", "ANSWER") == "RING eva\nCONNECTED\nOK"
+    wait_until(answered + 2.4s)
+    expect receive_all("eva", 100ms) == "CONNECTED\nFORECAST ample"
+    expect send("eva", "HANGUP").ends_with(" billed=3 charge=0.00 returned=0.00")
+    expect statement_with(["kind", "family", "calls", "charged", "pot"]) == [
+      "OPENING pot=0.00",
+      "CALL family=vega pot=0.00",
+      "TOTAL vega calls=1 charged=0.00",
+      "CLOSING pot=0.00",
+    ]
+  })
+}
+
 test "a call ends when either end loses its connection" {
   with_server(() => {
     open_with("5", "3")
@@ -104,6 +125,28 @@ test "a call that can't be placed says why" {
     expect send("luis", "HANGUP") == "ERR no_call"
     expect send("ana", "ANSWER") == "ERR forbidden"
     for name in ["rosa", "5202"] { expect send(name, "DIAL 5201") == "ERR forbidden" }
+  })
+}
+
+test "of several reasons to refuse a call, the first in order is given" {
+  with_empty_books(three_families, () => {
+    close("5202")
+    for request in ["DEPOSIT 0.09 a", "ALLOW cruz 0.09"] { expect send("rosa", request) == "OK" }
+    dial("ana", "5201")
+    expect send("ana", "DIAL 1") == "ERR no_such_phone"
+    expect send("ana", "DIAL 5202") == "ERR offline"
+    expect send("ana", "DIAL 5201") == "ERR in_call"
+    expect send("eva", "DIAL 5201") == "ERR busy"
+
+    sign_in(["5202"])
+    expect send("eva", "DIAL 5202") == "ERR allowance_low"
+    expect send("luis", "DIAL 5202") == "ERR pot_promised"
+    expect send("rosa", "DEPOSIT 1 b") == "OK"
+    expect send("luis", "DIAL 5202") == "ERR allowance_promised"
+
+    expect send("ana", "HANGUP") == "ENDED hung_up\nOK"
+    expect send("rosa", "WITHDRAW 1.09 w") == "OK"
+    expect send("eva", "DIAL 5201") == "ERR pot_low"
   })
 }
 

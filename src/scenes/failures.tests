@@ -1,9 +1,10 @@
 // Crashes, shutdowns and a bad disk.
-import server/scenarios { power_loss, send_sigterm, set_disk_fault, start, wait }
+import server/scenarios { checkpoint, close, power_loss, send_sigterm, set_disk_fault, start, wait }
 import /src/main { with_server }
 import ./handsets { Handset }
 import ./helpers {
   connect, dial, open_with, pot, receive, reconnect_treasurer, restart, send, set_clock,
+  three_families, with_empty_books,
 }
 import ./statement_rows { calls_listed }
 
@@ -172,6 +173,27 @@ test "once the books are down, a new change is refused and leaves no trace" {
 
     // A retry doesn't confirm a payment that still isn't on disk.
     expect send("rosa", "DEPOSIT 1 dance") == "ERR unsaved"
+  })
+}
+
+test "a stop doesn't wait for a full disk, and the deposit that it loses can be sent again" {
+  with_empty_books(three_families, () => {
+    close("5202")
+    expect send("rosa", "DEPOSIT 5 a") == "OK"
+    set_disk_fault(:full)
+    expect send("rosa", "DEPOSIT 9 c") == "ERR unsaved"
+    expect send("ana", "DIAL 1") == "ERR no_such_phone"
+    expect send("ana", "DIAL 5202") == "ERR down"
+    since = checkpoint()
+    send_sigterm()
+    expect since.exit_codes() == [1]
+
+    set_disk_fault(:ok)
+    start([])
+    reconnect_treasurer()
+    expect pot() == "POT balance=5.00 held=0.00"
+    expect send("rosa", "DEPOSIT 9 c") == "OK"
+    expect pot() == "POT balance=14.00 held=0.00"
   })
 }
 

@@ -1,7 +1,7 @@
 // How long the money is said to last, in FORECAST and in STATUS.
 import server/scenarios
 import /src/main { with_server }
-import ./helpers { connect, dial, open_with, receive_all, send, with_empty_books }
+import ./helpers { connect, dial, open_with, receive_all, send, two_families, with_empty_books }
 
 with scenarios
 
@@ -33,7 +33,7 @@ fn forecasts() -> List<Int?> {
 }
 
 test "a pot that the callers' allowances add up to lasts as long as the last of them" {
-  with_empty_books(() => {
+  with_empty_books(two_families, () => {
     for request in ["DEPOSIT 30 a", "ALLOW cruz 10", "ALLOW vega 20"] {
       expect send("rosa", request) == "OK"
     }

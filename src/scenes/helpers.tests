@@ -3,6 +3,7 @@ import tasks
 import time
 import server/scenarios {
   close, move_clock, power_loss, send_sigterm, start, wait, write_bytes, write_bytes_until,
+  write_file,
 }
 import /src/main { token_of, with_setup, Setup }
 
@@ -100,6 +101,14 @@ pub fn restart(stop: Stop) {
   sign_in(everyone)
 }
 
+// Only Rosa signs in afterwards.
+pub fn restart_with(setup: Setup) {
+  send_sigterm()
+  write_file("association.json", setup.config_text())
+  start([setup.tokens()])
+  reconnect_treasurer()
+}
+
 // ## Money, calls and waiting lines
 
 pub fn money(cents: Int) -> Text { "{cents / 100}.{(cents % 100).zero_pad(2)}" }
@@ -132,10 +141,21 @@ pub fn line_for(phone: Str) -> Text { send("rosa", "LINE {phone}") }
 
 // ## How a scene begins
 
-// The warning time is five seconds and a turn three. Everyone is signed in, Tomas is a second
-// treasurer, and the books are empty.
-pub fn with_empty_books(scenario: fn()) {
-  setup = Setup { warning_seconds: 5, turn_seconds: 3, treasurers, families: ["vega", "cruz"] }
+pub const two_families: Setup = Setup {
+  warning_seconds: 5,
+  turn_seconds: 3,
+  treasurers,
+  families: ["vega", "cruz"],
+}
+
+pub const three_families: Setup = Setup {
+  ..two_families,
+  families: ["vega", "cruz", "ruiz"],
+  phones: ["5201", "5202", "5301", "8001"],
+}
+
+// Everyone in the config is signed in.
+pub fn with_empty_books(setup: Setup, scenario: fn()) {
   with_setup(setup, () => {
     sign_in(setup.names())
     scenario()

@@ -2,7 +2,8 @@
 import tasks
 import server/scenarios { close, wait }
 import ./helpers {
-  receive, replies_to, send, sign_in, wait_until, with_empty_books, with_two_waiting, Caller,
+  receive, replies_to, send, sign_in, two_families, wait_until, with_empty_books, with_two_waiting,
+  Caller,
 }
 
 with scenarios
@@ -115,7 +116,7 @@ test "however its calls end, a phone's HANGUP ends just those that it can't be l
   events: PhoneEvents,
 ) {
   set_time_limit(120s)
-  with_empty_books(() => {
+  with_empty_books(two_families, () => {
     expect send("rosa", "DEPOSIT 50 a") == "OK"
     var bystander = Bystander {}
     bystander.dial(:ana)

@@ -2,7 +2,9 @@
 import tasks
 import server/scenarios
 import /src/main { with_server }
-import ./helpers { pot, reconnect_treasurer, restart, send, sign_in, with_empty_books, Stop }
+import ./helpers {
+  pot, reconnect_treasurer, restart, send, sign_in, two_families, with_empty_books, Stop,
+}
 import ./statement_rows { statement_with }
 
 with scenarios
@@ -60,7 +62,7 @@ test "a payment that's sent twice counts once" {
 // ## Two treasurers
 
 test "a payment is only a retry if the same treasurer sends it, even after a restart" {
-  with_empty_books(() => {
+  with_empty_books(two_families, () => {
     expect send("rosa", "DEPOSIT 20 cash") == "OK"
     expect send("tomas", "DEPOSIT 20 cash") == "ERR reference_used"
     restart(each(Stop.all))
@@ -82,7 +84,7 @@ test "a payment is only a retry if the same treasurer sends it, even after a res
 }
 
 test "when two treasurers send the same payment at once, just the one who gets OK is listed" {
-  with_empty_books(() => {
+  with_empty_books(two_families, () => {
     both = ["rosa", "tomas"]
     replies = simulate(only: [], () => tasks.map(both, name => send(name, "DEPOSIT 20 cash")))
     expect replies.sorted() == ["ERR reference_used", "OK"]

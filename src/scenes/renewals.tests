@@ -1,23 +1,18 @@
 // Renewing every family's allowance at once.
 import tasks
 import server/scenarios { power_loss, set_disk_fault, start, wait }
-import /src/main { with_setup, Setup }
 import ./helpers {
-  balances, both_ends, connect, dial, heard_by, money, receive, reconnect_treasurer, restart, send,
-  set_clock, sign_in, treasurers, wait_until, Stop,
+  balances, both_ends, connect, dial, heard_by, money, receive, reconnect_treasurer, restart,
+  restart_with, send, set_clock, three_families, two_families, wait_until, with_empty_books, Stop,
 }
-import ./statement_rows { read_statement }
+import ./statement_rows { read_statement, statement_with }
 
 with scenarios
 
-const families: List<Text> = ["vega", "cruz", "ruiz"]
-
 // The pot has 50.00, and no family has had an allowance. A new call to 5201 needs five cents.
 fn with_three_families(scenario: fn()) {
-  setup = Setup { warning_seconds: 5, turn_seconds: 3, treasurers, families }
-  with_setup(setup, () => {
+  with_empty_books(three_families, () => {
     set_clock("2027-01-10T12:00:00-06:00")
-    sign_in(setup.names())
     expect send("rosa", "DEPOSIT 50 raffle") == "OK"
     scenario()
   })
@@ -30,6 +25,7 @@ fn later_entries() -> List<Text> {
 }
 
 fn renewal_rows(first_number: Int, amount: Str) -> List<Text> {
+  families = three_families.families
   List.filled_by(families.size, i => {
     "ALLOWANCE {first_number + i} by=rosa family={families[i]} amount={amount} pot=50.00"
   })
@@ -61,6 +57,18 @@ test "a confirmed renewal survives a crash, and ALLOW can adjust one family afte
     expect send("rosa", "RENEW 0") == "OK"
     expect balances() == "50.00 0.00 0.00 0.00"
     expect send("ana", "DIAL 5201") == "ERR allowance_low"
+  })
+}
+
+test "a family that's out of the config misses a renewal, and returns with its old allowance" {
+  with_empty_books(three_families, () => {
+    expect send("rosa", "RENEW 40") == "OK"
+    restart_with(two_families)
+    expect send("rosa", "RENEW 0") == "OK"
+    restart_with(three_families)
+    expect balances() == "0.00 0.00 0.00 40.00"
+    rows = ["vega", "cruz", "ruiz", "vega", "cruz"].map(family => "ALLOWANCE family={family}")
+    expect statement_with(["kind", "family"]) == ["OPENING"] + rows + ["CLOSING"]
   })
 }
 

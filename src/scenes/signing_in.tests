@@ -2,7 +2,10 @@
 import tasks
 import server/scenarios { set_disk_fault, wait, write_bytes }
 import /src/main { token_of, with_server }
-import ./helpers { converse, open_with, receive, send }
+import ./helpers {
+  connect, converse, open_with, pot, receive, send, three_families, with_empty_books,
+}
+import ./statement_rows { calls_listed }
 
 with scenarios
 
@@ -66,5 +69,32 @@ test "a silent client is dropped" {
     wait(89s)
     expect receive("ana") == ""
     expect receive("ana", 2s) == "BYE idle"
+  })
+}
+
+// The scenario begins half a second after 5201 has answered Ana.
+fn with_ana_about_to_speak(scenario: fn()) {
+  with_empty_books(three_families, () => {
+    for request in ["DEPOSIT 50 a", "RENEW 5"] { expect send("rosa", request) == "OK" }
+    connect("ana", "5201")
+    wait(300ms)  // Connecting took two tenths.
+    scenario()
+  })
+}
+
+test "a client that stops partway through a request is dropped after 30 seconds" {
+  with_ana_about_to_speak(() => {
+    expect converse("ana", "SAY hol", 29.8s) == ""
+    expect receive("ana", 500ms) == "BYE idle"
+    expect receive("5201") == "ENDED dropped"
+    expect calls_listed() == ["by=ana billed=31 charge=0.31 ended=dropped"]
+  })
+}
+
+test "a client whose request is too long is dropped at once, and none of it is passed on" {
+  with_ana_about_to_speak(() => {
+    expect converse("ana", "SAY {"x".repeat(2_045)}\n", 100ms) == "BYE too_long"
+    expect receive("5201") == "ENDED dropped"
+    expect pot() == "POT balance=49.99 held=0.00"
   })
 }

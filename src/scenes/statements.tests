@@ -3,7 +3,7 @@ import server/scenarios { set_disk_fault, wait }
 import /src/main { with_server }
 import ./helpers {
   connect, converse, dial, open_with, pot, reconnect_treasurer, restart, send, set_clock, sign_in,
-  with_empty_books,
+  two_families, with_empty_books,
 }
 import ./statement_rows { calls_listed, entry_numbers, statement_with }
 
@@ -114,7 +114,7 @@ test "whatever the disk does, a statement is complete or else refused, and an ol
 // ## A clock that's set back
 
 test "after the clock is set back, new entries keep the latest time until it catches up" {
-  with_empty_books(() => {
+  with_empty_books(two_families, () => {
     set_clock("2027-01-10T12:00:00-06:00")
     for request in ["DEPOSIT 50 a", "RENEW 25"] { expect send("rosa", request) == "OK" }
     set_clock("2027-01-10T11:59:00-06:00")
@@ -141,7 +141,7 @@ test "after the clock is set back, new entries keep the latest time until it cat
 }
 
 test "a restart before midnight adds nothing to that day, even for a call that a crash cuts off" {
-  with_empty_books(() => {
+  with_empty_books(two_families, () => {
     set_clock("2027-01-10T00:00:20-06:00")
     for request in ["DEPOSIT 50 a", "RENEW 25"] { expect send("rosa", request) == "OK" }
     set_clock("2027-01-09T23:59:40-06:00")
@@ -162,7 +162,7 @@ test "a restart before midnight adds nothing to that day, even for a call that a
 }
 
 test "a call's rate follows the clock, though its entry keeps a later time" {
-  with_empty_books(() => {
+  with_empty_books(two_families, () => {
     set_clock("2027-01-10T21:00:00-06:00")
     for request in ["DEPOSIT 50 a", "RENEW 25"] { expect send("rosa", request) == "OK" }
     set_clock("2027-01-10T19:00:00-06:00")

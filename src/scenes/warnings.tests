@@ -1,10 +1,10 @@
 // The warnings that the ends of a call and the treasurers get as the money runs out.
 import tasks
-import server/scenarios { checkpoint, set_disk_fault }
+import server/scenarios { checkpoint, close, set_disk_fault }
 import /src/main { with_server, with_setup, Setup }
 import ./helpers {
-  both_ends, connect, converse, dial, heard_by, open_with, pot, receive, send, sign_in, treasurers,
-  wait_until,
+  both_ends, connect, converse, dial, heard_by, open_with, pot, receive, send, sign_in,
+  sign_in_again, three_families, treasurers, wait_until, with_empty_books,
 }
 
 with scenarios
@@ -134,6 +134,28 @@ test "a fund that can pay for one more step isn't named, and each treasurer is t
     wait_until(answered + 4.3s)
     expect heard_by(both_ends) == "WARNING 5 {fund}"
     expect heard_by(treasurers) == "LOW {fund} cruz ana"
+    expect_cutoff_after_ten_seconds(answered)
+  })
+}
+
+test "a treasurer who signs in during a warning only hears of the funds that are named later" {
+  with_empty_books(three_families, () => {
+    close("tomas")
+    for request in ["DEPOSIT 0.10 a", "RENEW 5"] { expect send("rosa", request) == "OK" }
+    connect("ana", "5201")
+    answered = Clock.monotonic() - 200ms
+    wait_until(answered + 3.8s)
+    expect receive("rosa") == ""
+    expect receive("rosa", 1s) == "LOW pot cruz ana"
+    expect heard_by(both_ends) == "WARNING 5 pot"
+
+    wait_until(answered + 5.3s)
+    expect sign_in_again("tomas", "tomas") == "OK tomas treasurer"
+    expect receive("tomas", 800ms) == ""
+    wait_until(answered + 6.3s)
+    expect send("rosa", "ALLOW cruz 0.10") == "LOW both cruz ana\nOK"
+    expect receive("tomas") == "LOW both cruz ana"
+    expect heard_by(both_ends) == "WARNING 3 both"
     expect_cutoff_after_ten_seconds(answered)
   })
 }
