@@ -1,7 +1,7 @@
-// The waiting lines against a doorkeeper with a notepad, who follows README.md to the letter. To
-// learn whether a member is ready, she tries their DIAL on a copy of the relay that has no lines.
+import clock { FakeClock }
 import fake_net
 import json
+import time
 import ./association { Config }
 
 with fake_net
@@ -19,6 +19,30 @@ const association_json = `
     ]
   }
   `
+
+fn new_relay() -> Relay {
+  config = json.decode<Config>(association_json)
+  shared_state.current(new(Frozen.of(Books()), Association(config)))
+}
+
+// A scene can't show this, since its clock stands still while the relay works.
+test "each renewal's rows have one time, though the clock runs on past midnight"
+    with Clock = FakeClock { step: 1 } {
+  midnight = time.parse("2027-01-11T00:00:00Z") else panic("that's a time")
+  families = List.filled_by(400, i => Name("family-{i}"))
+  var relay = new_relay(), tx = Tx.for_test()
+  Clock.ms = midnight.ms() - 10
+  while Clock.now() < midnight + 10ms { relay.allow(edit tx, "rosa", families, 500) }
+
+  times = relay.begin_save().entries.map(entry => entry.at)
+  expect times[0] < midnight <= times[times.size - 1]
+  for renewal in times.chunks(400) { expect renewal.count(at => at == renewal[0]) == 400 }
+}
+
+// ## The waiting lines against a doorkeeper
+//
+// She has a notepad, and follows README.md to the letter. To learn whether a member is ready, she
+// tries their DIAL on a copy of the relay that has no waiting lines.
 
 table Member | family: Name {
   ana        | "cruz"
@@ -74,9 +98,8 @@ type Doorkeeper {
 }
 
 fn Doorkeeper.new(pot: Small, cap: Small) -> Doorkeeper {
-  config = json.decode<Config>(association_json)
   var keeper = Doorkeeper {
-    relay: shared_state.current(new(Frozen.of(Books()), Association(config))),
+    relay: new_relay(),
     tx: Tx.for_test(),
     socket: net.listen("127.0.0.1", 7_000).id(),
   }
