@@ -37,7 +37,7 @@ It's lines of UTF-8 over TCP. Each request gets `OK …` or `ERR word`, and src/
 | Request | From | Meaning |
 |-|-|-|
 | `HELLO token` | all | Sign in. This comes first. |
-| `PING` | all | Keep the line open. |
+| `PING` | all | Keep the connection open. |
 | `QUOTE number` | member, treasurer | The rate per minute and the billing steps, as of now. |
 | `DIAL number` | member | Ring a village phone. The reply has the price. |
 | `ANSWER` | phone | Connect the call, and start the meter. |

@@ -20,14 +20,14 @@ table may_send(role: Role, request: Request) -> Bool {
   :treasurer               | :statement(_, _)        => true
   :member(_)               | :dial(_)                => true
   :member(_)               | :wait(_) or :leave      => true
-  :treasurer or :phone     | :line(_)                => true
+  :treasurer or :phone     | :waitlist(_)            => true
   :phone                   | :answer                 => true
   :member(_) or :phone     | :say(_) or :hang_up     => true
   _                        | _                       => false
 }
 
 // A statement may be too long to hold as one text.
-pub type Reply = text(Text) | line(List<Name>) | statement(Period)
+pub type Reply = text(Text) | waitlist(List<Name>) | statement(Period)
 
 // If the request has to wait for the disk, `meanwhile` is called every so often.
 pub fn run(
@@ -63,12 +63,12 @@ pub fn run(
 
   // **A village phone** gets no reply that could hold an amount.
   claim if succeeds and role is :phone {
-    result is :line(_) or (result is :text(text) and text == "OK")
+    result is :waitlist(_) or (result is :text(text) and text == "OK")
   }
 
-  // **A line** is only shown to a treasurer, or to the phone that it's for.
-  claim if succeeds and result is :line(_) {
-    request is :line(number) and (role is :treasurer or (role is :phone and number == name))
+  // **A waiting line** is only shown to a treasurer, or to the phone that it's for.
+  claim if succeeds and result is :waitlist(_) {
+    request is :waitlist(number) and (role is :treasurer or (role is :phone and number == name))
   }
 
   // **A member** calls on their own family's allowance, and is shown no other.
@@ -122,11 +122,11 @@ pub fn run(
       change((live, _) => live.leave(name))
       "OK"
     }
-    :line(number) => {
+    :waitlist(number) => {
       if role is :phone and number != name { fail Refusal.forbidden }
       if not association.has_phone(number) { fail Refusal.no_such_phone }
       relay.catch_up()
-      return :line(shared_state.read(Live, live => live.waitlists.members(number)))
+      return :waitlist(shared_state.read(Live, live => live.waitlists.members(number)))
     }
     :status => status(association.families_seen_by(role))
     :pay(payment) => {

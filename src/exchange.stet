@@ -26,8 +26,7 @@ pub type Exchange {
   announcer: Announcer,
   bills: List<Bill> = [],
 }
-  // **The lines aren't crossed.** A phone is busy exactly when it's in a call, and it's in only
-  // one.
+  // **No calls are crossed.** A phone is busy exactly when it's in a call, and it's in only one.
   claim every member: Name {
     if @meter.calls.get(member) is some(call) {
       call.ticket.member == member and @caller_of.get(call.ticket.phone) == member

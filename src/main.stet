@@ -40,7 +40,7 @@ claim never uses exchange.Exchange.answer except [relay.Relay.answer]
 claim never uses exchange.Exchange.hang_up except [relay.Relay.hang_up]
 claim never uses exchange.Exchange.tick except [relay.Relay.tick, exchange.Exchange.dial]
 
-// A line is joined or left only where the member's name is checked.
+// A waiting line is joined or left only where the member's name is checked.
 claim never uses relay.Relay.join except [commands.run]
 claim never uses relay.Relay.leave except [commands.run]
 

@@ -24,6 +24,6 @@ pub type Notice =
   | turn(phone: Number, time_left: Millis)
   | skipped(phone: Number, reason: Refusal)
   | missed(phone: Number)
-  | waiting(length: Int)  // For both ends of a call: how many are in that phone's line.
+  | waiting(length: Int)  // For both ends of a call: how many are waiting for that phone.
 
 pub data Message { to: Text, notice: Notice }

@@ -17,7 +17,7 @@ pub type Request =
   | hang_up
   | wait(Number)
   | leave
-  | line(Number)
+  | waitlist(Number)
   | status
   | pay(Payment)
   | allow(family: Name, amount: Amount)
@@ -41,7 +41,7 @@ pub fn parse(line: [u8]) -> Request {
     ["HANGUP"] => :hang_up
     ["WAIT", number] => :wait(Number.of(number) else fail Refusal.bad)
     ["LEAVE"] => :leave
-    ["LINE", number] => :line(Number.of(number) else fail Refusal.bad)
+    ["LINE", number] => :waitlist(Number.of(number) else fail Refusal.bad)
     ["STATUS"] => :status
     ["DEPOSIT", amount, reference] => :pay(parse_payment(:deposit, amount, reference))
     ["WITHDRAW", amount, reference] => :pay(parse_payment(:withdrawal, amount, reference))

@@ -19,5 +19,5 @@ pub type Refusal =
   | congested           // The other end isn't keeping up, so this speech was dropped.
   | down                // The books can't be saved at present, so nothing was done.
   | unsaved             // A change is in effect, but isn't on disk yet.
-  | waiting             // The member is in another phone's line.
-  | not_waiting         // The member is in no line.
+  | waiting             // The member is in another phone's waiting line.
+  | not_waiting         // The member is in no waiting line.

@@ -11,7 +11,7 @@ import ./calls { Tick, Ticket }
 import ./entries { Amount, Parting, Payment }
 import ./exchange { Exchange }
 import ./journal { Journal }
-import ./lines { Lines, Session }
+import ./clients { Clients, Session }
 import ./meter { Meter }
 import ./names { Name, Number, Reference }
 import ./notices { Speech }
@@ -30,7 +30,7 @@ pub type Relay {
   pub readonly exchange: Frozen<Exchange>,
   pub readonly waitlists: Frozen<Waitlists>,
   association: Frozen<Association>,
-  pub lines: Lines = Lines(),
+  pub clients: Clients = Clients(),
   pub readonly books: Frozen<Books>,  // As they were last saved.
   pub readonly journal: Journal,
   metered_until: MonotonicTime,
@@ -40,7 +40,7 @@ pub type Relay {
   claim @exchange.has_named_every_shortage()
 
 fn Relay.visit_tables(edit self, edit visitor: Visitor) {
-  @lines.visit_tables(edit visitor)
+  @clients.visit_tables(edit visitor)
   @journal.visit_tables(edit visitor)
   @payments.visit(edit visitor)
 }
@@ -83,12 +83,12 @@ fn Relay.operate(edit self, edit tx: Tx, action: fn(edit Exchange) fails Refusal
 }
 
 fn Relay.commit(edit self, edit tx: Tx, take edited: Exchange) {
-  // Every bill is entered in the journal, and every notice is passed to its party's line.
+  // Every bill is entered in the journal, and every notice is passed to its party's outbox.
   claim last Exchange.take_output returned output
     and @journal.last_number == old @journal.last_number + output.bills.size
     and output.bills.all(bill => Journal.add(item: :call(bill)) called)
     and output.messages.all(
-      message => Lines.tell(name: message.to, notice: replies.notice(message.notice)) called
+      message => Clients.tell(name: message.to, notice: replies.notice(message.notice)) called
     )
 
   claim identical(@exchange.meter, (old edited).meter)
@@ -98,9 +98,9 @@ fn Relay.commit(edit self, edit tx: Tx, take edited: Exchange) {
   @exchange = Frozen.of(edited)
   for bill in output.bills { @journal.add(edit tx, Clock.now(), :call(bill)) }
   for message in output.messages {
-    @lines.tell(edit tx, message.to, replies.notice(message.notice))
+    @clients.tell(edit tx, message.to, replies.notice(message.notice))
     if message.notice is :ended(_) and Number.of(message.to) is some(phone) {
-      @lines.note_call_end(phone, Clock.monotonic())
+      @clients.note_call_end(phone, Clock.monotonic())
     }
   }
 }
@@ -130,7 +130,7 @@ fn Relay.tick(edit self, edit tx: Tx, now: MonotonicTime) {
   if elapsed == 0 { return }
 
   // A longer gap means that the relay itself was frozen. Nobody could talk in that time, so it
-  // isn't charged, and doesn't use up a warning or anyone's time in line.
+  // isn't charged, and doesn't use up a warning or anyone's time in a waiting line.
   counted = Tick(min(elapsed, calls.max_tick))
   if @has_calls() {
     var edited = @exchange.value
@@ -161,7 +161,7 @@ pub fn keep_time() {
   }
 }
 
-// ## Lines and calls
+// ## Clients and calls
 
 pub fn Relay.sign_in(edit self, edit tx: Tx, name: Str, socket: net.ConnId) -> Session {
   claim result.name == name
@@ -171,10 +171,10 @@ pub fn Relay.sign_in(edit self, edit tx: Tx, name: Str, socket: net.ConnId) -> S
   @waitlists.edit_value(lists => lists.sign_in(name))
 
   // The earlier connection's outbox is dropped, but no turn may end unannounced.
-  unsent = @lines.unsent(name)
-  session = @lines.open(edit tx, name, socket)
+  unsent = @clients.unsent(name)
+  session = @clients.open(edit tx, name, socket)
   for notice in unsent.lines() {
-    if replies.may_end_turn(notice) { @lines.tell(edit tx, name, notice) }
+    if replies.may_end_turn(notice) { @clients.tell(edit tx, name, notice) }
   }
 
   session
@@ -183,8 +183,8 @@ pub fn Relay.sign_in(edit self, edit tx: Tx, name: Str, socket: net.ConnId) -> S
 pub fn Relay.sign_out(edit self, edit tx: Tx, session: Session, ending: Parting) {
   claim before Relay.hang_up(party: who) { who == session.name }
 
-  if not @lines.is_current(session) { return }
-  @lines.close(session.name)
+  if not @clients.is_current(session) { return }
+  @clients.close(session.name)
   @waitlists.edit_value(lists => lists.sign_out(session.name))
   _ = @hang_up(edit tx, session.name, ending)
 }
@@ -192,14 +192,14 @@ pub fn Relay.sign_out(edit self, edit tx: Tx, session: Session, ending: Parting)
 pub fn Relay.dial(edit self, edit tx: Tx, ticket: Ticket) {
   claim before Exchange.dial(_, dialed) { dialed == ticket and Relay.check_books_are_up returned _ }
 
-  // The phone only rings if its line, brought up to date, lets this member dial.
+  // The phone only rings if its waiting line, brought up to date, lets this member dial.
   claim before Waitlists.lets_dial(_, _, _) { Relay.advance_waitlists returned _ }
   claim before Exchange.dial(_, _) {
     last Waitlists.lets_dial(phone: ticket.phone, member: ticket.member) returned true
   }
 
   @check_books_are_up()
-  if not @lines.is_open(ticket.phone) { fail Refusal.offline }
+  if not @clients.is_signed_in(ticket.phone) { fail Refusal.offline }
 
   // Someone may have become ready since the last change, as when the rate falls.
   @advance_waitlists(edit tx)
@@ -216,31 +216,32 @@ pub fn Relay.answer(edit self, edit tx: Tx, phone: Str) {
   claim before Exchange.answer(_, who) { who == phone }
 
   @operate(edit tx, edited => edited.answer(phone))
-  _ = @lines.take_call_end(phone)  // Its next HANGUP is for this call.
+  _ = @clients.take_call_end(phone)  // Its next HANGUP is for this call.
 }
 
 pub fn Relay.hearer_socket(self, party: Str) -> net.ConnId {
-  @lines.socket_of(@exchange.other_end(party) else fail Refusal.no_call)
+  @clients.socket_of(@exchange.other_end(party) else fail Refusal.no_call)
 }
 
 pub fn Relay.say(edit self, edit tx: Tx, party: Str, speech: Speech, in_transit: Int) {
-  claim before Lines.tell(_, _, to, _) { (old @exchange).other_end(party) == to }
-  claim if succeeds { Lines.tell(notice: replies.notice(:hear(speech))) called }
+  claim before Clients.tell(_, _, to, _) { (old @exchange).other_end(party) == to }
+  claim if succeeds { Clients.tell(notice: replies.notice(:hear(speech))) called }
 
   hearer = @exchange.other_end(party) else fail Refusal.no_call
-  if not @lines.has_room_for_speech(hearer, in_transit) { fail Refusal.congested }
-  @lines.tell(edit tx, hearer, replies.notice(:hear(speech)))
+  if not @clients.has_room_for_speech(hearer, in_transit) { fail Refusal.congested }
+  @clients.tell(edit tx, hearer, replies.notice(:hear(speech)))
 }
 
 // Carries out a HANGUP, and returns whether it ended a call. If a phone's call has just been ended
 // for it, its first HANGUP is taken as meant for that call, and not for the next.
 pub fn Relay.request_hang_up(edit self, edit tx: Tx, party: Str) -> Bool {
-  if @lines.take_call_end(party) is some(ended) and Clock.monotonic() - ended < late_hang_up_time {
+  if @clients.take_call_end(party) is some(ended)
+      and Clock.monotonic() - ended < late_hang_up_time {
     return false
   }
 
   had_call = @hang_up(edit tx, party, :hung_up)
-  _ = @lines.take_call_end(party)  // No HANGUP is still to come for a call that it ended itself.
+  _ = @clients.take_call_end(party)  // No HANGUP is still to come for a call that it ended itself.
   had_call
 }
 
@@ -297,19 +298,20 @@ fn Relay.advance_waitlists(edit self, edit tx: Tx, elapsed: Tick = 0) {
   )
   @waitlists = Frozen.of(edited)
   for message in messages {
-    @lines.tell(edit tx, message.to, replies.notice(message.notice))
+    @clients.tell(edit tx, message.to, replies.notice(message.notice))
   }
 }
 
 // What any DIAL would meet at one moment.
 data Prospect { now: Moment, are_books_down: Bool, meter: Meter }
 
-// Why the member's DIAL would fail, if the phone had no call and no line.
+// Why the member's DIAL would fail, if the phone had no call and no waiting line.
 fn Relay.refusal(self, prospect: Prospect, phone: Number, member: Name, family: Name) -> Refusal? {
   if prospect.are_books_down { return :down }
-  if not @lines.is_open(phone) { return :offline }
+  if not @clients.is_signed_in(phone) { return :offline }
   now = prospect.now
-  price = @association.price_of(phone, now) else panic("only the village's phones have lines")
+  price =
+    @association.price_of(phone, now) else panic("only the village's phones can be waited for")
   ticket = Ticket { member, family, phone, price, dialed_at: now }
   prospect.meter.refusal(ticket, @association.policy.terms)
 }
@@ -398,6 +400,6 @@ pub fn Relay.finish_save(edit self, edit tx: Tx, through: Int, saved: Frozen<Boo
   @books = saved
   for entry in @journal.finish_save(edit tx, through) {
     :call(bill) = entry.item else continue
-    @lines.tell(edit tx, bill.ticket.member, replies.notice(:charged(bill)))
+    @clients.tell(edit tx, bill.ticket.member, replies.notice(:charged(bill)))
   }
 }

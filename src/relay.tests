@@ -193,7 +193,7 @@ fn Doorkeeper.compare(edit self) {
 
   for name, session in @sessions {
     var heard = List<Text>()
-    for line in @relay.lines.take_outbox(session).text.lines() {
+    for line in @relay.clients.take_outbox(session).text.lines() {
       match line.cut(' ').0 {
         "TURN" | "SKIPPED" | "MISSED" => heard.push(line)
         "CONNECTED" => @figures["WAITING {name}"] = "WAITING 0"

@@ -59,7 +59,7 @@ pub fn charge(bill: Bill) -> Text {
   "{seconds} charge={money(bill.charge)} returned={money(bill.reserved - bill.charge)}"
 }
 
-pub fn line(members: [Name]) -> Text {
+pub fn waitlist(members: [Name]) -> Text {
   var text = "OK {members.size}"
   for at, member in members { text.add("\n{at + 1} {member}") }
   text

@@ -8,7 +8,7 @@ import server/listener
 import ./association { Association, Role }
 import ./commands { Reply }
 import ./entries { Parting }
-import ./lines { Session }
+import ./clients { Session }
 import ./protocol
 import ./refusal { Refusal }
 import ./relay { Live }
@@ -81,12 +81,12 @@ fn serve(
     connection.mark_idle()
     line = connection.read_line_or(
       protocol.max_line_size,
-      lines.news_for(session.name),
-      () => shared_state.read(Live, live => live.lines.has_news(session)),
+      clients.news_for(session.name),
+      () => shared_state.read(Live, live => live.clients.has_news(session)),
     ) else continue
 
     // A connection that was replaced during that wait mustn't act for the one that replaced it.
-    if not shared_state.read(Live, live => live.lines.is_current(session)) { continue }
+    if not shared_state.read(Live, live => live.clients.is_current(session)) { continue }
 
     var stays_open = true
     reply = commands.run(association, session.name, role, protocol.parse(line), () => {
@@ -99,7 +99,7 @@ fn serve(
     if not (stays_open and send_notices(edit connection, session)) { return }
     match reply {
       :text(text) => connection.send("{text}\n")
-      :line(members) => connection.send("{replies.line(members)}\n")
+      :waitlist(members) => connection.send("{replies.waitlist(members)}\n")
       :statement(period) => {
         saved = shared_state.read(Live, live => live.books)
         statement.write(saved, period, association.zone, page => {
@@ -113,8 +113,8 @@ fn serve(
 
 // Returns false if the connection has to end.
 fn send_notices(edit connection: listener.Connection, session: Session) -> Bool {
-  if not shared_state.read(Live, live => live.lines.has_news(session)) { return true }
-  outbox = shared_state.change(Live, (live, _) => live.lines.take_outbox(session))
+  if not shared_state.read(Live, live => live.clients.has_news(session)) { return true }
+  outbox = shared_state.change(Live, (live, _) => live.clients.take_outbox(session))
   connection.send(outbox.text)
   connection.flush()  // Speech that was held back would count in neither the outbox nor the socket.
   not outbox.is_last

@@ -52,7 +52,7 @@ fn Call.talk(edit self, i: Int) {
   speech = "{i}".pad_end(2_043, '.')  // This is the longest that's allowed.
   @village.ask("ANSWER")
   @caller.send("SAY {speech}")
-  if @village.read_until("HEAR") != "HEAR {speech}" { panic("the lines are crossed") }
+  if @village.read_until("HEAR") != "HEAR {speech}" { panic("the calls are crossed") }
 
   _ = @caller.read_until("WARNING")
   if @caller.read_until("ENDED") != "ENDED out_of_credit" { panic("the call ended early") }

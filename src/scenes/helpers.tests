@@ -137,7 +137,7 @@ pub fn connect(member: Str, phone: Str) {
   expect receive(member) == "CONNECTED"
 }
 
-pub fn line_for(phone: Str) -> Text { send("rosa", "LINE {phone}") }
+pub fn waiting_for(phone: Str) -> Text { send("rosa", "LINE {phone}") }
 
 // ## How a scene begins
 

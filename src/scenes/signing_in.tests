@@ -9,7 +9,7 @@ import ./statement_rows { calls_listed }
 
 with scenarios
 
-test "a token says who is on the line" {
+test "a token says who the client is" {
   with_server(() => {
     expect send("a", "HELLO {token_of("rosa")}") == "OK rosa treasurer"
     expect send("b", "HELLO {token_of("ana")}") == "OK ana member cruz"
@@ -31,7 +31,7 @@ test "a connection that doesn't begin with a good token is closed" {
 
 test "signing in again replaces the earlier connection" {
   with_server(() => {
-    for line in ["old", "new"] { _ = send(line, "HELLO {token_of("ana")}") }
+    for connection in ["old", "new"] { _ = send(connection, "HELLO {token_of("ana")}") }
     expect receive("old") == "BYE replaced"
     expect send("new", "PING") == "OK"
   })

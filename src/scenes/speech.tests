@@ -37,7 +37,7 @@ test "speech is passed on only if its HEAR fits in a line" {
   })
 }
 
-test "a phone that's flooded loses speech, but keeps its line and gets its warning" {
+test "a phone that's flooded loses speech, but keeps its connection and gets its warning" {
   with_server(() => {
     open_with("0.20", "3")
     connect("ana", "5201")

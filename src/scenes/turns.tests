@@ -4,7 +4,7 @@ import server/scenarios { close, set_disk_fault, wait }
 import /src/main { with_server }
 import ./handsets { Handset }
 import ./helpers {
-  both_ends, connect, dial, heard_by, line_for, open_with, receive, send, set_clock, sign_in,
+  both_ends, connect, dial, heard_by, waiting_for, open_with, receive, send, set_clock, sign_in,
   sign_in_again, wait_until, with_short_times, with_two_waiting,
 }
 import ./statement_rows { calls_listed }
@@ -26,7 +26,7 @@ test "the first in line gets the phone, however fast another redials" {
     expect send("eva", "DIAL 5201") == "OK rate=0.6000 steps=1/1"
     expect receive("5201") == "ENDED hung_up\nRING eva"
     expect receive("luis") == "PLACE 5201 1"
-    expect line_for("5201") == "OK 1\n1 luis"
+    expect waiting_for("5201") == "OK 1\n1 luis"
     expect send("5201", "ANSWER") == "CONNECTED\nWAITING 1\nOK"
     expect receive("eva") == "CONNECTED\nWAITING 1"
   })
@@ -57,7 +57,8 @@ test "a turn goes to the next in line if its member leaves, signs out or calls a
     if way == "close" { close("eva") } else { _ = send("eva", way) }
     expect receive("luis")
       == if way == "LEAVE" { "PLACE 5201 1\nTURN 5201 3" } else { "TURN 5201 3" }
-    expect line_for("5201") == if way == "LEAVE" { "OK 1\n1 luis" } else { "OK 2\n1 eva\n2 luis" }
+    expect waiting_for("5201")
+      == if way == "LEAVE" { "OK 1\n1 luis" } else { "OK 2\n1 eva\n2 luis" }
   })
 }
 
@@ -117,7 +118,7 @@ test "a member who's short is passed over, keeps their place, and can't take a t
     dial("luis", "5201")
     expect send("luis", "HANGUP") == "ENDED hung_up\nOK"
     expect receive("eva") == "TURN 5201 3"
-    expect line_for("5201") == "OK 1\n1 eva"
+    expect waiting_for("5201") == "OK 1\n1 eva"
   })
 }
 
@@ -234,7 +235,7 @@ test "a member who's signed out keeps their place for the time away, counted afr
     wait_until(closed + 4.3s)
     expect receive("luis") == "PLACE 5201 1"
     expect heard_by(both_ends) == "WAITING 1"
-    expect line_for("5201") == "OK 1\n1 luis"
+    expect waiting_for("5201") == "OK 1\n1 luis"
     expect sign_in_again("eva", "eva") == "OK eva member vega"
   })
 }
@@ -244,7 +245,7 @@ test "a member whose connection is replaced was never away" {
     expect sign_in_again("again", "luis") == "OK luis member cruz\nPLACE 5201 2"
     close("luis")
     wait(10s)
-    expect line_for("5201") == "OK 2\n1 eva\n2 luis"
+    expect waiting_for("5201") == "OK 2\n1 eva\n2 luis"
   })
 }
 
@@ -255,9 +256,9 @@ test "the time away is two minutes unless the config says otherwise, and runs wi
     close("eva")
     wait(119s)
     sign_in(["rosa"])
-    expect line_for("5201") == "OK 1\n1 eva"
+    expect waiting_for("5201") == "OK 1\n1 eva"
     wait(1s)
-    expect line_for("5201") == "OK 0"
+    expect waiting_for("5201") == "OK 0"
   })
 }
 

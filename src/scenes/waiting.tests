@@ -2,7 +2,7 @@
 import server/scenarios { wait }
 import ./handsets { Handset }
 import ./helpers {
-  both_ends, dial, everyone, heard_by, line_for, receive, restart, send, with_short_times,
+  both_ends, dial, everyone, heard_by, waiting_for, receive, restart, send, with_short_times,
   with_two_waiting, Stop,
 }
 
@@ -15,23 +15,23 @@ test "a member stands in one line, for nothing, and the treasurer and that phone
     expect send("eva", "STATUS").lines()[2] == "FAMILY vega balance=10.00 held=0.00"
     for name in ["rosa", "5201"] { expect send(name, "LINE 5201") == "OK 2\n1 eva\n2 luis" }
     for name in ["eva", "5202"] { expect send(name, "LINE 5201") == "ERR forbidden" }
-    expect line_for("5202") == "OK 0"
+    expect waiting_for("5202") == "OK 0"
   })
 }
 
 test "LEAVE gives up a place, and HANGUP doesn't" {
   with_two_waiting(() => {
     expect send("eva", "HANGUP") == "ERR no_call"
-    expect line_for("5201") == "OK 2\n1 eva\n2 luis"
+    expect waiting_for("5201") == "OK 2\n1 eva\n2 luis"
     expect send("eva", "LEAVE\nLEAVE\nWAIT 5201") == "OK\nERR not_waiting\nOK place=2"
-    expect line_for("5201") == "OK 2\n1 luis\n2 eva"
+    expect waiting_for("5201") == "OK 2\n1 luis\n2 eva"
   })
 }
 
 test "a request about a line that can't be met says why" {
   with_two_waiting(() => {
     for name in ["ana", "eva"] { expect send(name, "WAIT 1") == "ERR no_such_phone" }
-    expect line_for("1") == "ERR no_such_phone"
+    expect waiting_for("1") == "ERR no_such_phone"
     for request in ["WAIT", "WAIT shop", "WAIT 5201 5202", "LEAVE 5201", "LINE", "LINE shop"] {
       expect send("eva", request) == "ERR bad"
     }
@@ -43,7 +43,7 @@ test "a request about a line that can't be met says why" {
 test "a restart empties the lines" {
   with_two_waiting(() => {
     restart(each(Stop.all))
-    expect line_for("5201") == "OK 0"
+    expect waiting_for("5201") == "OK 0"
     expect send("eva", "LEAVE") == "ERR not_waiting"
   })
 }

@@ -10,7 +10,7 @@ const max_outbox_size = 256 << 10  // A client that falls further behind is disc
 // warning, disconnect the other end, or leave its task stuck in a write with a HANGUP unread.
 const max_speech_backlog = 16 << 10
 
-const line_changed = tasks.Notify.new()
+const news = tasks.Notify.new()
 
 // One connection's use of a name. The id tells it from a later connection under the same name.
 pub data Session { name: Text, id: Int }
@@ -18,72 +18,72 @@ pub data Session { name: Text, id: Int }
 // If `is_last` is set, the connection ends after this text.
 pub data Outbox { text: Text = "", is_last: Bool = false }
 
-data Line {
+data Client {
   session_id: Int,
   socket: net.ConnId,
   outbox: Outbox = Outbox {},
   call_ended_at: MonotonicTime? = none,  // For a phone that may yet send a HANGUP for that call.
 }
 
-pub type Lines { by_name: Table<Text, Line> = Table(), session_count: Int = 0 }
+pub type Clients { by_name: Table<Text, Client> = Table(), session_count: Int = 0 }
 
-pub fn Lines.new() -> Lines { Lines {} }
+pub fn Clients.new() -> Clients { Clients {} }
 
-pub fn Lines.visit_tables(edit self, edit visitor: Visitor) { @by_name.visit(edit visitor) }
+pub fn Clients.visit_tables(edit self, edit visitor: Visitor) { @by_name.visit(edit visitor) }
 
 // This is woken when there's news for the name.
-pub fn news_for(name: Str) -> tasks.Notify { line_changed.derive_from_text(name) }
+pub fn news_for(name: Str) -> tasks.Notify { news.derive_from_text(name) }
 
 // This replaces any earlier session, since a phone that lost its signal can't close its own.
-pub fn Lines.open(edit self, edit tx: Tx, name: Str, socket: net.ConnId) -> Session {
+pub fn Clients.open(edit self, edit tx: Tx, name: Str, socket: net.ConnId) -> Session {
   @session_count += 1
-  @by_name.put(name, Line { session_id: @session_count, socket })
+  @by_name.put(name, Client { session_id: @session_count, socket })
   tx.wake_all(news_for(name))
   Session { name, id: @session_count }
 }
 
-pub fn Lines.close(edit self, name: Str) { @by_name.remove(name) }
+pub fn Clients.close(edit self, name: Str) { @by_name.remove(name) }
 
-pub fn Lines.is_open(self, name: Str) -> Bool { @by_name.has(name) }
+pub fn Clients.is_signed_in(self, name: Str) -> Bool { @by_name.has(name) }
 
-pub fn Lines.is_current(self, session: Session) -> Bool {
+pub fn Clients.is_current(self, session: Session) -> Bool {
   @by_name.get(session.name)?.session_id == session.id
 }
 
 // Someone who isn't signed in isn't told.
-pub fn Lines.tell(edit self, edit tx: Tx, name: Str, notice: Str) {
-  edit line = @by_name.get_to_edit(name) else return
-  if line.outbox.is_last { return }
-  line.outbox.is_last = line.outbox.text.size + notice.size > max_outbox_size
-  line.outbox.text.add(if line.outbox.is_last { "BYE slow\n" } else { "{notice}\n" })
+pub fn Clients.tell(edit self, edit tx: Tx, name: Str, notice: Str) {
+  edit client = @by_name.get_to_edit(name) else return
+  if client.outbox.is_last { return }
+  client.outbox.is_last = client.outbox.text.size + notice.size > max_outbox_size
+  client.outbox.text.add(if client.outbox.is_last { "BYE slow\n" } else { "{notice}\n" })
   tx.wake_all(news_for(name))
 }
 
-pub fn Lines.note_call_end(edit self, phone: Str, now: MonotonicTime) {
-  edit line = @by_name.get_to_edit(phone) else return
-  line.call_ended_at = now
+pub fn Clients.note_call_end(edit self, phone: Str, now: MonotonicTime) {
+  edit client = @by_name.get_to_edit(phone) else return
+  client.call_ended_at = now
 }
 
 // Returns the time that was noted, and forgets it.
-pub fn Lines.take_call_end(edit self, name: Str) -> MonotonicTime? {
-  edit line = try @by_name.get_to_edit(name)
-  line.call_ended_at.take()
+pub fn Clients.take_call_end(edit self, name: Str) -> MonotonicTime? {
+  edit client = try @by_name.get_to_edit(name)
+  client.call_ended_at.take()
 }
 
-pub fn Lines.socket_of(self, name: Str) -> net.ConnId { @by_name.at(name).socket }
+pub fn Clients.socket_of(self, name: Str) -> net.ConnId { @by_name.at(name).socket }
 
 // `in_transit` is the bytes that have left the outbox, but haven't reached the client.
-pub fn Lines.has_room_for_speech(self, name: Str, in_transit: Int) -> Bool {
+pub fn Clients.has_room_for_speech(self, name: Str, in_transit: Int) -> Bool {
   @by_name.at(name).outbox.text.size + in_transit < max_speech_backlog
 }
 
-pub fn Lines.has_news(self, session: Session) -> Bool {
+pub fn Clients.has_news(self, session: Session) -> Bool {
   not @is_current(session) or not @by_name.at(session.name).outbox.text.is_empty()
 }
 
-pub fn Lines.unsent(self, name: Str) -> Text { @by_name.get(name)?.outbox.text else "" }
+pub fn Clients.unsent(self, name: Str) -> Text { @by_name.get(name)?.outbox.text else "" }
 
-pub fn Lines.take_outbox(edit self, session: Session) -> Outbox {
+pub fn Clients.take_outbox(edit self, session: Session) -> Outbox {
   if not @is_current(session) { return Outbox { text: "BYE replaced\n", is_last: true } }
   replace(edit @by_name.at_to_edit(session.name).outbox, Outbox {})
 }
