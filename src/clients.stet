@@ -3,6 +3,8 @@
 import net
 import shared_state { Table, Tx, Visitor }
 import tasks
+import ./notices { Notice }
+import ./replies
 
 const max_outbox_size = 256 << 10  // A client that falls further behind is disconnected.
 
@@ -15,8 +17,11 @@ const news = tasks.Notify.new()
 // One connection's use of a name. The id tells it from a later connection under the same name.
 pub data Session { name: Text, id: Int }
 
-// If `is_last` is set, the connection ends after this text.
-pub data Outbox { text: Text = "", is_last: Bool = false }
+pub data Outbox {
+  text: Text = "",
+  turn_endings: Text = "",  // The part of the text that may tell a member that their turn is over.
+  is_last: Bool = false,    // The connection ends after this text.
+}
 
 data Client {
   session_id: Int,
@@ -36,8 +41,11 @@ pub fn news_for(name: Str) -> tasks.Notify { news.derive_from_text(name) }
 
 // This replaces any earlier session, since a phone that lost its signal can't close its own.
 pub fn Clients.open(edit self, edit tx: Tx, name: Str, socket: net.ConnId) -> Session {
+  // What the earlier one hadn't been sent is dropped, but no turn may end unannounced.
+  turn_endings = @by_name.get(name)?.outbox.turn_endings else ""
+  outbox = Outbox { text: turn_endings, turn_endings }
   @session_count += 1
-  @by_name.put(name, Client { session_id: @session_count, socket })
+  @by_name.put(name, Client { session_id: @session_count, socket, outbox })
   tx.wake_all(news_for(name))
   Session { name, id: @session_count }
 }
@@ -51,12 +59,25 @@ pub fn Clients.is_current(self, session: Session) -> Bool {
 }
 
 // Someone who isn't signed in isn't told.
-pub fn Clients.tell(edit self, edit tx: Tx, name: Str, notice: Str) {
+pub fn Clients.tell(edit self, edit tx: Tx, name: Str, notice: Notice) {
+  claim if old @by_name.get(name) is some(client) and not client.outbox.is_last {
+    Outbox.add(notice: notice) called
+  }
+
   edit client = @by_name.get_to_edit(name) else return
   if client.outbox.is_last { return }
-  client.outbox.is_last = client.outbox.text.size + notice.size > max_outbox_size
-  client.outbox.text.add(if client.outbox.is_last { "BYE slow\n" } else { "{notice}\n" })
+  client.outbox.add(notice)
   tx.wake_all(news_for(name))
+}
+
+fn Outbox.add(edit self, notice: Notice) {
+  claim @text == old @text + if @is_last { "BYE slow\n" } else { "{replies.notice(notice)}\n" }
+
+  words = replies.notice(notice)
+  @is_last = @text.size + words.size > max_outbox_size
+  if @is_last { return @text.add("BYE slow\n") }
+  @text.add("{words}\n")
+  if notice.may_end_turn() { @turn_endings.add("{words}\n") }
 }
 
 pub fn Clients.note_call_end(edit self, phone: Str, now: MonotonicTime) {
@@ -80,8 +101,6 @@ pub fn Clients.has_room_for_speech(self, name: Str, in_transit: Int) -> Bool {
 pub fn Clients.has_news(self, session: Session) -> Bool {
   not @is_current(session) or not @by_name.at(session.name).outbox.text.is_empty()
 }
-
-pub fn Clients.unsent(self, name: Str) -> Text { @by_name.get(name)?.outbox.text else "" }
 
 pub fn Clients.take_outbox(edit self, session: Session) -> Outbox {
   if not @is_current(session) { return Outbox { text: "BYE replaced\n", is_last: true } }

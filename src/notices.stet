@@ -26,4 +26,6 @@ pub type Notice =
   | missed(phone: Number)
   | waiting(length: Int)  // For both ends of a call: how many are waiting for that phone.
 
+pub fn Notice.may_end_turn(self) -> Bool { self is :skipped(_, _) | :missed(_) }
+
 pub data Message { to: Text, notice: Notice }

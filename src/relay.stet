@@ -16,7 +16,6 @@ import ./meter { Meter }
 import ./names { Name, Number, Reference }
 import ./notices { Speech }
 import ./refusal { Refusal }
-import ./replies
 import ./waitlists { Waitlists }
 
 const tick_interval = 200ms
@@ -88,7 +87,7 @@ fn Relay.commit(edit self, edit tx: Tx, take edited: Exchange) {
     and @journal.last_number == old @journal.last_number + output.bills.size
     and output.bills.all(bill => Journal.add(item: :call(bill)) called)
     and output.messages.all(
-      message => Clients.tell(name: message.to, notice: replies.notice(message.notice)) called
+      message => Clients.tell(name: message.to, notice: message.notice) called
     )
 
   claim identical(@exchange.meter, (old edited).meter)
@@ -98,7 +97,7 @@ fn Relay.commit(edit self, edit tx: Tx, take edited: Exchange) {
   @exchange = Frozen.of(edited)
   for bill in output.bills { @journal.add(edit tx, Clock.now(), :call(bill)) }
   for message in output.messages {
-    @clients.tell(edit tx, message.to, replies.notice(message.notice))
+    @clients.tell(edit tx, message.to, message.notice)
     if message.notice is :ended(_) and Number.of(message.to) is some(phone) {
       @clients.note_call_end(phone, Clock.monotonic())
     }
@@ -169,15 +168,7 @@ pub fn Relay.sign_in(edit self, edit tx: Tx, name: Str, socket: net.ConnId) -> S
 
   _ = @hang_up(edit tx, name, :dropped)  // An earlier connection may still be in a call.
   @waitlists.edit_value(lists => lists.sign_in(name))
-
-  // The earlier connection's outbox is dropped, but no turn may end unannounced.
-  unsent = @clients.unsent(name)
-  session = @clients.open(edit tx, name, socket)
-  for notice in unsent.lines() {
-    if replies.may_end_turn(notice) { @clients.tell(edit tx, name, notice) }
-  }
-
-  session
+  @clients.open(edit tx, name, socket)
 }
 
 pub fn Relay.sign_out(edit self, edit tx: Tx, session: Session, ending: Parting) {
@@ -225,11 +216,11 @@ pub fn Relay.hearer_socket(self, party: Str) -> net.ConnId {
 
 pub fn Relay.say(edit self, edit tx: Tx, party: Str, speech: Speech, in_transit: Int) {
   claim before Clients.tell(_, _, to, _) { (old @exchange).other_end(party) == to }
-  claim if succeeds { Clients.tell(notice: replies.notice(:hear(speech))) called }
+  claim if succeeds { Clients.tell(notice: :hear(speech)) called }
 
   hearer = @exchange.other_end(party) else fail Refusal.no_call
   if not @clients.has_room_for_speech(hearer, in_transit) { fail Refusal.congested }
-  @clients.tell(edit tx, hearer, replies.notice(:hear(speech)))
+  @clients.tell(edit tx, hearer, :hear(speech))
 }
 
 // Carries out a HANGUP, and returns whether it ended a call. If a phone's call has just been ended
@@ -297,9 +288,7 @@ fn Relay.advance_waitlists(edit self, edit tx: Tx, elapsed: Tick = 0) {
     (phone, member, family) => @refusal(prospect, phone, member, family),
   )
   @waitlists = Frozen.of(edited)
-  for message in messages {
-    @clients.tell(edit tx, message.to, replies.notice(message.notice))
-  }
+  for message in messages { @clients.tell(edit tx, message.to, message.notice) }
 }
 
 // What any DIAL would meet at one moment.
@@ -400,6 +389,6 @@ pub fn Relay.finish_save(edit self, edit tx: Tx, through: Int, saved: Frozen<Boo
   @books = saved
   for entry in @journal.finish_save(edit tx, through) {
     :call(bill) = entry.item else continue
-    @clients.tell(edit tx, bill.ticket.member, replies.notice(:charged(bill)))
+    @clients.tell(edit tx, bill.ticket.member, :charged(bill))
   }
 }

@@ -46,11 +46,6 @@ pub fn notice(given: Notice) -> Text {
   }
 }
 
-// Whether a line that `notice` wrote may be telling a member that their turn has ended.
-pub fn may_end_turn(text: Str) -> Bool {
-  text.starts_with("SKIPPED ") or text.starts_with("MISSED ")
-}
-
 pub fn charge(bill: Bill) -> Text {
   claim result.size <= 200  // This leaves a receipt plenty of room in its line.
 
