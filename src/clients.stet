@@ -27,7 +27,7 @@ data Client {
   session_id: Int,
   socket: net.ConnId,
   outbox: Outbox = Outbox {},
-  call_ended_at: MonotonicTime? = none,  // For a phone that may yet send a HANGUP for that call.
+  released_at: MonotonicTime? = none,  // When a phone's call was last ended for it.
 }
 
 pub type Clients { by_name: Table<Text, Client> = Table(), session_count: Int = 0 }
@@ -80,15 +80,15 @@ fn Outbox.add(edit self, notice: Notice) {
   if notice.may_end_turn() { @turn_endings.add("{words}\n") }
 }
 
-pub fn Clients.note_call_end(edit self, phone: Str, now: MonotonicTime) {
+pub fn Clients.note_release(edit self, phone: Str, now: MonotonicTime) {
   edit client = @by_name.get_to_edit(phone) else return
-  client.call_ended_at = now
+  client.released_at = now
 }
 
 // Returns the time that was noted, and forgets it.
-pub fn Clients.take_call_end(edit self, name: Str) -> MonotonicTime? {
+pub fn Clients.take_release(edit self, name: Str) -> MonotonicTime? {
   edit client = try @by_name.get_to_edit(name)
-  client.call_ended_at.take()
+  client.released_at.take()
 }
 
 pub fn Clients.socket_of(self, name: Str) -> net.ConnId { @by_name.at(name).socket }

@@ -14,7 +14,11 @@ const forecast_interval = 1_000
 
 pub data Policy { terms: Terms, ring_time: Millis, treasurers: List<Name> }
 
-pub data Output { messages: List<Message>, bills: List<Bill> }
+pub data Output {
+  messages: List<Message>,
+  bills: List<Bill>,
+  released_phones: List<Number>,  // Those whose call has ended, though they didn't end it.
+}
 
 pub type Exchange {
   pub readonly meter: Meter,
@@ -25,6 +29,7 @@ pub type Exchange {
   told_end: Map<Name, Millis?> = Map(),
   announcer: Announcer,
   bills: List<Bill> = [],
+  released_phones: List<Number> = [],
 }
   // **No calls are crossed.** A phone is busy exactly when it's in a call, and it's in only one.
   claim every member: Name {
@@ -113,7 +118,11 @@ pub fn Exchange.take_output(edit self) -> Output {
   claim result.bills == old @bills and @bills.is_empty()
   claim identical(@meter, old @meter)
 
-  Output { messages: @announcer.take_messages(), bills: replace(edit @bills, []) }
+  Output {
+    messages: @announcer.take_messages(),
+    bills: replace(edit @bills, []),
+    released_phones: replace(edit @released_phones, []),
+  }
 }
 
 // The call that a member or a phone is in. Names and numbers can't be confused, since only a number
@@ -193,7 +202,7 @@ pub fn Exchange.hang_up(edit self, party: Str, ending: Parting) -> Bool {
   }
 
   member = @call_of(party)?.ticket.member else return false
-  @end(member, ending)
+  @end(member, ending, is_by_phone: party != member)
   true
 }
 
@@ -383,7 +392,7 @@ fn shortage(meter: Meter, call: Call) -> Shortage? {
   }
 }
 
-fn Exchange.end(edit self, member: Name, ending: Ending) {
+fn Exchange.end(edit self, member: Name, ending: Ending, is_by_phone: Bool = false) {
   proved require @meter.calls.get(member) is some(call)
     and @announcer.may_tell(member, :ended(ending))
     and @announcer.may_tell(call.ticket.phone, :ended(ending))
@@ -399,6 +408,7 @@ fn Exchange.end(edit self, member: Name, ending: Ending) {
   _ = @told_end.swap_remove(member)
   _ = @caller_of.swap_remove(call.ticket.phone)
   @announcer.tell_both(call.ticket, :ended(ending))
+  if not is_by_phone { @released_phones.push(call.ticket.phone) }
   if call.is_answered { @bills.push(Bill.of(call, ending)) }
 }
 

@@ -96,12 +96,8 @@ fn Relay.commit(edit self, edit tx: Tx, take edited: Exchange) {
   output = edited.take_output()
   @exchange = Frozen.of(edited)
   for bill in output.bills { @journal.add(edit tx, Clock.now(), :call(bill)) }
-  for message in output.messages {
-    @clients.tell(edit tx, message.to, message.notice)
-    if message.notice is :ended(_) and Number.of(message.to) is some(phone) {
-      @clients.note_call_end(phone, Clock.monotonic())
-    }
-  }
+  for message in output.messages { @clients.tell(edit tx, message.to, message.notice) }
+  for phone in output.released_phones { @clients.note_release(phone, Clock.monotonic()) }
 }
 
 // ## Time
@@ -207,7 +203,6 @@ pub fn Relay.answer(edit self, edit tx: Tx, phone: Str) {
   claim before Exchange.answer(_, who) { who == phone }
 
   @operate(edit tx, edited => edited.answer(phone))
-  _ = @clients.take_call_end(phone)  // Its next HANGUP is for this call.
 }
 
 pub fn Relay.hearer_socket(self, party: Str) -> net.ConnId {
@@ -223,17 +218,19 @@ pub fn Relay.say(edit self, edit tx: Tx, party: Str, speech: Speech, in_transit:
   @clients.tell(edit tx, hearer, :hear(speech))
 }
 
-// Carries out a HANGUP, and returns whether it ended a call. If a phone's call has just been ended
-// for it, its first HANGUP is taken as meant for that call, and not for the next.
+// Carries out a HANGUP, and returns whether it ended a call.
 pub fn Relay.request_hang_up(edit self, edit tx: Tx, party: Str) -> Bool {
-  if @clients.take_call_end(party) is some(ended)
-      and Clock.monotonic() - ended < late_hang_up_time {
-    return false
-  }
+  released_at = @clients.take_release(party)
+  if @is_late_hang_up(party, released_at) { return false }
+  @hang_up(edit tx, party, :hung_up)
+}
 
-  had_call = @hang_up(edit tx, party, :hung_up)
-  _ = @clients.take_call_end(party)  // No HANGUP is still to come for a call that it ended itself.
-  had_call
+// A phone's first HANGUP after its call was ended for it is taken as meant for that call, if it
+// comes soon enough and the phone hasn't answered another.
+fn Relay.is_late_hang_up(self, party: Str, released_at: MonotonicTime?) -> Bool {
+  released_at is some(at)
+    and Clock.monotonic() - at < late_hang_up_time
+    and not (@exchange.call_of(party)?.is_answered else false)
 }
 
 // Returns false if the party isn't in a call.
