@@ -4,8 +4,7 @@ import shared_state
 import server/listener
 import ./association { Association, Role }
 import ./bookkeeper
-import ./calls { Ticket }
-import ./names { Name, Number }
+import ./names { Name }
 import ./protocol { Request }
 import ./refusal { Refusal }
 import ./relay { change, Live, Relay }
@@ -72,10 +71,7 @@ pub fn run(
   }
 
   // **A member** calls on their own family's allowance, and is shown no other.
-  claim before Relay.dial(ticket: ticket) {
-    ticket.member == name and role is :member(family) and ticket.family == family
-  }
-
+  claim before Relay.dial(member: who, family: family) { who == name and role == :member(family) }
   claim before replies.status(_, families) {
     role is :treasurer or (role is :member(family) and families == [family])
   }
@@ -95,9 +91,9 @@ pub fn run(
       "OK {replies.price(price)}"
     }
     :dial(number) => {
-      ticket = ticket_for(association, name, role, number)
-      change((live, tx) => live.dial(edit tx, ticket))
-      "OK {replies.price(ticket.price)}"
+      :member(family) = role else panic("only a member may dial")
+      price = change((live, tx) => live.dial(edit tx, number, Name(name), family))
+      "OK {replies.price(price)}"
     }
     :answer => {
       change((live, tx) => live.answer(edit tx, name))
@@ -155,13 +151,6 @@ pub fn run(
   }
 
   :text(text)
-}
-
-fn ticket_for(association: Association, name: Str, role: Role, phone: Number) -> Ticket {
-  :member(family) = role else panic("only a member may dial")
-  now = Clock.now()
-  price = association.price_of(phone, now) else fail Refusal.no_such_phone
-  Ticket { member: Name(name), family, phone, price, dialed_at: now }
 }
 
 fn status(families: [Name]) -> Text {

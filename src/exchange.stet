@@ -140,6 +140,8 @@ pub fn Exchange.call_of(self, party: Str) -> read Call? {
   @meter.calls.get(try Name.of(party))
 }
 
+pub fn Exchange.is_busy(self, phone: Number) -> Bool { @caller_of.has(phone) }
+
 // Who hears this party. Nobody does until the call is answered.
 pub fn Exchange.other_end(self, party: Str) -> Text? {
   // **Only the other end** of a connected call hears, and it always does.
@@ -167,11 +169,11 @@ pub fn Exchange.open_bills(self) -> List<Bill> {
 
 // ## Requests
 
+// This is only refused for want of money. dialing.stet has the other reasons.
 pub fn Exchange.dial(edit self, ticket: Ticket) {
+  proved require not @meter.calls.has(ticket.member) and not @is_busy(ticket.phone)
   claim if succeeds { @meter.calls.get(ticket.member)?.ticket == ticket }
 
-  if @meter.calls.has(ticket.member) { fail Refusal.in_call }
-  if @caller_of.has(ticket.phone) { fail Refusal.busy }
   @tick(0)  // Credit that has come since the last tick goes to the warned calls first.
   @meter.admit(ticket, @policy.terms)
   @caller_of[ticket.phone] = ticket.member

@@ -38,21 +38,28 @@ fn ticket(member: Member, phone: Phone) -> Ticket {
   }
 }
 
+// The relay only dials for a member and a phone that are free. A generated step may name others.
+fn Exchange.dial_if_free(edit self, given: Ticket) {
+  if @meter.calls.has(given.member) or @is_busy(given.phone) { fail Refusal.busy }
+  @dial(given)
+}
+
 fn Exchange.told(edit self, party: Str) -> List<Notice> {
   @take_output().messages.filter(message => message.to == party).map(message => message.notice)
 }
 
-test "a phone and a member are each in one call at a time, and only the phone can answer" {
+test "a call takes up its member and its phone until it ends, and only the phone can answer" {
   var exchange = new_exchange(500, 500, 3_000)
   exchange.dial(ticket(:ana, :shop))
-  expect exchange.dial(ticket(:ana, :church)) fails :in_call
-  expect exchange.dial(ticket(:eva, :shop)) fails :busy
+  expect exchange.meter.calls.keys() == ["ana"]
+  expect exchange.is_busy("1") and not exchange.is_busy("2")
   expect exchange.answer("ana") fails :no_call
   expect exchange.answer("2") fails :no_call
 
   exchange.answer("1")
   expect exchange.answer("1") fails :in_call
   expect exchange.hang_up("1", :hung_up) and not exchange.hang_up("ana", :hung_up)
+  expect exchange.meter.calls.is_empty() and not exchange.is_busy("1")
   exchange.dial(ticket(:eva, :shop))
 }
 
@@ -271,7 +278,7 @@ fn Witness.listen(edit self, edit exchange: Exchange) {
 fn take_step(edit exchange: Exchange, edit witness: Witness, step: Step) {
   match step {
     :dial(member, phone) | :call(member, phone) => {
-      exchange.dial(ticket(member, phone))
+      exchange.dial_if_free(ticket(member, phone))
       witness.watches[member.name] = Watch { price: phone.price }
       witness.callers[phone.number] = member.name
       if step is :call(_, _) { exchange.answer(phone.number) }
@@ -329,7 +336,7 @@ fn outcome_of_dialing(exchange: Exchange, given: Ticket) -> Refusal? {
   none
 }
 
-test "the meter can tell beforehand how a call to a free phone would be refused" (
+test "the meter can tell beforehand how a call between free ends would be refused" (
   pot: Small,
   cap: Small,
   steps: List<Step>,
@@ -343,6 +350,7 @@ test "the meter can tell beforehand how a call to a free phone would be refused"
     for phone in Phone.all {
       if exchange.call_of(phone.number) is not none { continue }
       for member in Member.all {
+        if exchange.meter.calls.has(member.name) { continue }
         given = ticket(member, phone)
         expect meter.refusal(given, exchange.policy.terms) == outcome_of_dialing(exchange, given)
       }
@@ -377,7 +385,7 @@ test "however credit comes, a new call only gets what a warned call can't use" (
   var undisturbed = copy exchange
   undisturbed.tick(0)
   expect exchange.meter.after_top_ups().pot == undisturbed.meter.pot
-  exchange.dial(ticket(caller, phone)) catch _ {}
+  exchange.dial_if_free(ticket(caller, phone)) catch _ {}
   exchange.tick(0)
   expect exchange.meter.calls["ana"] == undisturbed.meter.calls["ana"]
 }
@@ -391,7 +399,7 @@ test "if nothing changes, the money runs out when it was forecast to" (
 ) {
   var exchange = new_exchange(pot, cap, promised)
   for (member, phone, pause) in dials {
-    exchange.dial(ticket(member, phone)) catch _ { continue }
+    exchange.dial_if_free(ticket(member, phone)) catch _ { continue }
     exchange.answer(phone.number)
     exchange.tick(pause)
   }

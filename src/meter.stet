@@ -82,9 +82,8 @@ pub fn Meter.set_allowance(edit self, family: Name, amount: Cents) {
 
 // ## Calls
 
-// Why the call wouldn't be admitted now.
+// Why the call's warning time can't be paid for now.
 pub fn Meter.refusal(self, ticket: Ticket, terms: Terms) -> Refusal? {
-  if @calls.has(ticket.member) { return :in_call }
   needed = ticket.price.cost(terms.warning)
   allowance = @allowance(ticket.family)
   if needed > @pot.balance { return :pot_low }
@@ -106,13 +105,13 @@ pub fn Meter.after_top_ups(self) -> Meter {
 }
 
 pub fn Meter.admit(edit self, ticket: Ticket, terms: Terms) {
+  proved require not @calls.has(ticket.member)
   spec needed = exact_cost(ticket.price, terms.warning)
 
   // **New calls.** One is let in exactly when its own warning time can be paid for without the
   // money that other calls hold for theirs.
   claim succeeds
-    == (not (old @calls).has(ticket.member)
-      and needed <= old @pot.balance - old @pot.held
+    == (needed <= old @pot.balance - old @pot.held
       and needed <= (old self).allowance(ticket.family).free())
   claim if succeeds {
     @calls.get(ticket.member) is some(call)

@@ -1,5 +1,7 @@
 // The state that all connections share. A change runs on a draft, so if it fails or panics, the
 // state stays as it was and the other connections carry on.
+part dialing
+
 import clock
 import net
 import shared_state { SharedState, Table, Tx, Visitor }
@@ -15,6 +17,7 @@ import ./clients { Clients, Session }
 import ./meter { Meter }
 import ./names { Name, Number, Reference }
 import ./notices { Speech }
+import ./pricing { Price }
 import ./refusal { Refusal }
 import ./waitlists { Waitlists }
 
@@ -176,29 +179,6 @@ pub fn Relay.sign_out(edit self, edit tx: Tx, session: Session, ending: Parting)
   _ = @hang_up(edit tx, session.name, ending)
 }
 
-pub fn Relay.dial(edit self, edit tx: Tx, ticket: Ticket) {
-  claim before Exchange.dial(_, dialed) { dialed == ticket and Relay.check_books_are_up returned _ }
-
-  // The phone only rings if its waiting line, brought up to date, lets this member dial.
-  claim before Waitlists.lets_dial(_, _, _) { Relay.advance_waitlists returned _ }
-  claim before Exchange.dial(_, _) {
-    last Waitlists.lets_dial(phone: ticket.phone, member: ticket.member) returned true
-  }
-
-  @check_books_are_up()
-  if not @clients.is_signed_in(ticket.phone) { fail Refusal.offline }
-
-  // Someone may have become ready since the last change, as when the rate falls.
-  @advance_waitlists(edit tx)
-  if not @waitlists.lets_dial(ticket.phone, ticket.member) {
-    fail if @exchange.meter.calls.has(ticket.member) { Refusal.in_call } else { Refusal.busy }
-  }
-
-  @operate(edit tx, edited => edited.dial(ticket))
-  @waitlists.edit_value(lists => lists.ring(ticket.phone, ticket.member))
-  tx.wake_all(clock_needed)
-}
-
 pub fn Relay.answer(edit self, edit tx: Tx, phone: Str) {
   claim before Exchange.answer(_, who) { who == phone }
 
@@ -272,34 +252,15 @@ fn Relay.advance_waitlists(edit self, edit tx: Tx, elapsed: Tick = 0) {
   claim leaves_calls_and_money(old self, self)
 
   if @waitlists.is_empty() { return }
-  prospect = Prospect {
-    now: Clock.now(),
-    are_books_down: @journal.is_stalled(Clock.monotonic()),
-    meter: @exchange.meter.after_top_ups(),
-  }
-
+  prospect = @prospect()
   var edited = @waitlists.value
   messages = edited.advance(
     elapsed,
     @exchange.value,
-    (phone, member, family) => @refusal(prospect, phone, member, family),
+    (phone, member, family) => @dial_refusal(prospect, phone, member, family),
   )
   @waitlists = Frozen.of(edited)
   for message in messages { @clients.tell(edit tx, message.to, message.notice) }
-}
-
-// What any DIAL would meet at one moment.
-data Prospect { now: Moment, are_books_down: Bool, meter: Meter }
-
-// Why the member's DIAL would fail, if the phone had no call and no waiting line.
-fn Relay.refusal(self, prospect: Prospect, phone: Number, member: Name, family: Name) -> Refusal? {
-  if prospect.are_books_down { return :down }
-  if not @clients.is_signed_in(phone) { return :offline }
-  now = prospect.now
-  price =
-    @association.price_of(phone, now) else panic("only the village's phones can be waited for")
-  ticket = Ticket { member, family, phone, price, dialed_at: now }
-  prospect.meter.refusal(ticket, @association.policy.terms)
 }
 
 // ## The treasurer's changes
@@ -316,7 +277,7 @@ pub fn Relay.pay(edit self, edit tx: Tx, treasurer: Name, payment: Payment) {
     return
   }
 
-  @check_books_are_up()
+  @check_books_are_up(Clock.monotonic())
   @operate(edit tx, edited => edited.pay(payment))
   @payments.put(payment.reference, (treasurer, payment))
   @journal.add(edit tx, Clock.now(), :payment(treasurer, payment))
@@ -345,7 +306,7 @@ pub fn Relay.allow(edit self, edit tx: Tx, treasurer: Name, families: [Name], am
     fails == families.any(family => was.allowance(family).held > amount)
   }
 
-  @check_books_are_up()
+  @check_books_are_up(Clock.monotonic())
   @operate(
     edit tx,
     edited => for done, family in families {
@@ -368,8 +329,8 @@ pub fn Relay.allow(edit self, edit tx: Tx, treasurer: Name, families: [Name], am
 // ## Saving
 
 // While nothing can be saved, calls go on and can end, but nothing new begins.
-fn Relay.check_books_are_up(self) {
-  if @journal.is_stalled(Clock.monotonic()) { fail Refusal.down }
+fn Relay.check_books_are_up(self, now: MonotonicTime) {
+  if @journal.is_stalled(now) { fail Refusal.down }
 }
 
 pub fn Relay.begin_save(edit self) -> Batch {

@@ -112,17 +112,10 @@ fn Doorkeeper.new(pot: Small, cap: Small) -> Doorkeeper {
 
 fn Relay.outcome_of_dialing(edit self, member: Member, phone: Phone) -> Text {
   var tx = Tx.for_test(), draft = copy self
-  now = Clock.now()
-  price = @association.price_of(phone.number, now) else panic("that phone is in the config")
-  ticket = Ticket {
-    member: member.name,
-    family: member.family,
-    phone: phone.number,
-    price,
-    dialed_at: now,
+  _ = draft.dial(edit tx, phone.number, member.name, member.family) catch reason {
+    return reason.name
   }
 
-  draft.dial(edit tx, ticket) catch reason { return reason.name }
   self = draft
   "ok"
 }

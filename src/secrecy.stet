@@ -51,6 +51,7 @@ pub fn refusal_hides_allowance(
 }
 
 fn refusal_of(meter: Meter, ticket: Ticket, terms: Terms) -> Refusal? {
+  if meter.calls.has(ticket.member) { return :in_call }
   var trial = copy meter
   trial.admit(ticket, terms) catch reason { return reason }
   none
