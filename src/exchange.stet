@@ -4,11 +4,12 @@ import ./announcer { Announcer, Belief }
 import ./calls { Call, Terms, Tick, Ticket }
 import ./entries { Amount, Bill, Ending, Parting, Payment }
 import ./forecast { Forecast }
-import ./meter { Fund, Meter }
+import ./meter { Meter }
 import ./names { no_name_is_a_number, Name, Number }
-import ./notices { Message, Notice, Shortage }
-import ./pricing { exact_cost, Millis }
+import ./notices { Message }
+import ./pricing { Millis }
 import ./refusal { Refusal }
+import ./warnings { is_short, Standing }
 
 const forecast_interval = 1_000
 
@@ -60,7 +61,7 @@ pub type Exchange {
   claim every method except [tick] { @announcer.now() == (old @announcer).now() }
 
   // **One bill** is written for each answered call, as it ends, and for nothing else.
-  claim every method except [take_output, answer, talk] { bills_each_call(old self, self) }
+  claim every method except [take_output, answer, connect] { bills_each_call(old self, self) }
 
   // **The bills** add up to just what the pot and each allowance have paid.
   claim every method except [take_output, pay] { @pot_with_bills() == (old self).pot_with_bills() }
@@ -191,7 +192,23 @@ pub fn Exchange.answer(edit self, phone: Str) {
   if call.is_answered { fail Refusal.in_call }
   ticket = call.ticket
   if ticket.phone != phone { fail Refusal.no_call }
-  @talk(ticket.member, 0)
+  @connect(ticket.member)
+}
+
+fn Exchange.connect(edit self, member: Name) {
+  proved require @meter.calls.get(member) is some(call) and not call.is_answered
+  claim leaves_others(old self, self, member)
+  claim every other: Name {
+    @bills_due(other) == (old self).bills_due(other) + if other == member { 1 } else { 0 }
+  }
+
+  claim before warnings.update(treasurers: told) { told == (old @policy).treasurers }
+
+  proof no_other_call_shares_an_end(self, member)
+  was = Standing.of(@meter.calls[member])
+  @announcer.tell_both(@meter.calls[member].ticket, :connected)
+  @meter.talk(member, 0)
+  warnings.update(edit @announcer, @meter, @meter.calls[member], was, @policy.treasurers)
 }
 
 // Returns false if the party isn't in a call.
@@ -276,48 +293,22 @@ fn Exchange.ring(edit self, member: Name, elapsed: Tick) {
   if @meter.calls[member].rung >= @policy.ring_time { @end(member, :no_answer) }
 }
 
-// The first use, with no time elapsed, is the answer.
 fn Exchange.talk(edit self, member: Name, elapsed: Tick) {
   // The time has really passed since the call's clock last moved.
   proved require @meter.calls.get(member) is some(call)
+    and call.is_answered
     and both_know(@announcer, call, @announcer.now() - elapsed)
-  claim leaves_others(old self, self, member)
-  claim if (old @meter).calls[member].is_answered { was_metered(old self, self, member, elapsed) }
-  claim every other: Name {
-    is_answered_now = other == member and not (old @meter).calls[member].is_answered
-    @bills_due(other) == (old self).bills_due(other) + if is_answered_now { 1 } else { 0 }
-  }
+  claim leaves_others(old self, self, member) and was_metered(old self, self, member, elapsed)
+  claim before warnings.update(treasurers: told) { told == (old @policy).treasurers }
 
   proof no_other_call_shares_an_end(self, member)
-  was_warned = @meter.calls[member].warned_at is not none
-  was_funded = @meter.calls[member].funded
-  if not @meter.calls[member].is_answered {
-    @announcer.tell_both(@meter.calls[member].ticket, :connected)
-  }
-
+  was = Standing.of(@meter.calls[member])
   @meter.talk(member, elapsed)
 
   call = @meter.calls[member]
   if call.is_out_of_credit() { return @end(member, :out_of_credit) }
-  match (was_warned, call.warned_at is not none) {
-    (false, false) => {}
-    (_, true) => {
-      short = shortage(@meter, call) else panic("a call is only warned if a fund is short")
-      is_news = not @announcer.has_named(member, short)
-      if is_news or call.funded != was_funded {
-        @announcer.tell_both(call.ticket, :warning(call.time_left(), short))
-      }
-
-      if is_news { @report_low(call, short) }
-    }
-    (true, false) => {
-      @announcer.tell_both(call.ticket, :reprieve)
-      _ = @told_end.swap_remove(member)
-    }
-  }
-
-  prove both_know(@announcer, @meter.calls[member], @announcer.now())
-  prove leaves_others(old self, self, member)
+  warnings.update(edit @announcer, @meter, call, was, @policy.treasurers)
+  if was.is_reprieved(call) { _ = @told_end.swap_remove(member) }  // A new forecast is due.
 }
 
 // A treasurer or another call can leave a warned call short of a second fund. Do this after each
@@ -338,14 +329,11 @@ fn Exchange.name_new_shortage(edit self, member: Name) {
   proved require @meter.calls.has(member)
   claim @knows_what_is_short(member) and leaves_others(old self, self, member)
   claim identical(@meter, old @meter) and identical(@bills, old @bills)
+  claim before warnings.update(treasurers: told) { told == (old @policy).treasurers }
 
   proof no_other_call_shares_an_end(self, member)
   call = @meter.calls[member]
-  if call.warned_at is none { return }
-  short = shortage(@meter, call) else return
-  if @announcer.has_named(member, short) { return }
-  @announcer.tell_both(call.ticket, :warning(call.time_left(), short))
-  @report_low(call, short)
+  warnings.update(edit @announcer, @meter, call, Standing.of(call), @policy.treasurers)
 }
 
 pub spec fn Exchange.has_named_every_shortage(self) -> Bool {
@@ -357,40 +345,6 @@ spec fn Exchange.knows_what_is_short(self, member: Name) -> Bool {
   if @meter.calls.get(member) is some(call) and @announcer.belief(member) is :warned(_, _, named) {
     (named is :pot | :both or not is_short(@meter.pot, call))
       and (named is :allowance | :both or not is_short(@meter.allowance(call.ticket.family), call))
-  }
-}
-
-spec fn is_short(fund: Fund, call: Call) -> Bool {
-  exact_cost(call.ticket.price, call.funded + 1) > call.held + fund.balance - fund.held
-}
-
-fn Exchange.report_low(edit self, call: Call, short: Shortage) {
-  // **Every treasurer** is told, once, and nobody else is.
-  spec low = Notice.low(short, call.ticket.member, call.ticket.family)
-  claim @announcer.messages
-    == old @announcer.messages + @policy.treasurers.map(to => Message { to, notice: low })
-
-  claim identical(@meter, old @meter) and identical(@bills, old @bills)
-  claim every party: Text { @announcer.belief(party) == (old @announcer).belief(party) }
-
-  notice = Notice.low(short, call.ticket.member, call.ticket.family)
-  for treasurer in @policy.treasurers {
-    invariant @announcer.sounds_like(old @announcer)
-
-    @announcer.tell(treasurer, notice)
-  }
-}
-
-fn shortage(meter: Meter, call: Call) -> Shortage? {
-  claim (result is some(:pot | :both)) == is_short(meter.pot, call)
-  claim (result is some(:allowance | :both)) == is_short(meter.allowance(call.ticket.family), call)
-
-  needed = call.next_step_cost()
-  match (meter.pot.free() < needed, meter.allowance(call.ticket.family).free() < needed) {
-    (false, false) => none
-    (true, false) => :pot
-    (false, true) => :allowance
-    (true, true) => :both
   }
 }
 

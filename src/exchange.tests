@@ -1,3 +1,4 @@
+import ./notices { Notice }
 import ./pricing { Cents, Price }
 import ./samples { cent_a_second, dime_a_minute }
 
