@@ -6,16 +6,17 @@ import ./names { Name }
 
 const horizon_seconds = 7 * 24 * 3_600
 
-// For how many more whole seconds each fund can pay. A fund has no entry, or none, if it outlasts
-// the horizon.
-pub data Forecast {
-  pot: Int?,
-  // The same, if the pot would cut calls off. It doesn't if it only empties as the allowances do.
-  pot_cutoff: Int?,
-  allowances: Map<Name, Int>,
+// For how many more whole seconds each fund can pay. A time is none, or has no entry, if it's
+// beyond the horizon.
+pub data Forecast { pot: PotForecast, allowances: Map<Name, Int> }
+
+pub data PotForecast {
+  lasts: Int?,   // Until the pot runs dry. STATUS shows this.
+  cutoff: Int?,  // Until it fails a call that an allowance could still pay for. Callers get this.
 }
 
-data Spender { allowance: Int, calls: List<Call> }
+// A family that's in a call, and how long its allowance lasts.
+data Spender { family: Name, calls: List<Call>, allowance: Int, lasts: Int? }
 
 pub fn Forecast.of(meter: Meter) -> Forecast {
   // A family's own forecast doesn't depend on another's allowance.
@@ -28,21 +29,30 @@ pub fn Forecast.of(meter: Meter) -> Forecast {
       }
   }
 
-  claim (result.pot, result.pot_cutoff) == pot_lasts(meter)
+  claim result.pot == pot_forecast(spenders_of(meter), meter.pot.balance)
 
+  spenders = spenders_of(meter)
   var allowances = Map<Name, Int>()
-  for family, its_calls in calls_by_family(meter.calls) {
-    allowances[family] = allowance_lasts(its_calls, meter.allowance(family).balance) else continue
+  for done, spender in spenders {
+    invariant every family: Name {
+      allowances.get(family)
+        == if spenders[..done].any(it => it.family == family) {
+          allowance_lasts(calls_by_family(meter.calls)[family], meter.allowance(family).balance)
+        } else {
+          none
+        }
+    }
+
+    allowances[spender.family] = spender.lasts else continue
   }
 
-  (pot, pot_cutoff) = pot_lasts(meter)
-  Forecast { pot, pot_cutoff, allowances }
+  Forecast { pot: pot_forecast(spenders, meter.pot.balance), allowances }
 }
 
 fn spenders_of(meter: Meter) -> List<Spender> {
-  calls_by_family(meter.calls).map((family, its_calls) => Spender {
-    allowance: meter.allowance(family).balance,
-    calls: its_calls,
+  calls_by_family(meter.calls).map((family, its_calls) => {
+    allowance = meter.allowance(family).balance
+    Spender { family, calls: its_calls, allowance, lasts: allowance_lasts(its_calls, allowance) }
   })
 }
 
@@ -56,31 +66,25 @@ fn allowance_lasts(its_calls: [Call], allowance: Int) -> Int? {
   last_second(seconds => bill_after(its_calls, seconds) <= allowance)
 }
 
-// Returns a Forecast's `pot` and `pot_cutoff`.
-pub fn pot_lasts(meter: Meter) -> (Int?, Int?) {
-  spenders = spenders_of(meter)
-  cutoff = shared_fund_lasts(spenders, meter.pot.balance)
-  (cutoff else empties_with_allowances(spenders, meter.pot.balance), cutoff)
-}
-
-// A family stops drawing on the pot once its own allowance is gone.
-fn shared_fund_lasts(spenders: [Spender], pot: Int) -> Int? {
-  last_second(seconds => {
+fn pot_forecast(spenders: [Spender], pot: Int) -> PotForecast {
+  // A family stops drawing on the pot once its own allowance is gone.
+  cutoff = last_second(seconds => {
     spenders.sum(spender => min(bill_after(spender.calls, seconds), spender.allowance)) <= pot
   })
+
+  PotForecast { lasts: cutoff else empties_with_allowances(spenders, pot), cutoff }
 }
 
 // If the allowances that will run dry add up to exactly the pot, it lasts as long as the last does.
 fn empties_with_allowances(spenders: [Spender], pot: Int) -> Int? {
-  running_dry = spenders.filter(it => bill_after(it.calls, horizon_seconds) > it.allowance)
-  if running_dry.sum(it => it.allowance) != pot { return none }
-  running_dry.filter_map(it => allowance_lasts(it.calls, it.allowance)).max()
+  if spenders.sum(it => if it.lasts is none { 0 } else { it.allowance }) != pot { return none }
+  spenders.filter_map(it => it.lasts).max()
 }
 
 // How long a family's calls can go on, until one fund or the other runs dry.
 pub fn Forecast.for_family(self, family: Name) -> Int? {
-  own = @allowances.get(family) else return @pot_cutoff
-  min(own, @pot_cutoff else own)
+  own = @allowances.get(family) else return @pot.cutoff
+  min(own, @pot.cutoff else own)
 }
 
 fn bill_after(its_calls: [Call], seconds: Int) -> Int {

@@ -14,19 +14,19 @@ fn two_calls(pot: Cents, cruz: Cents, vega: Cents, price: Price) -> Forecast {
 
 test "the pot lasts longer once a family has run dry" {
   forecast = two_calls(pot: 500, cruz: 100, vega: 900, price: cent_a_second)
-  expect (forecast.pot, forecast.allowances.get("vega")) == (some(400), some(900))
+  expect (forecast.pot.lasts, forecast.allowances.get("vega")) == (some(400), some(900))
   expect ["cruz", "vega"].map(family => forecast.for_family(family)) == [some(100), some(400)]
 }
 
 test "money that can't buy the next steps adds no time" {
-  expect two_calls(pot: 59, cruz: 900, vega: 900, price: dime_a_minute).pot == 120
+  expect two_calls(pot: 59, cruz: 900, vega: 900, price: dime_a_minute).pot.lasts == 120
 }
 
 test "a fund that nothing can drain has no forecast" {
-  expect two_calls(pot: 500, cruz: 100, vega: 100, price: cent_a_second).pot is none
+  expect two_calls(pot: 500, cruz: 100, vega: 100, price: cent_a_second).pot.lasts is none
   free = Price { ..cent_a_second, per_minute: 0 }
   expect two_calls(pot: 0, cruz: 0, vega: 0, price: free).for_family("cruz") is none
-  expect Forecast.of(Meter()).pot is none
+  expect Forecast.of(Meter()).pot.lasts is none
 }
 
 table Rate  | price: Price {
@@ -70,7 +70,7 @@ test "the pot has a forecast whenever the calls would empty it, and a tie cuts n
 
   forecast = Forecast.of(meter)
   expect forecast.allowances == own
-  expect forecast.pot == if spent == pot { own.values().max() } else { pot_lasts }
+  expect forecast.pot.lasts == if spent == pot { own.values().max() } else { pot_lasts }
   for family in families {
     limits = [own.get(family), pot_lasts].filter_map(limit => limit)
     expect forecast.for_family(family) == limits.min()

@@ -63,7 +63,7 @@ pub fn waitlist(members: [Name]) -> Text {
 pub fn status(meter: Meter, families: [Name]) -> Text {
   outlook = Forecast.of(meter)
   shown = families.map(family => (family, meter.allowance(family), outlook.allowances.get(family)))
-  listing(meter.pot, outlook.pot, shown)
+  listing(meter.pot, outlook.pot.lasts, shown)
 }
 
 // This is given only what may be shown, so the proofs in secrecy.stet needn't look inside it.

@@ -16,9 +16,9 @@ pub fn status_hides_allowance(edit meter: Meter, own: Name, other: Name, amount:
 
   if other == own { return true }
   before = replies.status(meter, [own])
-  pot_lasted = Forecast.of(meter).pot
+  pot_lasted = Forecast.of(meter).pot.lasts
   meter.set_allowance(other, amount) catch _ { return true }
-  replies.status(meter, [own]) == before or Forecast.of(meter).pot != pot_lasted
+  replies.status(meter, [own]) == before or Forecast.of(meter).pot.lasts != pot_lasted
 }
 
 // Even that doesn't depend on a family that isn't in a call.
@@ -27,10 +27,10 @@ pub fn forecast_hides_idle_allowance(edit meter: Meter, other: Name, amount: Cen
   claim result
 
   if meter.calls.values().any(call => call.ticket.family == other) { return true }
-  before = forecast.pot_lasts(meter)
+  before = Forecast.of(meter).pot
   spec was = meter
   meter.set_allowance(other, amount) catch _ { return true }
-  after = forecast.pot_lasts(meter)
+  after = Forecast.of(meter).pot
   proof forecast.idle_family_is_no_spender(was, meter, other)
   after == before
 }
