@@ -11,8 +11,8 @@ pub const changed = tasks.Notify.new()
 
 pub type Journal {
   pub readonly last_number: Int,
-  latest_time: Moment?,  // Of any entry, saved or not.
-  unsaved: Queue<Entry> = Queue(),
+  latest_time: Moment?,                 // Of any entry, saved or not.
+  unsaved: Queue<Entry> = Queue(),      // In order of number, and so of time.
   saving_since: MonotonicTime? = none,  // The first try since the last that worked.
 }
 
@@ -36,9 +36,9 @@ pub fn Journal.has_saved(self, number: Int) -> Bool { number <= @last_number - @
 
 // The number of the last unsaved entry that's dated before `end`.
 pub fn Journal.last_unsaved_before(self, end: Moment) -> Int? {
-  var found: Int? = none
-  @unsaved.each(entry => if entry.at < end { found = entry.number })
-  found
+  var count = 0
+  while @unsaved.get(count) is some(entry) and entry.at < end { count += 1 }
+  @unsaved.get(count - 1)?.number
 }
 
 pub fn Journal.is_stalled(self, now: MonotonicTime) -> Bool {

@@ -1,20 +1,22 @@
 type Second = Int where 0 <= it <= 3
 
-// The entries are dated in any order, as if the clock had been set back.
+// The clock may be set back, but the journal still dates its entries in order.
 test "a statement waits for just as long as an entry dated before its end is unsaved" (
-  dates: List<Second>,
+  readings: List<Second>,
   end: Second,
 ) {
-  var journal = Journal(dates.size, none)
-  for i, date in dates {
-    item = Item.allowance("rosa", "cruz", 5)
-    journal.unsaved.push_back(Entry { number: i + 1, at: Moment.from_seconds(date), item })
+  var journal = Journal(0, none), tx = Tx.for_test()
+  for reading in readings {
+    journal.add(edit tx, Moment.from_seconds(reading), :allowance("rosa", "cruz", 5))
   }
+
+  dates = journal.begin_save(Clock.monotonic()).map(entry => entry.at.seconds())
+  expect dates.size == readings.size and dates.is_sorted()
 
   awaited = journal.last_unsaved_before(Moment.from_seconds(end))
   for saved_count in 0..=dates.size {
     is_waiting = awaited is some(number) and not journal.has_saved(number)
     expect is_waiting == dates[saved_count..].any(date => date < end)
-    journal.unsaved.pop_front()
+    _ = journal.finish_save(edit tx, saved_count + 1)
   }
 }

@@ -47,7 +47,7 @@ fn statement_of(saved: Books, first: Str, last: Str) -> Text {
   text
 }
 
-test "a statement has the local days asked for, even if the clock was set back" {
+test "a statement has the local days asked for, even from old books that are out of order" {
   saved = books_of(
     [
       (at("2027-01-09T23:59:59.999-06:00"), deposit(500)),
@@ -101,7 +101,7 @@ type Day = Int where 9 <= it <= 12
 type Hour = Int where 0 <= it <= 23
 type Happening = deposit | withdrawal | call_by_cruz | call_by_vega
 
-// The entries come in any order of time, as if the clock had been set back.
+// The entries come in any order of time, as they may in books that an earlier version wrote.
 test "a statement's balances and totals are those of a plain list" (
   happenings: List<(Day, Hour, Happening)>,
   one_day: Day,
