@@ -41,7 +41,6 @@
 
 ### Waiting lines
 - Two members may have turns that the pot can only pay one of. The second turn ends when the first member dials.
-- A turn makes the phone `busy` just as a call does, so `down` and `in_call` are given ahead of that word, and the words about money after it.
 - A member may join the line of the phone that they're talking to. Dialing a different phone keeps their place.
 - Nobody is skipped while the phone has a call or a turn, apart from the member whose turn has just ended. A member who's away is passed over without a word.
 - Each notice about a line comes within a second of its cause, apart from time spent sending a listing. A change of `PLACE` or `WAITING` is sent at once, but those in the next fifth of a second share one notice, or none if they cancel out. A member's `PLACE` is always up to date before their `TURN`.

@@ -1,38 +1,72 @@
 # Shared Minutes
 
-A call relay for a hometown association. Members call village phones, many at once, and every call is paid from one prepaid pot and counted against its family's allowance. The relay warns both ends before the money runs out, and gives the treasurer an itemized statement.
+Shared Minutes is a call relay for a hometown association that prepays its members' calls to the village. Members call the village's phones, many at once. Every call is paid from one pot, and counted against its family's allowance. The relay warns both ends before the money runs out, and gives the treasurer an itemized statement.
 
 Each call holds credit for its warning time in advance, and reserves more a slice at a time. When no more can be had, both ends are warned, and what the call holds pays for the time that's left. A new call can only use money that no other call holds.
 
 Each phone has a waiting line, so that it goes to members in turn and not to the fastest redialer.
 
 ## Running it
-Build it with `stet build`, and give each person and phone a token. Real tokens should be 16 or more random bytes.
+Build the relay, give each person and phone a token, and start it. Real tokens should be 16 or more random bytes.
 
+    stet build
     export TOKENS=rosa:demo-token-for-rosa,ana:demo-token-for-ana,529515550101:demo-token-for-shop
     tmp/main --listen 127.0.0.1:7000 --config association.json --data data
 
-Then connect three terminals, as with `nc 127.0.0.1 7000`, and type:
+It prints `listening on 127.0.0.1:7000`, and keeps its books in the folder `data`. At the first start, the log also has two warnings, and neither stops the relay:
+- **`DATA_THERE`.** The folder has no books yet, so the relay has begun with empty ones. From then on, start it with `DATA_THERE=1`. If the path is mistyped or the disk isn't mounted, it then refuses to start, where it would otherwise begin again with an empty pot.
+- **`BACKUP_SENT`.** The relay doesn't know of any backup on another machine, and it makes none itself. It says so at every start until you set `BACKUP_SENT`. Set that to the folder where Stet's backup tool writes its receipts, or to `none` if the books need no backup. The tool comes from `stet deploy backup`, after a `stet release --verify`.
 
-| Treasurer | Village phone | Member |
-|-|-|-|
-| `HELLO demo-token-for-rosa` | `HELLO demo-token-for-shop` | `HELLO demo-token-for-ana` |
-| `DEPOSIT 0.10 raffle-12` | | |
-| `ALLOW cruz 25` | | `DIAL 529515550101` |
-| | `ANSWER` | `SAY Hola, mamá` |
+### A first call
+With the relay running on new books, paste this into bash in a second terminal. Rosa, the treasurer, puts ten cents in the pot and gives the Cruz family an allowance. Ana calls the village shop and stays on until the money runs out, which takes a minute. Then Rosa asks for the statement.
 
-Ten cents buys one minute, so the member gets these notices:
+    exec 3<>/dev/tcp/127.0.0.1/7000 4<>/dev/tcp/127.0.0.1/7000 5<>/dev/tcp/127.0.0.1/7000
+    rosa=3 shop=4 ana=5
+    printf '%s\n' 'HELLO demo-token-for-rosa' 'DEPOSIT 0.10 raffle-12' 'ALLOW cruz 25' >&$rosa
+    echo 'HELLO demo-token-for-shop' >&$shop
+    echo 'HELLO demo-token-for-ana' >&$ana
+    sleep 1
+    echo 'DIAL 529515550101' >&$ana
+    read -r welcome <&$shop; read -r ring <&$shop
+    printf '%s\n' 'ANSWER' 'SAY Hola, hija' >&$shop
+    sed '/^CHARGED/q' <&$ana
+    echo 'STATEMENT 2000-01-01 2999-12-31' >&$rosa
+    sed '/^CLOSING/q' <&$rosa
 
+First it prints what Ana was sent. The forecast comes about a second after she dials, so it's 59 if the phone is slower to answer.
+
+    OK ana member cruz
+    OK rate=0.1000 steps=60/60
     CONNECTED
-    FORECAST 59
+    HEAR Hola, hija
+    FORECAST 58
     WARNING 30 pot
     ENDED out_of_credit
     CHARGED 529515550101 talked=60.000 billed=60 charge=0.10 returned=0.00
 
-association.json is a sample config, which is read at startup. The tariff with the longest matching prefix prices a phone. Its steps are in seconds, and each of its rates applies from a time of day in `time_zone` until the next. A call's total is rounded up to a cent. The warning time is `warning_seconds`, which is 30 by default.
+Then it prints what Rosa was sent, which ends with the statement. Your times will differ.
+
+    OK rosa treasurer
+    OK
+    OK
+    LOW pot cruz ana
+    OK 6
+    OPENING pot=0.00
+    DEPOSIT 1 2027-01-09T04:30:32-06:00 by=rosa amount=0.10 reference=raffle-12 pot=0.10
+    ALLOWANCE 2 2027-01-09T04:30:32-06:00 by=rosa family=cruz amount=25.00 pot=0.10
+    CALL 3 2027-01-09T04:31:33-06:00 by=ana family=cruz to=529515550101 dialed=2027-01-09T04:30:33-06:00 rate=0.1000 steps=60/60 talked=60.000 billed=60 charge=0.10 returned=0.00 ended=out_of_credit pot=0.00
+    TOTAL cruz calls=1 charged=0.10
+    CLOSING pot=0.00
+
+You can also type the same requests by hand, with one `nc 127.0.0.1 7000` for each client.
+
+### The config
+association.json is a sample config, which is read at startup. It lists the treasurers, the families with their members, and the village's phones. The tariff with the longest matching prefix prices a phone. Its steps are in seconds, and each of its rates applies from a time of day in `time_zone` until the next. A call's total is rounded up to a cent.
+
+By default a call is warned 30 seconds before it's cut off (`warning_seconds`), reserves 10 seconds at a time (`slice_seconds`), and rings for up to 45 (`ring_seconds`).
 
 ## The protocol
-It's lines of UTF-8 over TCP. Each request gets `OK …` or `ERR word`, and src/refusal.stet explains the words. A listing is `OK n` and then n lines.
+Clients and the relay exchange lines of UTF-8 text over TCP. Each request gets `OK …` or `ERR word`, and src/refusal.stet explains the words. A listing is `OK n` and then n lines.
 
 | Request | From | Meaning |
 |-|-|-|
@@ -51,6 +85,8 @@ It's lines of UTF-8 over TCP. Each request gets `OK …` or `ERR word`, and src/
 | `ALLOW family amount` | treasurer | Set what the family has left to spend. |
 | `RENEW amount` | treasurer | Set that for every family in the config, as one change. The statement gets an `ALLOWANCE` row for each, in the order of `STATUS`. If any family's calls hold more than the amount, the reply is `ERR allowance_promised` and no family is changed. |
 | `STATEMENT yyyy-mm-dd yyyy-mm-dd` | treasurer | List every payment, allowance and answered call on those days, with a running balance and each family's total. |
+
+A `DIAL` that can't be placed gets the first of these words that applies: `no_such_phone`, `down`, `offline`, `in_call`, `busy`, `pot_low`, `allowance_low`, `pot_promised` and `allowance_promised`.
 
 When a phone's call ends other than by its own `HANGUP`, the first `HANGUP` on that connection in the next two seconds is taken as meant for that call. It gets `ERR no_call` and changes nothing else, unless the phone has answered another call since.
 
@@ -121,72 +157,27 @@ A member may join a line whether the phone is free, busy or offline, and while t
 - After a clock that ran ahead is corrected, new entries keep that later time until the clock catches up.
 - Books from an earlier version of the relay may have entries that are dated out of order. The statement lists those by time, so the balances beside them may be ones that the pot never had.
 
-## What's proved
-**The money** (src/pricing.stet, calls.stet and meter.stet, whose fields no other code can write)
-- What the calls hold never exceeds the pot, or their family's allowance, and no call is charged more than it holds.
-- Ending a call takes exactly its charge from the pot and the allowance, and frees the rest of its reservation. With no calls, nothing is held.
-- An unanswered call costs nothing. An answered one costs its rate for the steps that it began, rounded up by less than a cent. It keeps the price and the warning time that it was admitted with.
-- The meter admits a member who isn't in a call exactly when the new call's warning time can be paid from money that no call holds. Neither that nor the treasurer's changes take from another call's reservation.
-- A call holds no more than its warning time, a slice, a second and one billing step beyond what it has talked.
+## What's proved, and what's only tested
+A rule that's proved holds for every input, so long as Stet's libraries work, such as its store and its check of a token. A rule that's only tested has been tried on examples, generated inputs and simulated failures. `stet prove --list-claims` lists the exact claims.
 
-The longest matching prefix is proved to win. Finding the rate for the time of day, that the reply to `DIAL` shows the price that's charged, and that warned calls get new credit before a new call does, are only tested.
+### Proved
+- **Money.** Calls never hold or cost more than the pot or their family's allowance has. An answered call costs its rate for the steps that it began, an unanswered one costs nothing, and the rest of the reservation goes back. Neither a new call nor a treasurer can take what another call holds.
+- **Warnings.** Neither end is told that the credit has run out until it has had the whole warning time, and the time that it was last given has come. A call is only warned if its next step can't be paid for, and each fund that's short is named to both ends. A `LOW` is addressed to every treasurer.
+- **The books.** Each answered call yields one bill, and the bills add up to what the pot and the allowances paid. Each bill, payment and allowance is queued to be saved. A renewal changes every family or none. No saved entry is changed or removed, and the pot is the sum of the entries.
+- **Waiting lines.** Members keep the order in which they joined. Each time that a line is updated, a free phone is kept for the first member who's ready, unless a turn has already begun. A member whose turn that update ends is given a notice. A `DIAL` rings no phone that's kept for someone else, and waiting changes no call and no money.
+- **Who may do what.** A client acts under its token's name. Only a treasurer moves money or gets the statement, and an amount is only read if it's written plainly. A member calls on their own family's allowance, and `STATUS` lists no other for them. Speech goes only to the other end of a connected call.
 
-**The warnings** (src/exchange.stet, announcer.stet and relay.stet)
-- Neither end is given `ENDED out_of_credit` until it has been under a `WARNING` for the whole warning time, with no `REPRIEVE` since, and the time that it was last given has come.
-- The meter's clock ends an answered call for no other reason. A call can still be dropped without warning, as when one end sends nothing for 90 seconds.
-- Both ends of an answered call are given `CONNECTED`, the warning, its `REPRIEVE` and `ENDED`. A call is only warned if its next step can't be paid for.
-- After every tick and every request, each fund that's short for a warned call has been named to both ends since their warning began.
-- When the exchange reports a `LOW`, every treasurer is given it once.
-- Each tick of the meter's clock adds the same time to every connected call, or ends the call. That's the time that really passed, up to a second.
-- No notice is longer than a line may be.
-- The code that carries the calls opens no file and never uses the store (main.stet). That it has a thread to itself, and so goes on while the disk stalls, is only tested.
+### Only tested
+- **Money.** Finding the rate for the time of day is only tested, as are the forecasts, the order of a `DIAL`'s refusals, and that its reply shows the price that's charged. So is giving new credit to warned calls first.
+- **Warnings.** The proofs stop where a notice is queued. That it arrives on time with the right words, even on a slow link or disk, is only tested. So is when a warning is repeated or a `LOW` is sent.
+- **The books.** That the queued entries reach the disk, and that a crash loses nothing that was confirmed, are only tested. So are an amount's value, retried payments, the charges for calls that a crash cut off, and the whole statement. Every save also compares the books' balances with the relay's, and saves nothing if they differ.
+- **Waiting lines.** Working out who is ready, updating the lines after every change and as time passes, and the other notices about them are only tested.
+- **Who may do what.** Reading the config and the rest of the protocol is only tested. So are replacing a connection, a phone's late `HANGUP`, and who gets `FORECAST` and `CHARGED`.
 
-These proofs stop where a notice is queued for its client. Its wording, its delivery, that speech doesn't hold it up, and that the ticks keep coming are only tested. The tests also check that a `LOW` goes with each newly named fund and doesn't wait for the disk, that a notice names no fund that isn't short, and that none is repeated without cause.
+### Running the checks
+`stet prove` checks the proofs, and `stet test --scripts` runs the tests. Those in src/scenes run the whole relay through races, crashes, slow links, clock steps and disk faults. The scripts in test/ run the built relay with 400 calls at once, and with a write that stalls for 20 seconds.
 
-**The bills and the books** (src/exchange.stet, relay.stet and books.stet)
-- An answered call yields exactly one bill when it ends, and an unanswered one none. The bills add up to just what the pot and each allowance paid, and each is handed to the journal, the queue of entries to be saved. Only the exchange can write a bill, short of decoding one from bytes.
-- An amount is only read if it's written plainly (protocol.stet), and a statement's two days are only refused if they're out of order (statement.stet).
-- A payment or allowance that takes effect is handed to the journal, under the treasurer's name.
-- A renewal gives every family the amount and hands the journal an entry for each, or else changes no allowance and adds no entry. It leaves the pot and the calls alone. While the books can be saved, it's refused exactly when some family's calls hold more than the amount. `ERR unsaved` isn't a refusal: the renewal is in effect, but isn't on disk yet.
-- In the books, no entry is changed or removed, the pot is the sum of the entries, and a new allowance replaces what was left.
-- Reading the books back gives exactly their pot and allowances, with nothing held, and every deposit and withdrawal with its treasurer.
-- A new call, payment or allowance first passes a check that the books can be saved, and the treasurer's `OK` follows a wait for the disk.
-
-These are only tested:
-- that this check and this wait are right, and that the journal reaches the disk
-- that a plain amount is read at its value, that a payment which gets `OK` moves that amount, and that a retry is told from any other use of a reference
-- that a renewal's rows are consecutive, and survive a crash together
-- that a restarted relay begins with what it read back, and charges the calls that a crash or a shutdown cut off
-- the statement, including its wait for unsaved entries, and its order and times when the clock is set back
-
-**The waiting lines** (src/waitlist.stet, waitlists.stet and relay.stet)
-- A member joins at the back, and those in a line keep their order. Updating a line drops just those whose turn or time away has run out.
-- After an update, a free phone with a ready member in line is kept for that member or for someone ahead, unless another's turn had already begun. It's never kept for someone who isn't ready, and a new turn has the whole time.
-- When an update ends a turn, it writes that member a `MISSED` or a `SKIPPED`. No member ends another's turn just by joining, leaving, or signing in or out.
-- A `DIAL` rings no phone that's kept for someone else.
-- Joining, leaving and updating a line change no call, fund or journal entry.
-
-So a line is proved fair each time that it's updated, given who is ready. These are only tested:
-- that the relay updates the lines after every change, as time passes and before each `DIAL`
-- working out who is ready, and the word in a `SKIPPED`
-- that each request, sign-in and sign-out goes to the right line, that a member stands in one line at most, and that they leave it when the phone rings
-- the lines' other notices, that each notice reaches its member, and that they can't flood a call
-
-**Who may do and see what** (src/commands.stet, talk.stet, exchange.stet and secrecy.stet)
-- A client acts under the name that its token belongs to. Only a treasurer moves money or gets the statement, a member calls on their own family's allowance, and no request answers, speaks, hangs up, joins a line or leaves one for someone else.
-- A phone is in one call at a time. Speech is handed to the other end of a connected call, and to nobody else.
-- A village phone's requests get a bare `OK`, a line's names or a refusal. Only a treasurer or that phone gets the listing for a `LINE`.
-- Changing another family's allowance doesn't by itself alter a member's `STATUS`, or why the meter would refuse their call. The exception is the pot's `lasts`, while that family is in a call.
-
-Reading the roles and the families from the config, that a permitted request is accepted, which call a phone's late `HANGUP` is taken for, that a replaced connection can't act, and who gets `FORECAST`, `LOW` and `CHARGED` are only tested. The proofs trust Stet's libraries, such as the store and the check of a token.
-
-## What's checked as it runs
-Every save compares the pot and each allowance in the books with the meter's, and saves nothing if they differ.
-
-## What's only tested
-Besides what's named above, that's the forecasts and the rest of reading the protocol. src/main.tests runs the whole relay through races, crashes, slow links, clock steps and disk faults, and against a paper ledger. src/relay.tests compares the waiting lines with a plain model. test/sunday.stet runs a renewal of 400 families, a line of 400 members, and then 400 calls at once, through the built relay.
-
-test/stalled_write.stet runs a call while a write stalls for 20 seconds, and slow/slow_syncs.stet one while each sync takes three. Both need strace. The second takes a minute and a half, so `stet test` leaves it out. To run it:
+slow/slow_syncs.stet runs a call while each sync takes three seconds. Like the stalled write, it needs strace. It takes a minute and a half, so `stet test` leaves it out. To run it:
 
     stet build && stet build slow/slow_syncs.stet --dev -o tmp/slow_syncs
     (bin=$PWD/tmp; cd "$(mktemp -d)" && PROGRAM=$bin/main PORT=7001 $bin/slow_syncs)
