@@ -33,13 +33,14 @@ const tariffs_json = `
   `
 
 pub fn Setup.config_text(self) -> Text {
-  var line_times = ""
-  if @turn_seconds is some(seconds) { line_times.add("\"turn_seconds\": {seconds}, ") }
-  if @away_seconds is some(seconds) { line_times.add("\"away_seconds\": {seconds}, ") }
+  var waitlist_times = ""
+  if @turn_seconds is some(seconds) { waitlist_times.add("\"turn_seconds\": {seconds}, ") }
+  if @away_seconds is some(seconds) { waitlist_times.add("\"away_seconds\": {seconds}, ") }
   """
     \{
       "time_zone": "America/Mexico_City",
-      "warning_seconds": {@warning_seconds}, "slice_seconds": 2, {line_times}"ring_seconds": 20,
+      "warning_seconds": {@warning_seconds}, "slice_seconds": 2,
+      {waitlist_times}"ring_seconds": 20,
       "treasurers": {json.encode(@treasurers)},
       "families": {json.encode(Map.of(@families, family => (family, members_of(family))))},
       "phones": {json.encode(@phones)},

@@ -10,10 +10,10 @@ import server/listener
 import ./association { Association }
 import ./books { Batch, Books, Checkpoint }
 import ./calls { Tick, Ticket }
+import ./clients { Clients, Session }
 import ./entries { Amount, Parting, Payment }
 import ./exchange { Exchange }
 import ./journal { Journal }
-import ./clients { Clients, Session }
 import ./meter { Meter }
 import ./names { Name, Number, Reference }
 import ./notices { Speech }

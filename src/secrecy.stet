@@ -31,6 +31,8 @@ pub fn forecast_hides_idle_allowance(edit meter: Meter, other: Name, amount: Cen
   spec was = meter
   meter.set_allowance(other, amount) catch _ { return true }
   after = Forecast.of(meter).pot
+
+  // The pot's forecast is worked out from the families that are in a call, and this one isn't.
   proof forecast.idle_family_is_no_spender(was, meter, other)
   after == before
 }

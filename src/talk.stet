@@ -6,9 +6,9 @@ import server/auth_throttle
 import server/config
 import server/listener
 import ./association { Association, Role }
+import ./clients { Session }
 import ./commands { Reply }
 import ./entries { Parting }
-import ./clients { Session }
 import ./protocol
 import ./refusal { Refusal }
 import ./relay { Live }
